@@ -1,0 +1,121 @@
+// One acrobat, in the air or on the bed.
+//
+// An acrobat's speed isn't stored. It's worked out from `motion`, and each move is paid for out of
+// `motion` at its exact price, so rounding can't make or lose any energy.
+import ./bed
+import ./units { gravity, one_floor }
+
+// A landing costs a third of the bounce above this, so an acrobat who is left alone keeps hopping.
+const idle_hop = one_floor / 2
+
+pub const full_push = 1_450_000
+
+// The bounce at which a landing costs as much as a full push gives back.
+pub const solo_limit = idle_hop + 3 * full_push
+
+// How well a push was timed, as a percentage of `full_push`.
+pub type Strength = Int where 25 <= it <= 100
+
+pub type Pose = in_air | on_bed(has_pushed: Bool)
+
+pub type Acrobat {
+  pub readonly pose: Pose,
+  pub readonly height: Int,
+  // Kinetic energy.
+  pub readonly motion: Int = 0,
+  pub readonly is_rising: Bool = false,
+  // This acrobat's share of all the energy, which in the air is the height of the flight's peak.
+  pub readonly bounce: Int,
+  // All that has ever been taken from the partner.
+  pub readonly borrowed: Int = 0,
+}
+  claim @motion >= 0 and @borrowed >= 0
+  claim if @pose is :on_bed(_) {
+    @height <= 0
+  } else {
+    @height >= 0 and @bounce == @height + @motion
+  }
+  // Whatever is above the solo limit was borrowed, even after a push that's still to come.
+  claim @bounce + (if @pose is :on_bed(false) { full_push } else { 0 }) <= solo_limit + @borrowed
+
+pub fn Acrobat.new() -> Acrobat {
+  Acrobat { pose: :in_air, height: one_floor, bounce: one_floor }
+}
+
+pub fn Acrobat.depth(self) -> Int { max(-@height, 0) }
+
+// A push is strongest at the bottom of the bed, where all of the motion has gone into the stretch.
+// Returns none if the acrobat may not push.
+pub fn Acrobat.push_strength(self) -> Strength? {
+  if @pose is not :on_bed(false) { return none }
+  if @motion == 0 { return 100 }
+  100 - 75 * @motion / (@motion + bed.stored_energy(@depth(), 0))
+}
+
+pub fn Acrobat.push(edit self) -> Strength? {
+  strength = try @push_strength()
+  energy = full_push * strength / 100
+  @pose = :on_bed(true)
+  @motion += energy
+  @bounce += energy
+  strength
+}
+
+// Moves one tick through the air, and lands if that reaches the bed.
+pub fn Acrobat.fly(edit self) {
+  require @pose is :in_air
+
+  speed = @speed()
+  rise = min(speed - gravity / 2, @motion)
+  @is_rising = speed > gravity
+  if @height + rise > 0 {
+    @height += rise
+    @motion -= rise
+    return
+  }
+
+  kept = @bounce - max(@bounce - idle_hop, 0) / 3
+  self = Acrobat { ..self, pose: :on_bed(false), height: 0, motion: kept, bounce: kept }
+}
+
+// Moves one tick on the bed, and takes off if that reaches its rim. Returns what the acrobat
+// carried off beyond their own share, which is negative if they left some behind, and 0 until they
+// take off.
+pub fn Acrobat.ride_bed(edit self, partner_depth: Int) -> Int {
+  require @pose is :on_bed(_)
+
+  depth = @depth()
+  speed = @speed()
+  lift = bed.lift(depth, partner_depth)
+  var rise = min(speed + lift / 2, depth)
+
+  // Near the bottom, rounding can ask for a little more stretch than there's motion to pay for.
+  while stretch_cost(depth, rise, partner_depth) > @motion { rise /= 2 }
+
+  @motion -= stretch_cost(depth, rise, partner_depth)
+  @height += rise
+  @is_rising = speed + lift > 0
+  if @height < 0 or not @is_rising { return 0 }
+
+  gain = @motion - @bounce
+  self = Acrobat { ..self, pose: :in_air, bounce: @motion, borrowed: @borrowed + max(gain, 0) }
+  gain
+}
+
+// Gives up what the partner has just carried off, or takes what they left behind.
+pub fn Acrobat.settle(edit self, partners_gain: Int) {
+  require partners_gain == 0 or @pose is :on_bed(_)
+
+  @bounce -= partners_gain
+  @borrowed += max(-partners_gain, 0)
+}
+
+// Upward speed, as the distance covered in a tick.
+fn Acrobat.speed(self) -> Int {
+  magnitude = (2 * gravity * @motion).isqrt()
+  if @is_rising { magnitude } else { -magnitude }
+}
+
+fn stretch_cost(depth: Int, rise: Int, partner_depth: Int) -> Int {
+  bed.stored_energy(depth - rise, partner_depth) - bed.stored_energy(depth, partner_depth)
+}

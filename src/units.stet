@@ -1,0 +1,9 @@
+// The units of the simulation. All of it is in whole numbers, so that energy adds up exactly.
+
+// The height of one floor of the wall. Heights are measured up from the bed at rest.
+pub const one_floor = 1_000_000
+
+pub const ticks_per_second = 200
+
+// The speed that a falling acrobat gains in each tick. A fall of two floors takes one second.
+pub const gravity = 100
