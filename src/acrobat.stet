@@ -1,9 +1,9 @@
-// One acrobat, in the air or on the bed.
+// One acrobat, in the air, on the bed or resting in a window.
 //
 // An acrobat's speed isn't stored. It's worked out from `motion`, and each move is paid for out of
 // `motion` at its exact price, so rounding can't make or lose any energy.
 import ./bed
-import ./units { gravity, one_floor }
+import ./units { Floor, gravity, one_floor, ticks_per_second, top_floor }
 
 // A landing costs a third of the bounce above this, so an acrobat who is left alone keeps hopping.
 const idle_hop = one_floor / 2
@@ -16,7 +16,20 @@ pub const solo_limit = idle_hop + 3 * full_push
 // How well a push was timed, as a percentage of `full_push`.
 pub type Strength = Int where 25 <= it <= 100
 
-pub type Pose = in_air | on_bed(has_pushed: Bool)
+pub const steps_per_flight = 3
+
+// A wall step runs the flight at half speed for this long, so the landing comes 0.2 seconds later.
+const step_ticks = ticks_per_second * 2 / 5
+
+pub data Flight {
+  steps_left: Size = steps_per_flight,
+  // How much longer the acrobat's feet are on the wall.
+  wall_ticks: Size = 0,
+  // Whether they'll catch the next sill that they come down past.
+  is_reaching: Bool = false,
+}
+
+pub type Pose = in_air(Flight) | on_bed(has_pushed: Bool) | resting(Floor)
 
 pub type Acrobat {
   pub readonly pose: Pose,
@@ -35,11 +48,14 @@ pub type Acrobat {
   } else {
     @height >= 0 and @bounce == @height + @motion
   }
+  claim if @pose is :resting(floor) { @height == floor * one_floor and @motion == 0 }
   // Whatever is above the solo limit was borrowed, even after a push that's still to come.
   claim @bounce + (if @pose is :on_bed(false) { full_push } else { 0 }) <= solo_limit + @borrowed
+  // Nobody gets to the fifth floor without borrowing.
+  claim @height < 5 * one_floor or @borrowed > 0
 
 pub fn Acrobat.new() -> Acrobat {
-  Acrobat { pose: :in_air, height: one_floor, bounce: one_floor }
+  Acrobat { pose: :resting(1), height: one_floor, bounce: one_floor }
 }
 
 pub fn Acrobat.depth(self) -> Int { max(-@height, 0) }
@@ -61,22 +77,55 @@ pub fn Acrobat.push(edit self) -> Strength? {
   strength
 }
 
-// Moves one tick through the air, and lands if that reaches the bed.
+// Returns false if the acrobat isn't in the air, or has no steps left on this flight.
+pub fn Acrobat.step_on_wall(edit self) -> Bool {
+  :in_air(flight) = @pose else return false
+  if flight.steps_left == 0 { return false }
+  @pose = :in_air(Flight {
+    ..flight,
+    steps_left: flight.steps_left - 1,
+    wall_ticks: flight.wall_ticks + step_ticks,
+  })
+
+  true
+}
+
+// Drops out of a window. In the air, starts or stops reaching for one.
+pub fn Acrobat.toggle_rest(edit self) {
+  match @pose {
+    :resting(_) => @pose = :in_air(Flight {})
+    :in_air(flight) => @pose = :in_air(Flight { ..flight, is_reaching: not flight.is_reaching })
+    :on_bed(_) => {}
+  }
+}
+
+// Moves one tick through the air, which may end in a window or on the bed.
 pub fn Acrobat.fly(edit self) {
-  require @pose is :in_air
+  :in_air(flight) = @pose else panic("only an acrobat in the air can fly")
+  if flight.wall_ticks > 0 {
+    @pose = :in_air(Flight { ..flight, wall_ticks: flight.wall_ticks - 1 })
+    if flight.wall_ticks % 2 == 0 { return }
+  }
 
   speed = @speed()
   rise = min(speed - gravity / 2, @motion)
   @is_rising = speed > gravity
-  if @height + rise > 0 {
+  if flight.is_reaching
+      and floor_below(@height) is some(floor)
+      and @height + rise <= floor * one_floor {
+    sill = floor * one_floor
+    self = Acrobat { ..self, pose: :resting(floor), height: sill, motion: 0, bounce: sill }
+  } else if @height + rise <= 0 {
+    kept = @bounce - max(@bounce - idle_hop, 0) / 3
+    self = Acrobat { ..self, pose: :on_bed(false), height: 0, motion: kept, bounce: kept }
+  } else {
     @height += rise
     @motion -= rise
-    return
   }
-
-  kept = @bounce - max(@bounce - idle_hop, 0) / 3
-  self = Acrobat { ..self, pose: :on_bed(false), height: 0, motion: kept, bounce: kept }
 }
+
+// The highest floor whose sills are below this height.
+fn floor_below(height: Int) -> Floor? { Floor.of(min((height - 1) / one_floor, top_floor)) }
 
 // Moves one tick on the bed, and takes off if that reaches its rim. Returns what the acrobat
 // carried off beyond their own share, which is negative if they left some behind, and 0 until they
@@ -98,7 +147,13 @@ pub fn Acrobat.ride_bed(edit self, partner_depth: Int) -> Int {
   if @height < 0 or not @is_rising { return 0 }
 
   gain = @motion - @bounce
-  self = Acrobat { ..self, pose: :in_air, bounce: @motion, borrowed: @borrowed + max(gain, 0) }
+  self = Acrobat {
+    ..self,
+    pose: :in_air(Flight {}),
+    bounce: @motion,
+    borrowed: @borrowed + max(gain, 0),
+  }
+
   gain
 }
 

@@ -1,7 +1,6 @@
 // The two acrobats on their shared bed.
 import ./acrobat { Acrobat, Strength, full_push }
 import ./bed
-import ./units { one_floor }
 
 pub table Performer | title: Str {
   fay               | "Fay"
@@ -22,14 +21,12 @@ pub type Trampoline { pub readonly fay: Acrobat, pub readonly jun: Acrobat }
   claim every method except [push] {
     physical_energy(@fay, @jun) <= physical_energy(old @fay, old @jun)
   }
-  // Nobody gets to the fifth floor without borrowing, which needs both of them on the bed.
-  claim is_low_or_in_debt(@fay) and is_low_or_in_debt(@jun)
+  // Borrowing needs both of them on the bed.
   claim every method {
     (old @fay.pose) is :on_bed(_) and (old @jun.pose) is :on_bed(_)
       or @fay.borrowed == old @fay.borrowed and @jun.borrowed == old @jun.borrowed
   }
-  // A push that has been used doesn't come back until the acrobat has left the bed and landed
-  // again.
+  // A push that has been used comes back only with the next landing.
   claim every method {
     keeps_push_spent(old @fay, @fay) and keeps_push_spent(old @jun, @jun)
   }
@@ -41,10 +38,6 @@ spec fn physical_energy(one: Acrobat, other: Acrobat) -> Int {
     + max(other.height, 0)
     + other.motion
     + bed.stored_energy(one.depth(), other.depth())
-}
-
-spec fn is_low_or_in_debt(acrobat: Acrobat) -> Bool {
-  acrobat.height < 5 * one_floor or acrobat.borrowed > 0
 }
 
 spec fn keeps_push_spent(was: Acrobat, now: Acrobat) -> Bool {
@@ -72,6 +65,18 @@ pub fn Trampoline.push(edit self, who: Performer) -> Strength? {
   if who is :fay { @fay.push() } else { @jun.push() }
 }
 
+pub fn Trampoline.step_on_wall(edit self, who: Performer) -> Bool {
+  claim @fay.bounce == old @fay.bounce and @jun.bounce == old @jun.bounce
+
+  if who is :fay { @fay.step_on_wall() } else { @jun.step_on_wall() }
+}
+
+pub fn Trampoline.toggle_rest(edit self, who: Performer) {
+  claim @fay.bounce == old @fay.bounce and @jun.bounce == old @jun.bounce
+
+  if who is :fay { @fay.toggle_rest() } else { @jun.toggle_rest() }
+}
+
 // Moves one performer on by a tick. A transfer is settled when the first of the two leaves the bed.
 pub fn Trampoline.move(edit self, who: Performer) -> Transfer? {
   // Nobody gains any bounce except by the transfer that's reported.
@@ -95,7 +100,8 @@ pub fn Trampoline.move(edit self, who: Performer) -> Transfer? {
 
 fn move_one(edit mover: Acrobat, edit partner: Acrobat) -> Int {
   match mover.pose {
-    :in_air => {
+    :resting(_) => 0
+    :in_air(_) => {
       mover.fly()
       0
     }

@@ -1,5 +1,11 @@
 import ./units { one_floor, ticks_per_second }
 
+fn both_dropped() -> Trampoline {
+  var trampoline = Trampoline.new()
+  for who in Performer.all { trampoline.toggle_rest(who) }
+  trampoline
+}
+
 // Moves one performer, and leaves the other where they are, until `is_done`.
 fn Trampoline.move_until(edit self, who: Performer, is_done: fn(Acrobat) -> Bool) -> Int {
   var ticks = 0
@@ -20,12 +26,12 @@ fn Trampoline.pump(edit self, who: Performer, pushes: Int) {
     _ = @push(who)
   }
 
-  _ = @move_until(who, now => now.pose is :in_air and not now.is_rising and now.height < 40_000)
+  _ = @move_until(who, now => now.pose is :in_air(_) and not now.is_rising and now.height < 40_000)
 }
 
 // Both have built up a bounce of about four floors. `leader` then lands `lag_ms` ahead.
 fn after_shared_landing(leader: Performer, lag_ms: Int) -> (Trampoline, List<Transfer>) {
-  var trampoline = Trampoline.new(), transfers = List<Transfer>()
+  var trampoline = both_dropped(), transfers = List<Transfer>()
   for who in Performer.all { trampoline.pump(who, 4) }
   for tick in 0..ticks_per_second * 3 / 2 {
     for who in Performer.all {
@@ -39,33 +45,33 @@ fn after_shared_landing(leader: Performer, lag_ms: Int) -> (Trampoline, List<Tra
 }
 
 test "a fall of one floor takes 0.7 seconds, and the bed returns it in 0.8" {
-  var trampoline = Trampoline.new()
+  var trampoline = both_dropped()
   expect 140 <= trampoline.move_until(:fay, now => now.pose is :on_bed(_)) <= 143
-  expect 150 <= trampoline.move_until(:fay, now => now.pose is :in_air) <= 160
+  expect 150 <= trampoline.move_until(:fay, now => now.pose is :in_air(_)) <= 160
   expect trampoline.fay.bounce == 833_334
 }
 
 test "a push is weak at first touch and full at the bottom" {
-  var early = Trampoline.new(), timely = Trampoline.new()
+  var early = both_dropped(), timely = both_dropped()
   _ = early.move_until(:fay, now => now.pose is :on_bed(_))
   _ = timely.move_until(:fay, is_at_bottom)
   expect early.push(:fay) == 25 and timely.push(:fay) == 100
 }
 
 test "there's one push for each landing, and none in the air" {
-  var trampoline = Trampoline.new()
+  var trampoline = both_dropped()
   for _ in 0..3 {
     expect trampoline.push(:jun) is none
     _ = trampoline.move_until(:jun, is_at_bottom)
     expect trampoline.push(:jun) is not none
     _ = trampoline.move(:jun)
     expect trampoline.push(:jun) is none
-    _ = trampoline.move_until(:jun, now => now.pose is :in_air)
+    _ = trampoline.move_until(:jun, now => now.pose is :in_air(_))
   }
 }
 
 test "alone, four pushes reach the fourth floor, and forty don't reach the fifth" {
-  var trampoline = Trampoline.new()
+  var trampoline = both_dropped()
   trampoline.pump(:fay, each(4, 40))
   expect trampoline.fay.bounce / one_floor == 4
 }
@@ -82,4 +88,66 @@ test "landing just after the partner steals their bounce" {
 test "landing together moves next to nothing, and landing apart nothing at all" {
   expect after_shared_landing(:fay, 0).1.sum(transfer => transfer.amount) < one_floor / 10
   expect after_shared_landing(:fay, 900).1.is_empty()
+}
+
+// Fay is just leaving the bed, with a bounce of a little over four floors.
+fn at_takeoff() -> Trampoline {
+  var trampoline = both_dropped()
+  trampoline.pump(:fay, 4)
+  _ = trampoline.move_until(:fay, is_at_bottom)
+  _ = trampoline.push(:fay)
+  _ = trampoline.move_until(:fay, now => now.pose is :in_air(_))
+  trampoline
+}
+
+test "each wall step delays the landing by 0.2 seconds, up to three in a flight" {
+  var plain = at_takeoff(), stepping = at_takeoff()
+  presses = each(1..=5)
+  for press in 1..=presses { expect stepping.step_on_wall(:fay) == (press <= 3) }
+  delay = stepping.move_until(:fay, now => now.pose is :on_bed(_))
+    - plain.move_until(:fay, now => now.pose is :on_bed(_))
+  expect delay == min(presses, 3) * ticks_per_second / 5
+  expect stepping == plain
+}
+
+test "there are no wall steps on the bed or in a window" {
+  var trampoline = Trampoline.new()
+  expect not trampoline.step_on_wall(:jun)
+  trampoline.toggle_rest(:jun)
+  _ = trampoline.move_until(:jun, now => now.pose is :on_bed(_))
+  expect not trampoline.step_on_wall(:jun)
+}
+
+test "reaching on the way up catches the highest window of the flight" {
+  var trampoline = at_takeoff()
+  trampoline.toggle_rest(:fay)
+  _ = trampoline.move_until(:fay, now => now.pose is not :in_air(_))
+  expect trampoline.fay.pose == :resting(4) and trampoline.fay.bounce == 4 * one_floor
+}
+
+test "reaching on the way down catches the next window, or none below the first floor" {
+  var trampoline = at_takeoff()
+  floor = each(0..=3)
+  _ = trampoline.move_until(:fay, now => not now.is_rising and now.height < (floor + 1) * one_floor)
+  trampoline.toggle_rest(:fay)
+  _ = trampoline.move_until(:fay, now => now.pose is not :in_air(_))
+  expect trampoline.fay.pose == if floor == 0 { :on_bed(false) } else { :resting(floor) }
+}
+
+test "a second press calls the reach off" {
+  var trampoline = at_takeoff()
+  trampoline.toggle_rest(:fay)
+  trampoline.toggle_rest(:fay)
+  expect trampoline == at_takeoff()
+}
+
+test "a resting acrobat waits, and can't catch the window that they've just left" {
+  var trampoline = Trampoline.new()
+  for _ in 0..1000 { _ = trampoline.move(:jun) }
+  expect trampoline == Trampoline.new()
+
+  trampoline.toggle_rest(:jun)
+  trampoline.toggle_rest(:jun)
+  _ = trampoline.move_until(:jun, now => now.pose is not :in_air(_))
+  expect trampoline.jun.pose is :on_bed(_)
 }

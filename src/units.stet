@@ -3,6 +3,11 @@
 // The height of one floor of the wall. Heights are measured up from the bed at rest.
 pub const one_floor = 1_000_000
 
+pub const top_floor = 7
+
+// A row of windows. The sills of floor n are n floors above the bed.
+pub type Floor = Int where 1 <= it <= top_floor
+
 pub const ticks_per_second = 200
 
 // The speed that a falling acrobat gains in each tick. A fall of two floors takes one second.
