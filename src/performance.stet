@@ -1,0 +1,109 @@
+// One attempt at a routine: the trampoline, the score, and the history that the chart draws.
+import ./acrobat { Strength }
+import ./routine { Call }
+import ./trampoline { Performer, Trampoline, Transfer }
+import ./units { ticks_per_second }
+
+pub const ticks_per_sample = ticks_per_second / 8
+
+pub data Heights { fay: Int, jun: Int }
+
+pub fn Heights.of_performer(self, who: Performer) -> Int {
+  if who is :fay { @fay } else { @jun }
+}
+
+// A transfer, with when it was settled and the bounce that it left its taker with.
+pub data Loan { transfer: Transfer, tick: Int, bounce: Int }
+
+pub type Performance {
+  pub readonly calls: List<Call>,
+  // How many of the calls, from the first, have been answered.
+  pub readonly score: Size = 0,
+  pub readonly trampoline: Trampoline,
+  pub readonly ticks: Int = 0,
+  // Sample n was taken at tick n * `ticks_per_sample`.
+  pub readonly samples: List<Heights> = [],
+  pub readonly loans: List<Loan> = [],
+}
+  claim @score <= @calls.size
+  // The history accounts for all that each of them has borrowed.
+  claim lent_to(:fay, @loans) == @trampoline.fay.borrowed
+  claim lent_to(:jun, @loans) == @trampoline.jun.borrowed
+  // Pressing a key never scores by itself, and nothing changes the routine.
+  claim every method except [tick, move] { @score == old @score }
+  claim every method { @calls == old @calls }
+
+spec fn lent_to(who: Performer, loans: [Loan]) -> Int {
+  loans.sum(loan => if loan.transfer.to == who { loan.transfer.amount } else { 0 })
+}
+
+pub fn Performance.new(take calls: List<Call>) -> Performance {
+  claim result.score == 0
+
+  Performance { calls, trampoline: Trampoline.new() }
+}
+
+// The window that's called now, or none once the routine is over.
+pub fn Performance.call(self) -> Call? { @calls.get(@score) }
+
+pub fn Performance.is_finished(self) -> Bool { @score == @calls.size }
+
+// The clock starts when somebody first leaves a window.
+pub fn Performance.has_started(self) -> Bool {
+  @ticks > 0 or Performer.all.any(who => @trampoline.acrobat(who).pose is not :resting(_))
+}
+
+pub fn Performance.push(edit self, who: Performer) -> Strength? { @trampoline.push(who) }
+
+pub fn Performance.step_on_wall(edit self, who: Performer) -> Bool { @trampoline.step_on_wall(who) }
+
+pub fn Performance.toggle_rest(edit self, who: Performer) { @trampoline.toggle_rest(who) }
+
+pub fn Performance.tick(edit self) {
+  // Whatever is scored was next in the routine, and has its named performer newly sitting in it.
+  claim @score >= old @score
+  claim every at in old @score..@score {
+    is_answered(@calls[at], @trampoline) and not is_answered(@calls[at], old @trampoline)
+  }
+
+  if not @has_started() or @is_finished() { return }
+  if @ticks % ticks_per_sample == 0 {
+    @samples.push(Heights { fay: @trampoline.fay.height, jun: @trampoline.jun.height })
+  }
+
+  @ticks += 1
+
+  // If both come to rest in one tick, the one who's called counts as the earlier.
+  first = @calls[@score].who
+  @move(first)
+  @move(first.partner())
+}
+
+fn Performance.move(edit self, who: Performer) {
+  // The called window always scores when its performer comes to rest in it, and nothing else does.
+  claim @score
+    == old @score
+      + if old @score < @calls.size
+          and is_answered(@calls[old @score], @trampoline)
+          and not is_answered(@calls[old @score], old @trampoline) {
+            1
+          } else {
+            0
+          }
+
+  was_resting = @trampoline.acrobat(who).pose is :resting(_)
+  if @trampoline.move(who) is some(transfer) {
+    @loans.push(Loan { transfer, tick: @ticks, bounce: @trampoline.acrobat(transfer.to).bounce })
+  }
+
+  if not was_resting
+      and @trampoline.acrobat(who).pose is :resting(floor)
+      and @call() == Call { who, floor } {
+    @score += 1
+  }
+}
+
+spec fn is_answered(call: Call, trampoline: Trampoline) -> Bool {
+  acrobat = if call.who is :fay { trampoline.fay } else { trampoline.jun }
+  acrobat.pose is :resting(floor) and floor == call.floor
+}

@@ -1,0 +1,111 @@
+import ./units { Floor, one_floor }
+
+fn call(who: Performer, floor: Floor) -> Call { Call { who, floor } }
+
+// Drops from a window, bounces until the flight clears `floor`, and comes to rest there.
+fn Performance.climb(edit self, who: Performer, floor: Floor) {
+  @toggle_rest(who)
+  while @trampoline.acrobat(who).pose is not :resting(_) {
+    acrobat = @trampoline.acrobat(who)
+    if acrobat.push_strength() == 100 { _ = @push(who) }
+    if acrobat.pose is :in_air(flight)
+        and not flight.is_reaching
+        and not acrobat.is_rising
+        and floor * one_floor < acrobat.height < (floor + 1) * one_floor {
+      @toggle_rest(who)
+    }
+
+    @tick()
+  }
+}
+
+test "the clock waits for the first drop, and stops at the last window" {
+  var performance = Performance.new([call(:fay, 2)])
+  performance.tick()
+  expect performance.ticks == 0
+
+  performance.climb(:fay, 2)
+  ticks = performance.ticks
+  performance.tick()
+  expect performance.is_finished() and performance.ticks == ticks > 0
+}
+
+test "the wrong performer or the wrong window scores nothing" {
+  var performance = Performance.new([call(:fay, 3)])
+  performance.climb(:jun, 3)
+  performance.climb(:fay, 2)
+  performance.climb(:fay, 4)
+  expect performance.score == 0
+  performance.climb(:fay, 3)
+  expect performance.score == 1
+}
+
+test "a window that's reached too early has to be reached again" {
+  var performance = Performance.new([call(:fay, 2), call(:jun, 3)])
+  performance.climb(:jun, 3)
+  performance.climb(:fay, 2)
+  for _ in 0..100 { performance.tick() }
+  expect performance.score == 1
+  performance.climb(:jun, 3)
+  expect performance.is_finished()
+}
+
+test "two windows that are reached in one tick both score" {
+  first = each(Performer.all)
+  var performance = Performance.new([call(first, 2), call(first.partner(), 2)])
+  for who in Performer.all { performance.climb(who, 3) }
+  for who in Performer.all {
+    performance.toggle_rest(who)
+    performance.toggle_rest(who)
+  }
+
+  for _ in 0..ticks_per_second { performance.tick() }
+  expect performance.is_finished()
+}
+
+test "a transfer goes into the history" {
+  var performance = Performance.new([call(:fay, 7)])
+  for who in Performer.all { performance.climb(who, 4) }
+  for tick in 0..3 * ticks_per_second {
+    if tick == 0 { performance.toggle_rest(:fay) }
+    if tick == 40 { performance.toggle_rest(:jun) }
+    performance.tick()
+  }
+
+  [loan] = performance.loans else panic("expected one loan")
+  expect loan.transfer.to == :jun and loan.bounce == performance.trampoline.jun.bounce
+  expect performance.samples.size == performance.ticks.ceil_div(ticks_per_sample)
+}
+
+type Input = push(Performer) | step(Performer) | rest(Performer) | wait(u8)
+
+test "whatever has been pressed, both can still climb to the fourth floor" (inputs: List<Input>) {
+  var performance = Performance.new([call(:fay, 7), call(:jun, 7), call(:fay, 7)])
+  for who in Performer.all { performance.toggle_rest(who) }
+  for input in inputs {
+    match input {
+      :push(who) => _ = performance.push(who)
+      :step(who) => _ = performance.step_on_wall(who)
+      :rest(who) => performance.toggle_rest(who)
+      :wait(ticks) => for _ in 0..ticks { performance.tick() }
+    }
+  }
+
+  // Each in turn pushes at every landing, and takes any window from the fourth floor up.
+  deadline = performance.ticks + 120 * ticks_per_second
+  for who in Performer.all {
+    while not (performance.trampoline.acrobat(who).pose is :resting(floor) and floor >= 4) {
+      acrobat = performance.trampoline.acrobat(who)
+      match acrobat.pose {
+        :resting(_) => performance.toggle_rest(who)
+        :on_bed(_) => if acrobat.is_rising { _ = performance.push(who) }
+        :in_air(flight) => if flight.is_reaching != (acrobat.height > 4 * one_floor) {
+          performance.toggle_rest(who)
+        }
+      }
+
+      performance.tick()
+      expect performance.ticks < deadline
+    }
+  }
+}
