@@ -1,6 +1,6 @@
 // The colors, the layout and the ways of writing numbers that the parts of the screen share.
 import extra/tui { Color }
-import ./trampoline { Performer }
+import ./trampoline { Performer, Transfer }
 import ./units { one_floor, ticks_per_second }
 
 pub const night: Color = :numbered(233)
@@ -51,6 +51,9 @@ pub fn floors(height: Int) -> Text {
   tenths = height * 10 / one_floor
   "{tenths / 10}.{tenths % 10}"
 }
+
+// A smaller transfer would read as 0.0.
+pub fn is_worth_a_caption(transfer: Transfer) -> Bool { transfer.amount >= one_floor / 10 }
 
 pub fn clock(ticks: Int) -> Text {
   tenths = ticks * 10 / ticks_per_second

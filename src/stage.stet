@@ -181,7 +181,7 @@ fn draw_acrobat(edit canvas: Canvas, layout: Layout, performance: Performance, w
 
   if performance.loans.last() is some(loan)
       and performance.ticks - loan.tick < caption_ticks
-      and loan.transfer.amount >= one_floor / 10 {
+      and look.is_worth_a_caption(loan.transfer) {
     sign = if loan.transfer.to == who { "+" } else { "-" }
     beside = if who is :fay { column - 6 } else { column + 3 }
     canvas.write(

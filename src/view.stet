@@ -2,6 +2,7 @@
 import extra/term_ui as ui
 import ./app { App, frame_time }
 import ./canvas { Canvas }
+import ./chart
 import ./look { Layout, color_of, min_columns, min_rows }
 import ./stage
 import ./trampoline { Performer }
@@ -53,6 +54,7 @@ fn handle_play(edit app: App) {
 fn draw_performance(edit canvas: Canvas, app: App) {
   layout = Layout.new(canvas.rows)
   stage.draw(edit canvas, layout, app)
+  chart.draw(edit canvas, layout, app.performance, none)
   draw_header(edit canvas, app)
   draw_keys(edit canvas)
 }

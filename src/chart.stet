@@ -1,0 +1,119 @@
+// Draws the height chart beside the wall, on the wall's own scale.
+import ./canvas { Canvas, dots_across, dots_down }
+import ./look { Layout, color_of, stage_columns }
+import ./performance { Loan, Performance, ticks_per_sample }
+import ./trampoline { Performer }
+import ./units { one_floor, top_floor }
+
+// Each sample is one dot across.
+const ticks_per_column = ticks_per_sample * dots_across
+
+// The part of the history that's in view, in columns from the start of the performance.
+data Span { first: Int, end: Int }
+
+// The screen column at which something that happened at this tick is drawn.
+fn Span.column_at(self, tick: Int) -> Int { stage_columns + tick / ticks_per_column - @first }
+
+// Shows the latest history, or the history around the transfer that's numbered `selected`.
+pub fn draw(edit canvas: Canvas, layout: Layout, performance: Performance, selected: Size?) {
+  // The last two columns have the scale.
+  width = canvas.columns - stage_columns - 2
+  latest = performance.ticks / ticks_per_column
+  last = if selected is some(at) {
+    min(performance.loans[at].tick / ticks_per_column + width / 2, latest)
+  } else {
+    latest
+  }
+
+  first = max(last + 1 - width, 0)
+  span = Span { first, end: first + width }
+  loans = loans_within(performance.loans, span)
+
+  draw_scale(edit canvas, layout, performance, width)
+  for who in Performer.all { draw_line(edit canvas, layout, performance, span, who) }
+  for loan in loans { draw_bar(edit canvas, layout, span, loan) }
+  draw_marks(edit canvas, layout, span, loans)
+  if selected is some(at) {
+    canvas.write(
+      span.column_at(performance.loans[at].tick),
+      layout.rim_row + 2,
+      "↑",
+      look.gold,
+      bold: true,
+    )
+  }
+}
+
+// The loans are in order of time.
+fn loans_within(loans: [Loan], span: Span) -> [Loan] {
+  from = loans.partition_point(loan => loan.tick / ticks_per_column < span.first)
+  to = loans.partition_point(loan => loan.tick / ticks_per_column < span.end)
+  loans[from..to]
+}
+
+fn draw_scale(edit canvas: Canvas, layout: Layout, performance: Performance, width: Int) {
+  for floor in 1..=top_floor {
+    row = layout.row_at(floor * one_floor)
+    color = if performance.call() is some(call) and call.floor == floor {
+      look.shade_of(call.who)
+    } else {
+      look.panel
+    }
+
+    canvas.write(stage_columns, row, "─".repeat(width), color)
+    canvas.write(stage_columns + width + 1, row, "{floor}", look.muted)
+  }
+
+  canvas.write(stage_columns, 1, "height", look.faint)
+  canvas.write(stage_columns, layout.rim_row + 1, "┄".repeat(width), look.faint)
+}
+
+fn draw_line(
+  edit canvas: Canvas,
+  layout: Layout,
+  performance: Performance,
+  span: Span,
+  who: Performer,
+) {
+  first_sample = span.first * dots_across
+  for at in first_sample..min(span.end * dots_across, performance.samples.size) {
+    y = dot_row(layout, performance.samples[at].of_performer(who))
+    previous = dot_row(layout, performance.samples[max(at - 1, 0)].of_performer(who))
+
+    // Fill in the dots since the last sample, so that a steep line has no gaps.
+    from = previous + (y - previous).sign()
+    for each_y in min(from, y)..=max(from, y) {
+      canvas.dot(stage_columns * dots_across + at - first_sample, each_y, color_of(who))
+    }
+  }
+}
+
+// Time on the bed is drawn flat along the bottom.
+fn dot_row(layout: Layout, height: Int) -> Int {
+  bottom = layout.rim_row * dots_down + dots_down / 2
+  bottom - max(height, 0) * layout.rows_per_floor * dots_down / one_floor
+}
+
+// The bar covers the part of the taker's bounce that was borrowed.
+fn draw_bar(edit canvas: Canvas, layout: Layout, span: Span, loan: Loan) {
+  if not look.is_worth_a_caption(loan.transfer) { return }
+  column = span.column_at(loan.tick)
+  top = max(layout.row_at(loan.bounce), 1)
+  bottom = layout.row_at(max(loan.bounce - loan.transfer.amount, 0))
+  for row in top..=bottom { canvas.write(column, row, "█", color_of(loan.transfer.to)) }
+
+  label = "+{look.floors(loan.transfer.amount)}"
+  left = if column - label.size >= stage_columns { column - label.size } else { column + 1 }
+  canvas.write(left, top, label, look.gold, bold: true)
+}
+
+// Every transfer, however small, has a mark below the chart. Several in one column show their
+// count.
+fn draw_marks(edit canvas: Canvas, layout: Layout, span: Span, loans: [Loan]) {
+  for loan in loans {
+    column = span.column_at(loan.tick)
+    count = loans.count(other => span.column_at(other.tick) == column)
+    mark: Text = if count == 1 { "▲" } else if count < 10 { "{count}" } else { "#" }
+    canvas.write(column, layout.rim_row + 1, mark, color_of(loan.transfer.to))
+  }
+}
