@@ -3,6 +3,7 @@ import extra/term_ui as ui
 import ./app { App, frame_time }
 import ./canvas { Canvas }
 import ./chart
+import ./lanes
 import ./look { Layout, color_of, min_columns, min_rows }
 import ./stage
 import ./trampoline { Performer }
@@ -55,6 +56,7 @@ fn draw_performance(edit canvas: Canvas, app: App) {
   layout = Layout.new(canvas.rows)
   stage.draw(edit canvas, layout, app)
   chart.draw(edit canvas, layout, app.performance, none)
+  lanes.draw(edit canvas, layout, app.performance.trampoline)
   draw_header(edit canvas, app)
   draw_keys(edit canvas)
 }

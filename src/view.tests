@@ -48,7 +48,7 @@ test "dropping, pushing and resting scores the first window, with or without Cap
 test "each hand's keys move only its own acrobat" {
   var game = Game.new()
   game.press("lk")
-  expect game.screen().contains("Fay at window 1") and game.screen().contains("Jun peak 1.0 ••\n")
+  expect game.screen().contains("Fay at window 1") and game.screen().contains("Jun peak 1.0 •• ")
 }
 
 test "the show waits while the terminal is too small" {
@@ -60,4 +60,23 @@ test "the show waits while the terminal is too small" {
   expect game.app.performance.ticks == 0
   game.press("q")
   expect game.session.has_quit()
+}
+
+test "the lanes show a steal coming, before and after the drop that sets it up" {
+  var game = Game.new()
+  expect game.screen().count("▽") == 2 and not game.screen().contains("steals")
+  game.press("s")
+  game.wait(200ms)
+  expect game.screen().contains("If Jun drops now, Jun steals about 0.5")
+  game.press("l")
+  expect game.screen().contains("Coming up: Jun steals about 0.5")
+    and game.screen().count("▼▓") == 2
+}
+
+test "the push mark reaches the line when a push is strongest, and goes once it's used" {
+  var game = Game.new()
+  game.press("s")
+  while not game.screen().contains("Fay ●") { game.wait(frame_time) }
+  game.press("f")
+  expect game.screen().contains("Fay push 100%") and game.screen().contains("Fay ┃░")
 }

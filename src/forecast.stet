@@ -1,0 +1,54 @@
+// Looks ahead to each acrobat's next time on the bed, by running a copy of the trampoline with no
+// keys pressed.
+import ./trampoline { Performer, Trampoline, Transfer }
+import ./units { ticks_per_second }
+
+// Enough for the longest flight, with all of its wall steps, and the landing after it.
+const horizon = 6 * ticks_per_second
+
+// A time on the bed, in ticks from now. A moment that has already passed is 0.
+pub data Contact { landing: Int, bottom: Int, takeoff: Int }
+
+// An acrobat who is in a window, or is about to catch one, has no contact.
+pub data Forecast {
+  contacts: Map<Performer, Contact> = Map(),
+  // The first transfer that's made before those contacts are over.
+  transfer: Transfer? = none,
+}
+
+pub fn Forecast.new(now: Trampoline) -> Forecast {
+  var future = now, forecast = Forecast {}
+  var landings = Map<Performer, Int>(), bottoms = Map<Performer, Int>()
+  for tick in 0..horizon {
+    awaited = Performer.all.filter(
+      who => not forecast.contacts.has(who) and future.acrobat(who).pose is not :resting(_)
+    )
+    if awaited.is_empty() { break }
+
+    was = future
+    for who in Performer.all {
+      transfer = future.move(who)
+      forecast.transfer = forecast.transfer else transfer
+    }
+
+    for who in awaited {
+      if was.acrobat(who).pose is not :on_bed(_) { continue }
+      landing = landings.get_or_insert(who, tick)
+      if not was.acrobat(who).is_rising { continue }
+      bottom = bottoms.get_or_insert(who, tick)
+      if future.acrobat(who).pose is :in_air(_) {
+        forecast.contacts[who] = Contact { landing, bottom, takeoff: tick + 1 }
+      }
+    }
+  }
+
+  forecast
+}
+
+// What would happen if a resting performer dropped now. Returns none if they aren't resting.
+pub fn Forecast.if_dropped(now: Trampoline, who: Performer) -> Forecast? {
+  if now.acrobat(who).pose is not :resting(_) { return none }
+  var dropped = now
+  dropped.toggle_rest(who)
+  Forecast.new(dropped)
+}
