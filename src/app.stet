@@ -12,15 +12,56 @@ const cheer_ticks = ticks_per_second * 3 / 2
 
 pub data Push { strength: Strength, tick: Int }
 
+// The chart can be reviewed during a pause and after the last window. That screen holds the
+// position of the transfer that's selected.
+pub type Screen = menu | playing | reviewing(Size?)
+
 pub type App {
+  pub readonly screen: Screen = :menu,
   pub readonly routine: Routine,
   pub readonly performance: Performance,
+  pub readonly is_half_speed: Bool = false,
+  pub readonly best_ticks: Map<Routine, Int> = Map(),
   pub readonly last_pushes: Map<Performer, Push> = Map(),
   last_score_tick: Int? = none,
 }
 
 pub fn App.new() -> App {
   App { routine: :warm_up, performance: Performance.new(Routine.warm_up.calls()) }
+}
+
+pub fn App.open_menu(edit self) { @screen = :menu }
+
+// Moves down the list of routines, or up it, and around at its ends.
+pub fn App.choose_routine(edit self, offset: Int) {
+  @routine = Routine.all[(Int(@routine) + offset).floor_mod(Routine.all.size)]
+}
+
+pub fn App.start(edit self) {
+  @screen = :playing
+  @performance = Performance.new(@routine.calls())
+  @last_pushes.clear()
+  @last_score_tick = none
+}
+
+pub fn App.pause(edit self) { @screen = :reviewing(none) }
+
+pub fn App.resume(edit self) {
+  if not @performance.is_finished() { @screen = :playing }
+}
+
+pub fn App.toggle_speed(edit self) { @is_half_speed = not @is_half_speed }
+
+// Moves to a later transfer or an earlier one, and around at the ends.
+pub fn App.select_transfer(edit self, offset: Int) {
+  count = @performance.loans.size
+  if count == 0 { return }
+  from = if @selected_transfer() is some(at) { at } else if offset < 0 { count } else { -1 }
+  @screen = :reviewing((from + offset).floor_mod(count))
+}
+
+pub fn App.selected_transfer(self) -> Size? {
+  if @screen is :reviewing(selected) { selected } else { none }
 }
 
 pub fn App.push(edit self, who: Performer) {
@@ -34,8 +75,14 @@ pub fn App.toggle_rest(edit self, who: Performer) { @performance.toggle_rest(who
 
 pub fn App.advance_frame(edit self) {
   score = @performance.score
-  for _ in 0..ticks_per_frame { @performance.tick() }
+  ticks = if @is_half_speed { ticks_per_frame / 2 } else { ticks_per_frame }
+  for _ in 0..ticks { @performance.tick() }
   if @performance.score > score { @last_score_tick = @performance.ticks }
+  if @performance.is_finished() {
+    edit best = @best_ticks.get_or_insert(@routine, @performance.ticks)
+    best = min(best, @performance.ticks)
+    @screen = :reviewing(none)
+  }
 }
 
 // The neighbors cheer a window that scores, and a big steal.

@@ -5,6 +5,8 @@ import ./canvas { Canvas }
 import ./chart
 import ./lanes
 import ./look { Layout, color_of, min_columns, min_rows }
+import ./menu
+import ./review
 import ./stage
 import ./trampoline { Performer }
 
@@ -27,10 +29,21 @@ pub fn show(edit app: App) {
       )
     }
 
-    handle_play(edit app)
+    match app.screen {
+      :menu => handle_menu(edit app)
+      :playing => handle_play(edit app)
+      :reviewing(_) => handle_review(edit app)
+    }
+
     ui.canvas((edit frame) => {
       var canvas = Canvas.new(columns, rows, look.night)
-      draw_performance(edit canvas, app)
+      if app.screen is :menu {
+        menu.draw(edit canvas, app)
+      } else {
+        draw_performance(edit canvas, app)
+      }
+
+      draw_keys(edit canvas, app)
       canvas.copy_to(edit frame)
     })
   })
@@ -41,6 +54,14 @@ fn is_typed(capital: Char) -> Bool {
   ui.is_pressed(:char(capital)) or ui.is_pressed(:char(capital.lower_ascii()))
 }
 
+fn handle_menu(edit app: App) {
+  if ui.is_pressed(:up) { app.choose_routine(-1) }
+  if ui.is_pressed(:down) { app.choose_routine(1) }
+  if is_typed('H') { app.toggle_speed() }
+  if ui.is_pressed(:enter) or ui.is_pressed(:char(' ')) { app.start() }
+}
+
+// The keys that would end a run by a slip of the finger, such as R, need a pause first.
 fn handle_play(edit app: App) {
   for who in Performer.all {
     keys = keys_of(who)
@@ -49,16 +70,34 @@ fn handle_play(edit app: App) {
     if is_typed(keys.rest) { app.toggle_rest(who) }
   }
 
+  if ui.is_pressed(:char(' ')) or ui.is_pressed(:escape) { app.pause() }
   if ui.every("frame", frame_time) { app.advance_frame() }
+}
+
+fn handle_review(edit app: App) {
+  if ui.is_pressed(:left) { app.select_transfer(-1) }
+  if ui.is_pressed(:right) { app.select_transfer(1) }
+  if ui.is_pressed(:char(' ')) { app.resume() }
+  if is_typed('H') { app.toggle_speed() }
+  if is_typed('R') { app.start() }
+  if ui.is_pressed(:escape) { app.open_menu() }
+  if app.performance.is_finished() and ui.is_pressed(:enter) {
+    app.choose_routine(1)
+    app.start()
+  }
 }
 
 fn draw_performance(edit canvas: Canvas, app: App) {
   layout = Layout.new(canvas.rows)
   stage.draw(edit canvas, layout, app)
-  chart.draw(edit canvas, layout, app.performance, none)
-  lanes.draw(edit canvas, layout, app.performance.trampoline)
+  chart.draw(edit canvas, layout, app.performance, app.selected_transfer())
+  if app.screen is :playing {
+    lanes.draw(edit canvas, layout, app.performance.trampoline)
+  } else {
+    review.draw(edit canvas, layout, app)
+  }
+
   draw_header(edit canvas, app)
-  draw_keys(edit canvas)
 }
 
 fn draw_header(edit canvas: Canvas, app: App) {
@@ -82,12 +121,24 @@ fn draw_header(edit canvas: Canvas, app: App) {
   canvas.write(canvas.columns - time.size - 1, 0, time, look.bright)
 }
 
-fn draw_keys(edit canvas: Canvas) {
+fn draw_keys(edit canvas: Canvas, app: App) {
   row = canvas.rows - 1
-  fay = keys_of(:fay)
-  jun = keys_of(:jun)
   canvas.fill(0, row, canvas.columns, 1, look.panel)
-  canvas.write(1, row, "Fay: {fay.rest} rest {fay.step} step {fay.push} push", color_of(:fay))
-  canvas.write(29, row, "Jun: {jun.push} push {jun.step} step {jun.rest} rest", color_of(:jun))
-  canvas.write(canvas.columns - 7, row, "Q quit", look.muted)
+  speed = if app.is_half_speed { "H full speed" } else { "H half speed" }
+  help: Text = match app.screen {
+    :menu => "↑↓ routine   Enter start   {speed}"
+    :playing => "Space pause"
+    :reviewing(_) if app.performance.is_finished() =>
+      "←→ transfers   Enter next routine   R again   Esc menu"
+    :reviewing(_) => "←→ transfers   Space resume   R restart   {speed}   Esc menu"
+  }
+
+  line = "{help}   Q quit "
+  canvas.write(canvas.columns - line.char_count(), row, line, look.muted)
+  if app.screen is :playing {
+    fay = keys_of(:fay)
+    jun = keys_of(:jun)
+    canvas.write(1, row, "Fay: {fay.rest} rest {fay.step} step {fay.push} push", color_of(:fay))
+    canvas.write(29, row, "Jun: {jun.push} push {jun.step} step {jun.rest} rest", color_of(:jun))
+  }
 }

@@ -1,10 +1,22 @@
 // A Session runs the view with no terminal.
 
+const up = "\x1b[A"
+const down = "\x1b[B"
+const right = "\x1b[C"
+const left = "\x1b[D"
+const escape = "\x1b"
+
 type Game { app: App, session: ui.Session }
 
-fn Game.new(size: (Int, Int) = (80, 24)) -> Game {
+fn Game.at_menu(size: (Int, Int) = (80, 24)) -> Game {
   var game = Game { app: App.new(), session: ui.Session.new(size) }
   _ = game.screen()
+  game
+}
+
+fn Game.new(size: (Int, Int) = (80, 24)) -> Game {
+  var game = Game.at_menu(size)
+  game.press("\r")
   game
 }
 
@@ -13,7 +25,7 @@ fn Game.screen(edit self) -> Text {
 }
 
 fn Game.press(edit self, keys: Str) {
-  @session.send_keys(keys)
+  @session.send_keys(keys, uses_alt: false)
   _ = @screen()
 }
 
@@ -79,4 +91,63 @@ test "the push mark reaches the line when a push is strongest, and goes once it'
   while not game.screen().contains("Fay ●") { game.wait(frame_time) }
   game.press("f")
   expect game.screen().contains("Fay push 100%") and game.screen().contains("Fay ┃░")
+}
+
+test "the menu starts the chosen routine, and Esc twice comes back" {
+  var game = Game.at_menu()
+  game.press(down + down + up)
+  expect game.screen().contains("▸ First Loan")
+  game.press("\r")
+  expect game.screen().starts_with(" First Loan") and game.screen().contains("[Fay 4]")
+  game.press(escape)
+  game.press(escape)
+  game.press(up + up)
+  expect game.screen().contains("▸ Top of the Bill")
+}
+
+test "a pause stops the clock and the acrobats' keys, and only then does R restart" {
+  var game = Game.new()
+  game.press("s")
+  game.wait(1s)
+  game.press("r ")
+  paused = game.app.performance
+  game.press("fdsjkl")
+  game.wait(100ms)
+  expect game.app.performance == paused and game.screen().contains("0:01.0")
+
+  game.press(" ")
+  game.wait(100ms)
+  expect game.screen().contains("0:01.1")
+  game.press(" r")
+  expect game.screen().contains("0:00.0") and game.app.screen is :playing
+}
+
+test "half speed slows the clock along with the acrobats" {
+  var game = Game.at_menu()
+  game.press("h\rs")
+  game.wait(1s)
+  expect game.screen().contains("0:00.5")
+}
+
+test "the arrows go through every transfer during a pause" {
+  var game = Game.new()
+  game.press(" " + left)
+  expect game.screen().contains("No transfers")
+  game.press(" s")
+  game.wait(200ms)
+  game.press("l")
+  game.wait(6s)
+  game.press(" ")
+
+  count = game.app.performance.loans.size
+  expect count > 1
+  for number in 1..=count {
+    game.press(right)
+    expect game.screen().contains("Transfer {number} of {count}")
+  }
+
+  game.press(right)
+  expect game.screen().contains("Transfer 1 of {count}, at 0:01.6: Jun took 0.58")
+  game.press(left)
+  expect game.screen().contains("Transfer {count} of {count}")
 }

@@ -1,0 +1,78 @@
+// Draws the opening screen, which explains the game and lists the routines.
+import ./app { App }
+import ./canvas { Canvas }
+import ./look { color_of, min_columns, min_rows }
+import ./routine { Routine }
+
+const banner = [
+  "█▀▄ ▄▀▄ █▀▄ █▀▄ ▄▀▄ █   █ █▀▀ █▀▄   █▀▄ ▄▀▄ █ █ █▄ █ ▄▀▀ █▀▀",
+  "█▀▄ █ █ █▀▄ █▀▄ █ █ █ █ █ █▀  █ █   █▀▄ █ █ █ █ █ ▀█ █   █▀ ",
+  "▀▀   ▀  ▀ ▀ ▀ ▀  ▀   ▀ ▀  ▀▀▀ ▀▀    ▀▀   ▀   ▀  ▀  ▀  ▀▀ ▀▀▀",
+]
+
+// Where the banner's second word begins.
+const second_word = 36
+
+const story = [
+  "Alone, neither acrobat gets past the fourth floor. But land while your",
+  "partner is still sinking into the bed, and you leave with their bounce.",
+  "Rest in each called window, in order, with the performer that it names.",
+]
+
+const moves = [
+  ("F", "J", "push   once per landing, and strongest at the bottom of the bed"),
+  ("D", "K", "step   on the wall, to land 0.2 s later. Three per flight"),
+  ("S", "L", "rest   in the next window on the way down. Press again to drop"),
+]
+
+pub fn draw(edit canvas: Canvas, app: App) {
+  left = (canvas.columns - min_columns) / 2 + 4
+  top = (canvas.rows - min_rows) / 2
+  for row, line in banner {
+    for column, char in line.char_list() {
+      canvas.write(
+        left + 6 + column,
+        top + 1 + row,
+        "{char}",
+        color_of(if column < second_word { :fay } else { :jun }),
+      )
+    }
+  }
+
+  for row, line in story { canvas.write(left, top + 5 + row, line, look.bright) }
+
+  canvas.write(left, top + 9, "Fay", color_of(:fay), bold: true)
+  canvas.write(left + 4, top + 9, "Jun", color_of(:jun), bold: true)
+  for row, (fay_key, jun_key, meaning) in moves {
+    canvas.write(left + 1, top + 10 + row, fay_key, color_of(:fay), bold: true)
+    canvas.write(left + 5, top + 10 + row, jun_key, color_of(:jun), bold: true)
+    canvas.write(left + 9, top + 10 + row, meaning, look.muted)
+  }
+
+  for routine in Routine.all {
+    draw_routine(edit canvas, left, top + 15 + Int(routine), app, routine)
+  }
+}
+
+fn draw_routine(edit canvas: Canvas, left: Int, row: Int, app: App, routine: Routine) {
+  is_chosen = routine == app.routine
+  if is_chosen {
+    canvas.fill(left - 1, row, min_columns - 6, 1, look.panel)
+    canvas.write(left, row, "▸", look.gold)
+  }
+
+  canvas.write(
+    left + 2,
+    row,
+    routine.title,
+    if is_chosen { look.gold } else { look.bright },
+    bold: is_chosen,
+  )
+  for at, call in routine.calls() {
+    canvas.write(left + 19 + at * 7, row, "{call.who.title} {call.floor}", color_of(call.who))
+  }
+
+  if app.best_ticks.get(routine) is some(ticks) {
+    canvas.write(left + 61, row, look.clock(ticks), look.gold)
+  }
+}
