@@ -60,6 +60,14 @@ pub fn Acrobat.new() -> Acrobat {
 
 pub fn Acrobat.depth(self) -> Int { max(-@height, 0) }
 
+pub fn Acrobat.is_resting(self) -> Bool { @pose is :resting(_) }
+
+// The window in which an acrobat in the air would come to rest, by reaching from now on.
+pub fn Acrobat.window_in_reach(self) -> Floor? {
+  if @pose is not :in_air(_) { return none }
+  floor_below(if @is_rising { @bounce } else { @height })
+}
+
 // A push is strongest at the bottom of the bed, where all of the motion has gone into the stretch.
 // Returns none if the acrobat may not push.
 pub fn Acrobat.push_strength(self) -> Strength? {

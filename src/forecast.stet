@@ -21,7 +21,7 @@ pub fn Forecast.new(now: Trampoline) -> Forecast {
   var landings = Map<Performer, Int>(), bottoms = Map<Performer, Int>()
   for tick in 0..horizon {
     awaited = Performer.all.filter(
-      who => not forecast.contacts.has(who) and future.acrobat(who).pose is not :resting(_)
+      who => not forecast.contacts.has(who) and not future.acrobat(who).is_resting()
     )
     if awaited.is_empty() { break }
 
@@ -47,7 +47,7 @@ pub fn Forecast.new(now: Trampoline) -> Forecast {
 
 // What would happen if a resting performer dropped now. Returns none if they aren't resting.
 pub fn Forecast.if_dropped(now: Trampoline, who: Performer) -> Forecast? {
-  if now.acrobat(who).pose is not :resting(_) { return none }
+  if not now.acrobat(who).is_resting() { return none }
   var dropped = now
   dropped.toggle_rest(who)
   Forecast.new(dropped)

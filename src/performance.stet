@@ -50,7 +50,7 @@ pub fn Performance.is_finished(self) -> Bool { @score == @calls.size }
 
 // The clock starts when somebody first leaves a window.
 pub fn Performance.has_started(self) -> Bool {
-  @ticks > 0 or Performer.all.any(who => @trampoline.acrobat(who).pose is not :resting(_))
+  @ticks > 0 or Performer.all.any(who => not @trampoline.acrobat(who).is_resting())
 }
 
 pub fn Performance.push(edit self, who: Performer) -> Strength? { @trampoline.push(who) }
@@ -91,7 +91,7 @@ fn Performance.move(edit self, who: Performer) {
             0
           }
 
-  was_resting = @trampoline.acrobat(who).pose is :resting(_)
+  was_resting = @trampoline.acrobat(who).is_resting()
   if @trampoline.move(who) is some(transfer) {
     @loans.push(Loan { transfer, tick: @ticks, bounce: @trampoline.acrobat(transfer.to).bounce })
   }

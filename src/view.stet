@@ -3,20 +3,14 @@ import extra/term_ui as ui
 import ./app { App, frame_time }
 import ./canvas { Canvas }
 import ./chart
+import ./coach
+import ./keys { keys_of }
 import ./lanes
 import ./look { Layout, color_of, min_columns, min_rows }
 import ./menu
 import ./review
 import ./stage
 import ./trampoline { Performer }
-
-data Keys { push: Char, step: Char, rest: Char }
-
-// Each performer has one hand's home row.
-table keys_of(who: Performer) -> Keys {
-  :fay => Keys { push: 'F', step: 'D', rest: 'S' }
-  :jun => Keys { push: 'J', step: 'K', rest: 'L' }
-}
 
 // This runs again after every key or timer, so the state changes only inside a handler.
 pub fn show(edit app: App) {
@@ -64,10 +58,10 @@ fn handle_menu(edit app: App) {
 // The keys that would end a run by a slip of the finger, such as R, need a pause first.
 fn handle_play(edit app: App) {
   for who in Performer.all {
-    keys = keys_of(who)
-    if is_typed(keys.push) { app.push(who) }
-    if is_typed(keys.step) { app.step_on_wall(who) }
-    if is_typed(keys.rest) { app.toggle_rest(who) }
+    hand = keys_of(who)
+    if is_typed(hand.push) { app.push(who) }
+    if is_typed(hand.step) { app.step_on_wall(who) }
+    if is_typed(hand.rest) { app.toggle_rest(who) }
   }
 
   if ui.is_pressed(:char(' ')) or ui.is_pressed(:escape) { app.pause() }
@@ -92,7 +86,11 @@ fn draw_performance(edit canvas: Canvas, app: App) {
   stage.draw(edit canvas, layout, app)
   chart.draw(edit canvas, layout, app.performance, app.selected_transfer())
   if app.screen is :playing {
-    lanes.draw(edit canvas, layout, app.performance.trampoline)
+    trampoline = app.performance.trampoline
+    lanes.draw(edit canvas, layout, trampoline)
+    if app.performance.call() is some(call) {
+      canvas.write(1, layout.ground_row + 1, coach.hint(trampoline, call), look.bright)
+    }
   } else {
     review.draw(edit canvas, layout, app)
   }

@@ -40,6 +40,7 @@ test "the screen shows the called window, both acrobats and the keys" {
   var game = Game.new(each((80, 24), (120, 40)))
   screen = game.screen()
   expect screen.contains("[Fay 2]") and screen.contains("FAY") and screen.count("▗●▖") == 2
+  expect screen.contains("Press S to drop Fay")
   expect screen.contains("F push") and screen.contains("J push")
 }
 

@@ -1,0 +1,109 @@
+// Suggests what to do next. The plan is a plain one that moves one acrobat at a time until a steal
+// is needed, so a player who keeps both going can beat it.
+import ./acrobat { solo_limit }
+import ./forecast { Forecast }
+import ./keys { keys_of }
+import ./routine { Call }
+import ./trampoline { Performer, Trampoline }
+import ./units { one_floor }
+
+const solo_floor = solo_limit / one_floor
+
+type Advice =
+  | drop(Performer)
+  | push(Performer)
+  // The called window is below the flight's peak.
+  | catch_window
+  // Rest in any window, to keep the height for later.
+  | park(Performer)
+  // Drop this performer at the moment that has the called one land just after the other.
+  | time_drop(Performer)
+  // Wall steps would have the called performer land just after the other.
+  | step
+  // The called performer is about to steal, and both should push.
+  | steal
+
+// The advice in words, on one line of the narrowest screen.
+pub fn hint(trampoline: Trampoline, call: Call) -> Text {
+  star = call.who.title
+  helper = call.who.partner().title
+  match advise(trampoline, call) {
+    :drop(who) if who == call.who and trampoline.acrobat(who).pose == :resting(call.floor) =>
+      "{star} came early, and has to arrive again. Press {keys_of(who).rest} to drop."
+    :drop(who) => "Press {keys_of(who).rest} to drop {who.title} onto the bed."
+    :push(who) => "Build up {who.title}'s bounce: press {keys_of(who).push} as ● meets the line."
+    :catch_window if trampoline.acrobat(call.who).window_in_reach() != call.floor =>
+      "Press {keys_of(call.who).rest} when {star} has fallen past window {call.floor + 1}."
+    :catch_window => reach_hint(trampoline, call.who, "window {call.floor}")
+    :park(who) => reach_hint(trampoline, who, "a window, and keep the height")
+    :time_drop(who) if who == call.who =>
+      "Keep pushing. Drop {star} with {keys_of(who).rest} when ▽ lines up with {helper}'s ▓."
+    :time_drop(who) =>
+      "Keep pushing. Drop {helper} with {keys_of(who).rest} when ▽ is just left of {star}'s ▼."
+    :step => "Press {keys_of(call.who).step} to step on the wall, until {star}'s ▼ lines up with {helper}'s ▓."
+    :steal => "Here comes the steal: push {keys_of(call.who.partner()).push}, then {keys_of(call.who).push}."
+  }
+}
+
+// A second press would call the reach off, so this stops asking after the first.
+fn reach_hint(trampoline: Trampoline, who: Performer, goal: Str) -> Text {
+  if trampoline.acrobat(who).pose is :in_air(flight) and flight.is_reaching {
+    "{who.title} is reaching for a window."
+  } else {
+    "Press {keys_of(who).rest} now to rest {who.title} in {goal}."
+  }
+}
+
+fn advise(trampoline: Trampoline, call: Call) -> Advice {
+  star = trampoline.acrobat(call.who)
+  helper = trampoline.acrobat(call.who.partner())
+  if star.window_in_reach() is some(floor) and floor >= call.floor { return :catch_window }
+  if call.floor <= solo_floor or (star.is_resting() and star.height > call.floor * one_floor) {
+    return build_up(trampoline, call.who)
+  }
+
+  if not star.is_resting() and not helper.is_resting() {
+    if is_good_steal(trampoline, call.who) { return :steal }
+    if can_step_into_steal(trampoline, call.who) { return :step }
+    higher = if star.bounce >= helper.bounce { call.who } else { call.who.partner() }
+    return if trampoline.acrobat(higher).window_in_reach() is none {
+      :push(higher)
+    } else {
+      :park(higher)
+    }
+  }
+
+  // A steal is worth most when both come down from as high as they can get alone.
+  low = Performer.all.filter(who => trampoline.acrobat(who).bounce < solo_floor * one_floor)
+  if low.first_where(who => not trampoline.acrobat(who).is_resting()) is some(who) {
+    return :push(who)
+  }
+
+  active = Performer.all.first_where(who => not trampoline.acrobat(who).is_resting())
+  match active {
+    some(who) if not low.is_empty() => :park(who)
+    some(who) => :time_drop(who.partner())
+    none => :drop(
+      low.first() else if star.height > helper.height { call.who } else { call.who.partner() }
+    )
+  }
+}
+
+fn build_up(trampoline: Trampoline, who: Performer) -> Advice {
+  if trampoline.acrobat(who).is_resting() { :drop(who) } else { :push(who) }
+}
+
+fn can_step_into_steal(trampoline: Trampoline, taker: Performer) -> Bool {
+  var stepped = trampoline
+  while stepped.step_on_wall(taker) {
+    if is_good_steal(stepped, taker) { return true }
+  }
+
+  false
+}
+
+fn is_good_steal(trampoline: Trampoline, taker: Performer) -> Bool {
+  Forecast.new(trampoline).transfer is some(transfer)
+    and transfer.to == taker
+    and transfer.amount >= one_floor / 2
+}

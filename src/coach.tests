@@ -1,0 +1,94 @@
+import random
+import ./performance { Performance }
+import ./routine { Routine }
+import ./units { ticks_per_second }
+
+// Plays by the coach's advice and the lanes, and by nothing else.
+type Player {
+  performance: Performance,
+  rng: random.Rng,
+  // Each push and timed drop is early or late by up to this many ticks.
+  sloppiness: Int,
+  timing_error: Int = 0,
+}
+
+// The player looks at the screen this often, in ticks.
+const glance = 8
+
+fn Player.reroll(edit self) {
+  @timing_error = @rng.below(2 * @sloppiness + 1) - @sloppiness
+}
+
+fn Player.rest(edit self, who: Performer) {
+  if @performance.trampoline.acrobat(who).pose is :in_air(flight) and flight.is_reaching { return }
+  @performance.toggle_rest(who)
+}
+
+fn Player.follow(edit self, call: Call) {
+  trampoline = @performance.trampoline
+  expect hint(trampoline, call).char_count() < 80
+  match advise(trampoline, call) {
+    :drop(who) | :park(who) => @rest(who)
+    :catch_window => if trampoline.acrobat(call.who).window_in_reach() == call.floor {
+      @rest(call.who)
+    }
+    :time_drop(who) => {
+      contacts = (Forecast.if_dropped(trampoline, who) else panic("they aren't resting")).contacts
+      star = contacts.get(call.who) else return
+      helper = contacts.get(call.who.partner()) else return
+      if (star.landing - helper.landing - 45 - @timing_error).abs() <= glance { @rest(who) }
+    }
+    :step => _ = @performance.step_on_wall(call.who)
+    :push(_) | :steal => {}
+  }
+}
+
+// Returns the ticks that the routine took, or none if it isn't over in five minutes.
+fn play(routine: Routine, sloppiness: Int, seed: u64) -> Int? {
+  var player = Player {
+    performance: Performance.new(routine.calls()),
+    rng: random.new(seed),
+    sloppiness,
+  }
+
+  var push_ticks = Map<Performer, Int>()
+  while player.performance.call() is some(call) {
+    now = player.performance.ticks
+    if now > 300 * ticks_per_second { return none }
+    player.follow(call)
+    for who in Performer.all {
+      if player.performance.trampoline.acrobat(who).pose is not :on_bed(false) {
+        _ = push_ticks.swap_remove(who)
+      } else if push_ticks.get(who) is some(due) {
+        if now >= due { _ = player.performance.push(who) }
+      } else {
+        player.reroll()
+        push_ticks[who] = now
+          + Forecast.new(player.performance.trampoline).contacts[who].bottom
+          + player.timing_error
+      }
+    }
+
+    for _ in 0..glance { player.performance.tick() }
+  }
+
+  player.performance.ticks
+}
+
+test "the advice finishes every routine, even when each key is up to 0.15 seconds off" {
+  set_time_limit(120s)
+  expect play(each(Routine.all), 30, u64(each(1..=2))) is not none
+}
+
+test "when both are landing together, the advice is a wall step, and that sets up a steal" {
+  call = Call { who: each(Performer.all), floor: 5 }
+  var trampoline = Trampoline.new()
+  for who in Performer.all { trampoline.toggle_rest(who) }
+  expect advise(trampoline, call) is :step
+  _ = trampoline.step_on_wall(call.who)
+  expect advise(trampoline, call) is :steal
+}
+
+test "a performer who is already in the called window is told to arrive again" {
+  expect hint(Trampoline.new(), Call { who: :jun, floor: 1 }).starts_with("Jun came early")
+}
