@@ -92,3 +92,8 @@ test "when both are landing together, the advice is a wall step, and that sets u
 test "a performer who is already in the called window is told to arrive again" {
   expect hint(Trampoline.new(), Call { who: :jun, floor: 1 }).starts_with("Jun came early")
 }
+
+test "a steady player makes par in every routine" {
+  routine = each(Routine.all)
+  expect play(routine, 0, 1) is some(ticks) and routine.stars(ticks) == 3
+}

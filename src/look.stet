@@ -1,5 +1,6 @@
 // The colors, the layout and the ways of writing numbers that the parts of the screen share.
 import extra/tui { Color }
+import ./routine { Routine }
 import ./trampoline { Performer, Transfer }
 import ./units { one_floor, ticks_per_second }
 
@@ -58,6 +59,12 @@ pub fn is_worth_a_caption(transfer: Transfer) -> Bool { transfer.amount >= one_f
 pub fn clock(ticks: Int) -> Text {
   tenths = ticks * 10 / ticks_per_second
   "{tenths / 600}:{(tenths / 10 % 60).zero_pad(2)}.{tenths % 10}"
+}
+
+// A finishing time, with the stars that it earns.
+pub fn result(routine: Routine, ticks: Int) -> Text {
+  stars = routine.stars(ticks)
+  "{clock(ticks)} {"★".repeat(stars)}{"☆".repeat(3 - stars)}"
 }
 
 expect floors(4_999_999) == "4.9"

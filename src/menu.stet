@@ -73,6 +73,6 @@ fn draw_routine(edit canvas: Canvas, left: Int, row: Int, app: App, routine: Rou
   }
 
   if app.best_ticks.get(routine) is some(ticks) {
-    canvas.write(left + 61, row, look.clock(ticks), look.gold)
+    canvas.write(left + 61, row, look.result(routine, ticks), look.gold)
   }
 }

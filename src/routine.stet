@@ -1,16 +1,26 @@
 // The routines, each of which calls for windows in order.
 import ./trampoline { Performer }
-import ./units { Floor }
+import ./units { Floor, ticks_per_second }
 
 pub data Call { who: Performer, floor: Floor }
 
-pub table Routine | title: Str {
-  warm_up         | "Warm-up"
-  first_loan      | "First Loan"
-  seesaw          | "Seesaw"
-  ladder          | "The Ladder"
-  top_of_the_bill | "Top of the Bill"
+pub table Routine | title: Str        | par_seconds: Int {
+  warm_up         | "Warm-up"         | 24
+  first_loan      | "First Loan"      | 32
+  seesaw          | "Seesaw"          | 70
+  ladder          | "The Ladder"      | 60
+  top_of_the_bill | "Top of the Bill" | 70
 }
+
+pub fn Routine.par_ticks(self) -> Int { @par_seconds * ticks_per_second }
+
+// Three for par, two for up to half as long again, and one for finishing.
+pub fn Routine.stars(self, ticks: Int) -> Int {
+  if ticks <= @par_ticks() { 3 } else if ticks <= @par_ticks() * 3 / 2 { 2 } else { 1 }
+}
+
+expect [24, 25, 36, 37].map(seconds => Routine.warm_up.stars(seconds * ticks_per_second))
+  == [3, 2, 2, 1]
 
 pub fn Routine.calls(self) -> List<Call> {
   match self {

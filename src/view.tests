@@ -152,3 +152,59 @@ test "the arrows go through every transfer during a pause" {
   game.press(left)
   expect game.screen().contains("Transfer {count} of {count}")
 }
+
+// Plays by what the screen says, which is enough for a routine with no steals.
+fn Game.follow_the_screen(edit self) {
+  while @app.screen is :playing {
+    expect @app.performance.ticks < 2 * @app.routine.par_ticks()
+    screen = @screen()
+    for who in Performer.all {
+      hand = keys_of(who)
+      if screen.contains("{who.title} ●") { @press("{hand.push}") }
+      if screen.contains("Press {hand.rest} to") or screen.contains("Press {hand.rest} now") {
+        @press("{hand.rest}")
+      }
+    }
+
+    @wait(frame_time * 2)
+  }
+}
+
+test "finishing earns stars, keeps the time and leads to the next routine" {
+  set_time_limit(120s)
+  var game = Game.new()
+  game.follow_the_screen()
+  result = "{look.clock(game.app.performance.ticks)} ★★★"
+  game.press(" ")
+  expect game.screen().contains("Bravo! {result}") and game.screen().count("✓") == 3
+
+  game.press("\r")
+  expect game.screen().starts_with(" First Loan")
+  game.press(escape + escape)
+  expect game.screen().lines().any(line => line.contains("Warm-up") and line.contains(result))
+}
+
+type Choices = List<u8> where it.size <= 25
+
+test "any keys, on a screen of any size, leave a game that can be quit" (
+  choices: Choices,
+  extra_columns: u8,
+  extra_rows: u8,
+) {
+  set_time_limit(120s)
+  keys = ["s", "d", "f", "j", "k", "l", " ", "r", "h", "\r", up, down, left, right, escape]
+  var game = Game.new((min_columns + extra_columns % 40, min_rows + extra_rows % 30))
+  for choice in choices {
+    game.press(keys[choice % keys.size])
+
+    // The frames between the keys aren't drawn, to keep this quick.
+    for _ in 0..choice / 4 {
+      if game.app.screen is :playing { game.app.advance_frame() }
+    }
+
+    expect game.screen().contains("Q quit")
+  }
+
+  game.press("q")
+  expect game.session.has_quit()
+}
