@@ -9,7 +9,7 @@ pub table Routine | title: Str        | par_seconds: Int {
   first_loan      | "First Loan"      | 32
   seesaw          | "Seesaw"          | 70
   ladder          | "The Ladder"      | 60
-  top_of_the_bill | "Top of the Bill" | 70
+  top_of_the_bill | "Top of the Bill" | 82
 }
 
 pub fn Routine.par_ticks(self) -> Int { @par_seconds * ticks_per_second }
@@ -28,7 +28,7 @@ pub fn Routine.calls(self) -> List<Call> {
     :first_loan => [fay(4), jun(4), jun(5)]
     :seesaw => [fay(5), jun(5), fay(6), jun(6)]
     :ladder => [jun(3), fay(4), jun(5), fay(6), jun(7)]
-    :top_of_the_bill => [fay(6), jun(2), fay(7), jun(7), fay(3), jun(6)]
+    :top_of_the_bill => [fay(6), jun(2), fay(7), jun(6), fay(3), jun(7)]
   }
 }
 

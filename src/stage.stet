@@ -197,7 +197,7 @@ fn draw_acrobat(edit canvas: Canvas, layout: Layout, performance: Performance, w
 // The head and arms, and the legs.
 fn figure(acrobat: Acrobat) -> (Str, Str) {
   match acrobat.pose {
-    :resting(_) => ("▗●▖", "▐▀▌")
+    :resting(_) => ("╭●╮", "▐▀▌")
     :on_bed(false) => ("─●─", "▟█▙")
     :on_bed(true) => (`\●/`, "▐█▌")
     :in_air(flight) if flight.wall_ticks > 0 => if flight.wall_ticks / 20 % 2 == 0 {

@@ -39,7 +39,7 @@ fn Game.wait(edit self, time: Duration) {
 test "the screen shows the called window, both acrobats and the keys" {
   var game = Game.new(each((80, 24), (120, 40)))
   screen = game.screen()
-  expect screen.contains("[Fay 2]") and screen.contains("FAY") and screen.count("▗●▖") == 2
+  expect screen.contains("[Fay 2]") and screen.contains("FAY") and screen.count("╭●╮") == 2
   expect screen.contains("Press S to drop Fay")
   expect screen.contains("F push") and screen.contains("J push")
 }
