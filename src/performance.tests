@@ -109,3 +109,43 @@ test "whatever has been pressed, both can still climb to the fourth floor" (inpu
     }
   }
 }
+
+test "a steal goes to the later one from any two windows up to the fourth" {
+  var performance = Performance.new([call(:fay, 7)])
+  (fay_floor, jun_floor) = (each(2..=4), each(2..=4))
+  performance.climb(:fay, fay_floor)
+  performance.climb(:jun, jun_floor)
+
+  // A fall of n floors takes the square root of 20,000 n ticks. Jun lands a quarter second late.
+  fay_drop = 300 - (20_000 * fay_floor).isqrt()
+  jun_drop = 350 - (20_000 * jun_floor).isqrt()
+  for tick in 0..540 {
+    if tick == fay_drop { performance.toggle_rest(:fay) }
+    if tick == jun_drop { performance.toggle_rest(:jun) }
+    performance.tick()
+  }
+
+  expect performance.trampoline.jun.borrowed > one_floor
+    and performance.trampoline.fay.borrowed == 0
+}
+
+test "in an hour of bouncing, nobody sticks in the bed or flies off" {
+  set_time_limit(120s)
+  is_pushing = each(false, true)
+  var performance = Performance.new([call(:fay, 7)]), ticks_on_bed = [0, 0]
+  for who in Performer.all { performance.toggle_rest(who) }
+  for _ in 0..3600 * ticks_per_second {
+    performance.tick()
+    for who in Performer.all {
+      acrobat = performance.trampoline.acrobat(who)
+      if is_pushing and acrobat.is_rising { _ = performance.push(who) }
+      ticks_on_bed[Int(who)] = if acrobat.pose is :on_bed(_) {
+        ticks_on_bed[Int(who)] + 1
+      } else {
+        0
+      }
+
+      expect ticks_on_bed[Int(who)] < 2 * ticks_per_second and acrobat.height < 12 * one_floor
+    }
+  }
+}
