@@ -141,15 +141,30 @@ fn floor_below(height: Int) -> Floor? { Floor.of(min((height - 1) / one_floor, t
 pub fn Acrobat.ride_bed(edit self, partner_depth: Int) -> Int {
   require @pose is :on_bed(_)
 
+  // What the bed gains, the acrobat's motion loses.
+  claim @motion + bed.stored_energy(@depth(), partner_depth)
+    == old @motion + bed.stored_energy((old self).depth(), partner_depth)
+
+  // With the bed to themselves, nobody stalls: they sink until they turn, and rise until they're
+  // off.
+  claim if partner_depth == 0 and not old @is_rising { @height < old @height or @is_rising }
+  claim if partner_depth == 0 and old @is_rising {
+    @is_rising and (@height > old @height or @pose is :in_air(_))
+  }
+
   depth = @depth()
   speed = @speed()
   lift = bed.lift(depth, partner_depth)
-  var rise = min(speed + lift / 2, depth)
+  rise = min(speed + lift / 2, depth)
+  cost = bed.stored_energy(depth - rise, partner_depth) - bed.stored_energy(depth, partner_depth)
 
-  // Near the bottom, rounding can ask for a little more stretch than there's motion to pay for.
-  while stretch_cost(depth, rise, partner_depth) > @motion { rise /= 2 }
+  // Near a turning point, rounding can ask for more stretch than there's motion to pay for.
+  if cost > @motion {
+    @is_rising = rise < 0
+    return 0
+  }
 
-  @motion -= stretch_cost(depth, rise, partner_depth)
+  @motion -= cost
   @height += rise
   @is_rising = speed + lift > 0
   if @height < 0 or not @is_rising { return 0 }
@@ -177,8 +192,4 @@ pub fn Acrobat.settle(edit self, partners_gain: Int) {
 fn Acrobat.speed(self) -> Int {
   magnitude = (2 * gravity * @motion).isqrt()
   if @is_rising { magnitude } else { -magnitude }
-}
-
-fn stretch_cost(depth: Int, rise: Int, partner_depth: Int) -> Int {
-  bed.stored_energy(depth - rise, partner_depth) - bed.stored_energy(depth, partner_depth)
 }

@@ -79,7 +79,7 @@ test "a transfer goes into the history" {
 
 type Input = push(Performer) | step(Performer) | rest(Performer) | wait(u8)
 
-test "whatever has been pressed, both can still climb to the fourth floor" (inputs: List<Input>) {
+fn expect_both_can_climb(inputs: [Input]) {
   var performance = Performance.new([call(:fay, 7), call(:jun, 7), call(:fay, 7)])
   for who in Performer.all { performance.toggle_rest(who) }
   for input in inputs {
@@ -91,7 +91,8 @@ test "whatever has been pressed, both can still climb to the fourth floor" (inpu
     }
   }
 
-  // Each in turn pushes at every landing, and takes any window from the fourth floor up.
+  // Each in turn pushes at every landing, and takes any window from the fourth floor up. The other
+  // takes any window at all, since they would otherwise take a share of the pushes.
   deadline = performance.ticks + 120 * ticks_per_second
   for who in Performer.all {
     while not (performance.trampoline.acrobat(who).pose is :resting(floor) and floor >= 4) {
@@ -104,10 +105,97 @@ test "whatever has been pressed, both can still climb to the fourth floor" (inpu
         }
       }
 
+      if performance.trampoline.acrobat(who.partner()).pose is :in_air(flight)
+          and not flight.is_reaching {
+        performance.toggle_rest(who.partner())
+      }
+
       performance.tick()
       expect performance.ticks < deadline
     }
   }
+}
+
+test "whatever has been pressed, both can still climb to the fourth floor" (inputs: List<Input>) {
+  expect_both_can_climb(inputs)
+}
+
+// After these keys, Jun takes a share of each of Fay's pushes until one of them rests.
+test "two acrobats who have fallen into step can be parted" {
+  expect_both_can_climb([
+    :wait(5),
+    :step(:jun),
+    :step(:jun),
+    :wait(118),
+    :step(:fay),
+    :wait(22),
+    :step(:jun),
+    :wait(190),
+    :push(:jun),
+    :step(:fay),
+    :step(:fay),
+    :wait(24),
+    :step(:fay),
+    :wait(229),
+    :step(:jun),
+    :wait(25),
+    :step(:jun),
+    :wait(124),
+    :step(:jun),
+  ])
+}
+
+// These keys once left Jun in the bed for good, with too little motion to sink any further.
+test "an acrobat who is robbed of almost everything still comes back up" {
+  expect_both_can_climb([
+    :wait(56),
+    :wait(58),
+    :wait(169),
+    :wait(42),
+    :wait(253),
+    :step(:fay),
+    :wait(169),
+    :wait(77),
+    :step(:fay),
+    :wait(204),
+    :push(:jun),
+    :wait(101),
+    :push(:fay),
+    :wait(169),
+    :wait(158),
+    :push(:jun),
+    :rest(:fay),
+    :wait(57),
+    :step(:jun),
+    :wait(213),
+    :wait(58),
+    :rest(:fay),
+    :push(:jun),
+    :step(:fay),
+    :wait(169),
+    :step(:fay),
+    :step(:fay),
+    :wait(134),
+    :rest(:jun),
+    :wait(130),
+    :rest(:jun),
+    :wait(73),
+    :rest(:fay),
+    :step(:jun),
+    :step(:fay),
+    :rest(:fay),
+    :wait(253),
+    :step(:fay),
+    :step(:fay),
+    :wait(115),
+    :wait(101),
+    :rest(:jun),
+    :wait(130),
+    :rest(:jun),
+    :step(:jun),
+    :step(:jun),
+    :step(:jun),
+  ])
 }
 
 test "a steal goes to the later one from any two windows up to the fourth" {
