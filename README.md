@@ -40,6 +40,7 @@ and one of a tenth of a floor or more has a bar for the height that was borrowed
 - **Nobody reaches the fifth floor without a transfer.**
 - **A push works exactly when that acrobat is on the bed and hasn't pushed since landing.**
 - **A window scores only when it's the next one called and its named performer comes to rest in it.**
+- **An acrobat who has the bed to themselves never stalls in it.**
 - **The recorded transfers add up to all that each acrobat has borrowed.**
 
 Overflow and indexes are checked at run time.
@@ -48,6 +49,6 @@ Overflow and indexes are checked at run time.
 
 - Who gains from a shared landing, and how much. The proofs take the bed's formula as given.
 - The timing of pushes, wall steps and catching a window.
-- That nobody gets stuck, that the suggestions finish every routine even with sloppy timing, and
-  that every par can be made.
+- That the suggestions finish every routine, whatever was pressed before and even with sloppy
+  timing, and that every par can be made.
 - The keys and all of the drawing, including that the chart marks every recorded transfer.

@@ -14,7 +14,7 @@ type Advice =
   | push(Performer)
   // The called window is below the flight's peak.
   | catch_window
-  // Rest in any window, to keep the height for later.
+  // Rest in any window, to keep the height for later or to clear the bed.
   | park(Performer)
   // Drop this performer at the moment that has the called one land just after the other.
   | time_drop(Performer)
@@ -35,7 +35,7 @@ pub fn hint(trampoline: Trampoline, call: Call) -> Text {
     :catch_window if trampoline.acrobat(call.who).window_in_reach() != call.floor =>
       "Press {keys_of(call.who).rest} when {star} has fallen past window {call.floor + 1}."
     :catch_window => reach_hint(trampoline, call.who, "window {call.floor}")
-    :park(who) => reach_hint(trampoline, who, "a window, and keep the height")
+    :park(who) => reach_hint(trampoline, who, "any window")
     :time_drop(who) if who == call.who =>
       "Keep pushing. Drop {star} with {keys_of(who).rest} when ▽ lines up with {helper}'s ▓."
     :time_drop(who) =>
@@ -90,6 +90,8 @@ fn advise(trampoline: Trampoline, call: Call) -> Advice {
 }
 
 fn build_up(trampoline: Trampoline, who: Performer) -> Advice {
+  // A partner who is left bouncing can fall into step, and take a share of every push.
+  if trampoline.acrobat(who.partner()).window_in_reach() is not none { return :park(who.partner()) }
   if trampoline.acrobat(who).is_resting() { :drop(who) } else { :push(who) }
 }
 

@@ -43,18 +43,18 @@ fn Player.follow(edit self, call: Call) {
   }
 }
 
-// Returns the ticks that the routine took, or none if it isn't over in five minutes.
 fn play(routine: Routine, sloppiness: Int, seed: u64) -> Int? {
-  var player = Player {
-    performance: Performance.new(routine.calls()),
-    rng: random.new(seed),
-    sloppiness,
-  }
+  finish(Performance.new(routine.calls()), sloppiness, seed)
+}
 
+// Returns the ticks that the routine took, or none if it isn't over in five more minutes.
+fn finish(take performance: Performance, sloppiness: Int, seed: u64) -> Int? {
+  deadline = performance.ticks + 300 * ticks_per_second
+  var player = Player { performance, rng: random.new(seed), sloppiness }
   var push_ticks = Map<Performer, Int>()
   while player.performance.call() is some(call) {
     now = player.performance.ticks
-    if now > 300 * ticks_per_second { return none }
+    if now > deadline { return none }
     player.follow(call)
     for who in Performer.all {
       if player.performance.trampoline.acrobat(who).pose is not :on_bed(false) {
@@ -96,4 +96,36 @@ test "a performer who is already in the called window is told to arrive again" {
 test "a steady player makes par in every routine" {
   routine = each(Routine.all)
   expect play(routine, 0, 1) is some(ticks) and routine.stars(ticks) == 3
+}
+
+type Input = push(Performer) | step(Performer) | rest(Performer) | wait(u8)
+
+// Both drop, and then these keys are pressed.
+fn after_inputs(routine: Routine, inputs: [Input]) -> Performance {
+  var performance = Performance.new(routine.calls())
+  for who in Performer.all { performance.toggle_rest(who) }
+  for input in inputs {
+    match input {
+      :push(who) => _ = performance.push(who)
+      :step(who) => _ = performance.step_on_wall(who)
+      :rest(who) => performance.toggle_rest(who)
+      :wait(ticks) => for _ in 0..ticks { performance.tick() }
+    }
+  }
+
+  performance
+}
+
+test "whatever has been pressed, the advice still finishes the routine" (
+  routine: Routine,
+  inputs: List<Input>,
+) {
+  set_time_limit(120s)
+  expect finish(after_inputs(routine, inputs), 0, 1) is not none
+}
+
+test "a partner who is left bouncing is parked first, so that they don't take each push" {
+  performance = after_inputs(:first_loan, [:wait(240), :push(:fay), :push(:jun), :wait(150)])
+  expect performance.trampoline.jun.window_in_reach() == 2
+  expect advise(performance.trampoline, Call { who: :fay, floor: 4 }) == :park(:jun)
 }
