@@ -75,9 +75,9 @@ fn finish(take performance: Performance, sloppiness: Int, seed: u64) -> Int? {
   player.performance.ticks
 }
 
-test "the advice finishes every routine, even when each key is up to 0.15 seconds off" {
+test "the advice finishes every routine, even when each key is up to 0.15 seconds off" (seed: u64) {
   set_time_limit(120s)
-  expect play(each(Routine.all), 30, u64(each(1..=2))) is not none
+  expect play(each(Routine.all), 30, seed) is not none
 }
 
 test "when both are landing together, the advice is a wall step, and that sets up a steal" {
