@@ -10,7 +10,8 @@
 
 ## Rules that must always hold
 1. There's no free height. It comes only from a push or from my partner, who loses exactly what I gain.
-2. Neither acrobat can reach the top alone.
+2. Neither acrobat can reach the top alone. What I've borrowed wears off with each landing, and once
+   I'm down below the fifth floor, I can't get back to it without borrowing again.
 3. I get at most one push for each landing, and only while I'm on the bed.
 4. Landing just after my partner takes over their bounce.
 5. A window scores only for the named performer, in the called order.

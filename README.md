@@ -37,7 +37,11 @@ and one of a tenth of a floor or more has a bar for the height that was borrowed
 - **There's no free height.** Only a push adds to the energy of the acrobats and the bed, by 1.45
   floors at most. Otherwise an acrobat's bounce grows only by a transfer, which needs both of them on
   the bed and costs the partner exactly the same.
-- **Nobody reaches the fifth floor without a transfer.**
+- **Nobody reaches the fifth floor without a transfer, however much they borrowed before.** Once an
+  acrobat's bounce is under five floors, counting a push that's still to come, it stays there until
+  they borrow again.
+- **Borrowed height wears off.** Each landing costs a third of the bounce above half a floor. So even
+  with a full push, it takes away a third of what's above 4.85 floors.
 - **A push works exactly when that acrobat is on the bed and hasn't pushed since landing.**
 - **A window scores only when it's the next one called and its named performer comes to rest in it.**
 - **An acrobat who has the bed to themselves never stalls in it.**

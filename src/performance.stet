@@ -29,6 +29,11 @@ pub type Performance {
   // The history accounts for all that each of them has borrowed.
   claim lent_to(:fay, @loans) == @trampoline.fay.borrowed
   claim lent_to(:jun, @loans) == @trampoline.jun.borrowed
+  // Time passing never pushes for the player.
+  claim every method except [push] {
+    @trampoline.fay.bounce + @trampoline.jun.bounce
+      <= old @trampoline.fay.bounce + old @trampoline.jun.bounce
+  }
   // Pressing a key never scores by itself, and nothing changes the routine.
   claim every method except [tick, move] { @score == old @score }
   claim every method { @calls == old @calls }

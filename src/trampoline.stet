@@ -1,6 +1,7 @@
 // The two acrobats on their shared bed.
 import ./acrobat { Acrobat, Strength, full_push }
 import ./bed
+import ./units { one_floor }
 
 pub table Performer | title: Str {
   fay               | "Fay"
@@ -21,7 +22,10 @@ pub type Trampoline { pub readonly fay: Acrobat, pub readonly jun: Acrobat }
   claim every method except [push] {
     physical_energy(@fay, @jun) <= physical_energy(old @fay, old @jun)
   }
-  // Borrowing needs both of them on the bed.
+  // Borrowing needs both of them on the bed, and no key does it.
+  claim every method except [move] {
+    @fay.borrowed == old @fay.borrowed and @jun.borrowed == old @jun.borrowed
+  }
   claim every method {
     (old @fay.pose) is :on_bed(_) and (old @jun.pose) is :on_bed(_)
       or @fay.borrowed == old @fay.borrowed and @jun.borrowed == old @jun.borrowed
@@ -29,6 +33,16 @@ pub type Trampoline { pub readonly fay: Acrobat, pub readonly jun: Acrobat }
   // A push that has been used comes back only with the next landing.
   claim every method {
     keeps_push_spent(old @fay, @fay) and keeps_push_spent(old @jun, @jun)
+  }
+  claim every method {
+    pays_for_landing(old @fay, @fay) and pays_for_landing(old @jun, @jun)
+  }
+  // These two ask only whether an acrobat borrows now, so earlier steals don't loosen them.
+  claim every method {
+    loan_wears_off(old @fay, @fay) and loan_wears_off(old @jun, @jun)
+  }
+  claim every method {
+    stays_below_fifth(old @fay, @fay) and stays_below_fifth(old @jun, @jun)
   }
 
 // The energy of height, of motion and of the stretched bed.
@@ -44,8 +58,40 @@ spec fn keeps_push_spent(was: Acrobat, now: Acrobat) -> Bool {
   if was.pose is :on_bed(true) { now.pose is not :on_bed(false) } else { true }
 }
 
+spec fn lands(was: Acrobat, now: Acrobat) -> Bool {
+  was.pose is not :on_bed(_) and now.pose is :on_bed(_)
+}
+
+// A landing costs a third of the bounce above half a floor, and comes with a push.
+spec fn pays_for_landing(was: Acrobat, now: Acrobat) -> Bool {
+  cost = max(was.bounce - one_floor / 2, 0) / 3
+  not lands(was, now) or now.bounce == was.bounce - cost and now.pose is :on_bed(false)
+}
+
+// The highest that an acrobat can get without borrowing or landing again.
+spec fn ceiling(acrobat: Acrobat) -> Int {
+  acrobat.bounce + if acrobat.pose is :on_bed(false) { full_push } else { 0 }
+}
+
+// How far that is above 4.85 floors, which is all that pushes can keep up.
+spec fn on_loan(acrobat: Acrobat) -> Int { max(ceiling(acrobat) - one_floor * 485 / 100, 0) }
+
+// What's on loan grows only by what's borrowed, and each landing takes a third of it away.
+spec fn loan_wears_off(was: Acrobat, now: Acrobat) -> Bool {
+  worn_off = if lands(was, now) { on_loan(was) / 3 } else { 0 }
+  on_loan(now) <= on_loan(was) - worn_off + (now.borrowed - was.borrowed)
+}
+
+// Whoever has come down below the fifth floor stays below it until they borrow again.
+spec fn stays_below_fifth(was: Acrobat, now: Acrobat) -> Bool {
+  ceiling(was) >= 5 * one_floor
+    or now.borrowed > was.borrowed
+    or ceiling(now) < 5 * one_floor and now.height < 5 * one_floor
+}
+
 pub fn Trampoline.new() -> Trampoline {
   claim result.fay.borrowed == 0 and result.jun.borrowed == 0
+  claim result.fay.pose == :resting(1) and result.jun.pose == :resting(1)
 
   Trampoline { fay: Acrobat.new(), jun: Acrobat.new() }
 }
@@ -60,6 +106,14 @@ pub fn Trampoline.push(edit self, who: Performer) -> Strength? {
   claim (result is not none) == ((old self).acrobat(who).pose is :on_bed(false))
   claim if result is none { self == old self } else { @acrobat(who).pose is :on_bed(true) }
   claim 0 <= @acrobat(who).bounce - (old self).acrobat(who).bounce <= full_push
+
+  // Its strength is a percentage of 1.45 floors.
+  claim if result is some(strength) {
+    25 <= strength <= 100
+      and @acrobat(who).bounce - (old self).acrobat(who).bounce
+        == one_floor * 145 * strength / 10_000
+  }
+
   claim @acrobat(who.partner()) == (old self).acrobat(who.partner())
 
   if who is :fay { @fay.push() } else { @jun.push() }
@@ -93,9 +147,17 @@ pub fn Trampoline.move(edit self, who: Performer) -> Transfer? {
       and @fay.bounce + @jun.bounce == old @fay.bounce + old @jun.bounce
   }
 
+  // Only that transfer counts as borrowed.
+  claim @fay.borrowed == old @fay.borrowed + amount_to(:fay, result)
+  claim @jun.borrowed == old @jun.borrowed + amount_to(:jun, result)
+
   gain = if who is :fay { move_one(edit @fay, edit @jun) } else { move_one(edit @jun, edit @fay) }
   if gain == 0 { return none }
   Transfer { to: if gain > 0 { who } else { who.partner() }, amount: gain.abs() }
+}
+
+spec fn amount_to(who: Performer, transfer: Transfer?) -> Int {
+  if transfer is some(made) and made.to == who { made.amount } else { 0 }
 }
 
 fn move_one(edit mover: Acrobat, edit partner: Acrobat) -> Int {

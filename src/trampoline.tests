@@ -1,3 +1,4 @@
+import ./acrobat { about_to_land }
 import ./units { one_floor, ticks_per_second }
 
 fn both_dropped() -> Trampoline {
@@ -74,6 +75,14 @@ test "alone, four pushes reach the fourth floor, and forty don't reach the fifth
   var trampoline = both_dropped()
   trampoline.pump(:fay, each(4, 40))
   expect trampoline.fay.bounce / one_floor == 4
+}
+
+test "alone, the best pushes keep a bounce of seven floors above the fifth for only six landings" {
+  var trampoline = Trampoline { fay: about_to_land(7 * one_floor), jun: Acrobat.new() }
+  for landing in 1..=40 {
+    trampoline.pump(:fay, 1)
+    expect (trampoline.fay.bounce >= 5 * one_floor) == (landing <= 6)
+  }
 }
 
 test "landing just after the partner steals their bounce" {
