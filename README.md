@@ -44,7 +44,8 @@ and one of a tenth of a floor or more has a bar for the height that was borrowed
   with a full push, it takes away a third of what's above 4.85 floors.
 - **A push works exactly when that acrobat is on the bed and hasn't pushed since landing.**
 - **A window scores only when it's the next one called and its named performer comes to rest in it.**
-- **An acrobat who has the bed to themselves never stalls in it.**
+- **Nobody stalls in the air or alone on the bed, and two on the bed never both stall.** One can be
+  held up only while the other is more than half as deep again.
 - **The recorded transfers add up to all that each acrobat has borrowed.**
 
 Overflow and indexes are checked at run time.
@@ -52,6 +53,8 @@ Overflow and indexes are checked at run time.
 ## What's only tested
 
 - Who gains from a shared landing, and how much. The proofs take the bed's formula as given.
+- That two who share the bed are off it within three seconds. The proof doesn't rule out that they
+  hold each other up by turns.
 - The timing of pushes, wall steps and catching a window.
 - That the suggestions finish every routine, whatever was pressed before and even with sloppy
   timing, and that every par can be made.

@@ -54,6 +54,29 @@ pub type Acrobat {
   // Nobody gets to the fifth floor without borrowing.
   claim @height < 5 * one_floor or @borrowed > 0
 
+// Whether a tick took an acrobat nearer to the end of their flight, or of their time on the bed.
+pub spec fn makes_headway(was: Acrobat, now: Acrobat) -> Bool {
+  match (was.pose, now.pose) {
+    // They rise until they turn, and then fall. A wall step only holds them while it runs out.
+    (:in_air(before), :in_air(after)) => after.wall_ticks < before.wall_ticks
+      or after.wall_ticks == 0
+        and if was.is_rising {
+          now.height > was.height or not now.is_rising
+        } else {
+          now.height < was.height and not now.is_rising
+        }
+    // They sink until they turn, and then rise.
+    (:on_bed(_), :on_bed(_)) => if was.is_rising {
+      now.height > was.height and now.is_rising
+    } else {
+      now.height < was.height or now.is_rising
+    }
+    (:in_air(_), _) => true
+    (:on_bed(_), :in_air(_)) => now.is_rising
+    else => false
+  }
+}
+
 pub fn Acrobat.new() -> Acrobat {
   Acrobat { pose: :resting(1), height: one_floor, bounce: one_floor }
 }
@@ -109,6 +132,8 @@ pub fn Acrobat.toggle_rest(edit self) {
 
 // Moves one tick through the air, which may end in a window or on the bed.
 pub fn Acrobat.fly(edit self) {
+  claim makes_headway(old self, self)
+
   :in_air(flight) = @pose else panic("only an acrobat in the air can fly")
   if flight.wall_ticks > 0 {
     @pose = :in_air(Flight { ..flight, wall_ticks: flight.wall_ticks - 1 })
@@ -145,12 +170,8 @@ pub fn Acrobat.ride_bed(edit self, partner_depth: Int) -> Int {
   claim @motion + bed.stored_energy(@depth(), partner_depth)
     == old @motion + bed.stored_energy((old self).depth(), partner_depth)
 
-  // With the bed to themselves, nobody stalls: they sink until they turn, and rise until they're
-  // off.
-  claim if partner_depth == 0 and not old @is_rising { @height < old @height or @is_rising }
-  claim if partner_depth == 0 and old @is_rising {
-    @is_rising and (@height > old @height or @pose is :in_air(_))
-  }
+  // Only a partner who is more than half as deep again can hold an acrobat up, or turn them back.
+  claim if 0 <= 2 * partner_depth <= 3 * (old self).depth() { makes_headway(old self, self) }
 
   depth = @depth()
   speed = @speed()

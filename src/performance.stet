@@ -1,5 +1,5 @@
 // One attempt at a routine: the trampoline, the score, and the history that the chart draws.
-import ./acrobat { Strength }
+import ./acrobat { Strength, makes_headway }
 import ./routine { Call }
 import ./trampoline { Performer, Trampoline, Transfer }
 import ./units { ticks_per_second }
@@ -71,6 +71,9 @@ pub fn Performance.tick(edit self) {
     is_answered(@calls[at], @trampoline) and not is_answered(@calls[at], old @trampoline)
   }
 
+  // Nothing stands still until the routine is over.
+  claim if old @score < @calls.size { keeps_moving(old @trampoline, @trampoline) }
+
   if not @has_started() or @is_finished() { return }
   if @ticks % ticks_per_sample == 0 {
     @samples.push(Heights { fay: @trampoline.fay.height, jun: @trampoline.jun.height })
@@ -105,6 +108,17 @@ fn Performance.move(edit self, who: Performer) {
       and @trampoline.acrobat(who).pose is :resting(floor)
       and @call() == Call { who, floor } {
     @score += 1
+  }
+}
+
+// Everyone in the air makes headway, and so does somebody on the bed, even if they're sharing it.
+spec fn keeps_moving(was: Trampoline, now: Trampoline) -> Bool {
+  fay_moves = makes_headway(was.fay, now.fay)
+  jun_moves = makes_headway(was.jun, now.jun)
+  if was.fay.pose is :on_bed(_) and was.jun.pose is :on_bed(_) {
+    fay_moves or jun_moves
+  } else {
+    (fay_moves or was.fay.pose is :resting(_)) and (jun_moves or was.jun.pose is :resting(_))
   }
 }
 

@@ -1,5 +1,5 @@
 // The two acrobats on their shared bed.
-import ./acrobat { Acrobat, Strength, full_push }
+import ./acrobat { Acrobat, Strength, full_push, makes_headway }
 import ./bed
 import ./units { one_floor }
 
@@ -151,9 +151,19 @@ pub fn Trampoline.move(edit self, who: Performer) -> Transfer? {
   claim @fay.borrowed == old @fay.borrowed + amount_to(:fay, result)
   claim @jun.borrowed == old @jun.borrowed + amount_to(:jun, result)
 
+  // Nobody stalls, unless they're on the bed and their partner is more than half as deep again.
+  claim makes_headway((old self).acrobat(who), @acrobat(who)) or not is_free_to_move(old self, who)
+
   gain = if who is :fay { move_one(edit @fay, edit @jun) } else { move_one(edit @jun, edit @fay) }
   if gain == 0 { return none }
   Transfer { to: if gain > 0 { who } else { who.partner() }, amount: gain.abs() }
+}
+
+spec fn is_free_to_move(trampoline: Trampoline, who: Performer) -> Bool {
+  mover = trampoline.acrobat(who)
+  mover.pose is :in_air(_)
+    or mover.pose is :on_bed(_)
+      and 2 * trampoline.acrobat(who.partner()).depth() <= 3 * mover.depth()
 }
 
 spec fn amount_to(who: Performer, transfer: Transfer?) -> Int {

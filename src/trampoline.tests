@@ -160,3 +160,72 @@ test "a resting acrobat waits, and can't catch the window that they've just left
   _ = trampoline.move_until(:jun, now => now.pose is not :in_air(_))
   expect trampoline.jun.pose is :on_bed(_)
 }
+
+// An acrobat lands from `peak`, and pushes that many ticks into each time on the bed, if at all.
+data Landing { peak: Int, push_tick: Int? = none }
+
+// Two acrobats who land `lag` ticks apart.
+type Duet {
+  trampoline: Trampoline,
+  leader: Performer,
+  first: Landing,
+  second: Landing,
+  lag: Int,
+  ticks: Int = 0,
+  ticks_on_bed: [Int; 2] = [0, 0],
+  transfers: List<Transfer> = [],
+}
+
+fn Duet.new(leader: Performer, first: Landing, second: Landing, lag: Int) -> Duet {
+  (fay, jun) = if leader is :fay { (first, second) } else { (second, first) }
+  trampoline = Trampoline { fay: about_to_land(fay.peak), jun: about_to_land(jun.peak) }
+  Duet { trampoline, leader, first, second, lag }
+}
+
+fn Duet.tick(edit self) {
+  for who in Performer.all {
+    if who != @leader and @ticks < @lag { continue }
+    push_tick = if who == @leader { @first.push_tick } else { @second.push_tick }
+    if push_tick == @ticks_on_bed[Int(who)] { _ = @trampoline.push(who) }
+    if @trampoline.move(who) is some(transfer) { @transfers.push(transfer) }
+    is_on_bed = @trampoline.acrobat(who).pose is :on_bed(_)
+    @ticks_on_bed[Int(who)] = if is_on_bed { @ticks_on_bed[Int(who)] + 1 } else { 0 }
+  }
+
+  @ticks += 1
+}
+
+// The claims say that somebody always moves, but not that the two can't hold each other up by
+// turns.
+fn Duet.expect_nobody_sticks(edit self) {
+  for _ in 0..5 * ticks_per_second {
+    @tick()
+    expect @ticks_on_bed.all(ticks => ticks < 3 * ticks_per_second)
+  }
+}
+
+test "whoever shares the bed is off it in three seconds, even with next to no bounce" {
+  set_time_limit(120s)
+  peaks = [0, 1, 40, 9000, one_floor / 5, one_floor, 4 * one_floor, 12 * one_floor]
+  leader = each(Performer.all)
+  first = Landing { peak: each(peaks), push_tick: each(none, 80) }
+  second = Landing { peak: each(peaks), push_tick: each(none, 80) }
+  for lag in 0..=160 by 20 {
+    var duet = Duet.new(leader, first, second, lag)
+    duet.expect_nobody_sticks()
+  }
+}
+
+type Peak = Int where 0 <= it <= 12 * one_floor
+
+test "whoever shares the bed is off it in three seconds, whenever the two land and push" (
+  leader: Performer,
+  peaks: (Peak, Peak),
+  push_ticks: (u8?, u8?),
+  lag: u8,
+) {
+  first = Landing { peak: peaks.0, push_tick: push_ticks.0.map(tick => Int(tick)) }
+  second = Landing { peak: peaks.1, push_tick: push_ticks.1.map(tick => Int(tick)) }
+  var duet = Duet.new(leader, first, second, lag)
+  duet.expect_nobody_sticks()
+}
