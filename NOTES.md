@@ -1,6 +1,10 @@
 # Notes
 
 ## Open questions about the spec
+- **Should landing just after my partner always steal?** The spec says that it "can". Here it does at
+  the lags in rule 4, and elsewhere it can backfire. From floor 7, I lose bounce by landing 0.15
+  seconds after a partner from floor 1. So I do at 0.2 seconds with both from floor 1, if they push
+  just before they turn and I push at the bottom. The lanes' ▓ and the menu's story leave this out.
 - **What does it take to score a window?** The spec doesn't say. Here the performer has to come to
   rest in it. Flying past isn't enough.
 - **Does arriving early count?** Here it doesn't. A performer who is already sitting in a window
@@ -13,7 +17,12 @@
 2. Neither acrobat can reach the top alone. What I've borrowed wears off with each landing, and once
    I'm down below the fifth floor, I can't get back to it without borrowing again.
 3. I get at most one push for each landing, and only while I'm on the bed.
-4. Landing just after my partner takes over their bounce.
+4. Landing just after my partner takes over their bounce. Whatever heights we fall from, between one
+   floor and seven, I gain if I land later by:
+   - 0.2 to 0.75 seconds, if neither of us pushes. Up to 0.6, I gain at least a tenth of a floor. If I
+     fell no further than they did, I gain from 0.01 on.
+   - 0.2 to 0.5 seconds, if any push comes just as that acrobat turns at the bottom.
+   - 0.35 to 0.45 seconds, if any push comes from 0.25 to 0.55 seconds after that acrobat's landing.
 5. A window scores only for the named performer, in the called order.
 6. The height chart shows every transfer.
 7. I'm never stuck: whatever I've pressed, the routine can still be finished.
@@ -22,8 +31,8 @@
 - Both acrobats start in the first floor's window, and the clock starts at the first drop.
 - A landing costs a third of the bounce above half a floor. A push gives from 25% to 100% of its full
   strength, by its timing.
-- The bed alone decides a transfer. So when the two land almost together, bounce can pass to
-  whichever has less, even if they were first.
+- The bed alone decides a transfer. So outside the lags, heights and pushes of rule 4, bounce can pass
+  to the one who landed first. With no pushes, nothing passes from a lag of 0.8 seconds on.
 - A transfer is counted when the first of the two leaves the bed. If several share a column of the
   chart, its mark is their count.
 - Resting gives up any bounce above the sill. Both acrobats may rest on one floor.

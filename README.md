@@ -2,7 +2,7 @@
 
 A terminal game for two hands. Fay and Jun share a trampoline at the foot of a wall with seven floors
 of windows. Alone, neither gets past the fourth. But land while your partner is still sinking into
-the bed, and you leave with their bounce. Each of the five routines calls for windows in order, and
+the bed, and you can leave with their bounce. Each of the five routines calls for windows in order, and
 you score one by resting in it with the performer that it names.
 
     stet build
@@ -27,7 +27,8 @@ The two lanes beside the bed show each next landing, sliding toward the line tha
     Jun ┃········▼▓▓▓▓▓▓●░░░░░░·····
 
 Push as ● meets the line. To steal, get one acrobat's landing (▼) in line with the other's ▓, as
-Jun's is here. For an acrobat in a window, ▽ is where they'd land if they dropped now.
+Jun's is here. The right-hand end of the ▓ is the safest, most of all if the partner has less
+bounce. For an acrobat in a window, ▽ is where they'd land if they dropped now.
 
 Above the lanes, the chart traces both heights. Each transfer has a ▲ in the color of whoever gained,
 and one of a tenth of a floor or more has a bar for the height that was borrowed.
@@ -52,7 +53,8 @@ Overflow and indexes are checked at run time.
 
 ## What's only tested
 
-- Who gains from a shared landing, and how much. The proofs take the bed's formula as given.
+- Who gains from a shared landing, and how much. The lags that NOTES.md gives for a steal are tried
+  from every pair of floors, and from heights between them. The proofs take the bed's formula as given.
 - That two who share the bed are off it within three seconds. The proof doesn't rule out that they
   hold each other up by turns.
 - The timing of pushes, wall steps and catching a window.

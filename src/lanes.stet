@@ -42,7 +42,7 @@ pub fn draw(edit canvas: Canvas, layout: Layout, trampoline: Trampoline) {
 
 fn column_at(ticks: Int) -> Int { now_column + ticks.ceil_div(ticks_per_column) }
 
-// A partner who lands while this acrobat is still sinking takes their bounce.
+// A partner who lands while this acrobat is still sinking can take their bounce.
 fn draw_contact(edit canvas: Canvas, row: Int, contact: Contact, color: Color, can_push: Bool) {
   bottom = column_at(contact.bottom)
   for column in max(column_at(contact.landing), now_column + 1)..column_at(contact.takeoff) {

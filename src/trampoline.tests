@@ -1,5 +1,5 @@
 import ./acrobat { about_to_land }
-import ./units { one_floor, ticks_per_second }
+import ./units { one_floor, ticks_per_second, top_floor }
 
 fn both_dropped() -> Trampoline {
   var trampoline = Trampoline.new()
@@ -161,8 +161,10 @@ test "a resting acrobat waits, and can't catch the window that they've just left
   expect trampoline.jun.pose is :on_bed(_)
 }
 
-// An acrobat lands from `peak`, and pushes that many ticks into each time on the bed, if at all.
-data Landing { peak: Int, push_tick: Int? = none }
+// When an acrobat pushes, in each time on the bed.
+type Push = skipped | at_bottom | after_ticks(u8)
+
+data Landing { peak: Int, push: Push = :skipped }
 
 // Two acrobats who land `lag` ticks apart.
 type Duet {
@@ -185,8 +187,13 @@ fn Duet.new(leader: Performer, first: Landing, second: Landing, lag: Int) -> Due
 fn Duet.tick(edit self) {
   for who in Performer.all {
     if who != @leader and @ticks < @lag { continue }
-    push_tick = if who == @leader { @first.push_tick } else { @second.push_tick }
-    if push_tick == @ticks_on_bed[Int(who)] { _ = @trampoline.push(who) }
+    is_due = match if who == @leader { @first.push } else { @second.push } {
+      :skipped => false
+      :at_bottom => is_at_bottom(@trampoline.acrobat(who))
+      :after_ticks(ticks) => @ticks_on_bed[Int(who)] == ticks
+    }
+
+    if is_due { _ = @trampoline.push(who) }
     if @trampoline.move(who) is some(transfer) { @transfers.push(transfer) }
     is_on_bed = @trampoline.acrobat(who).pose is :on_bed(_)
     @ticks_on_bed[Int(who)] = if is_on_bed { @ticks_on_bed[Int(who)] + 1 } else { 0 }
@@ -208,8 +215,8 @@ test "whoever shares the bed is off it in three seconds, even with next to no bo
   set_time_limit(120s)
   peaks = [0, 1, 40, 9000, one_floor / 5, one_floor, 4 * one_floor, 12 * one_floor]
   leader = each(Performer.all)
-  first = Landing { peak: each(peaks), push_tick: each(none, 80) }
-  second = Landing { peak: each(peaks), push_tick: each(none, 80) }
+  first = Landing { peak: each(peaks), push: each(Push.skipped, :after_ticks(80)) }
+  second = Landing { peak: each(peaks), push: each(Push.skipped, :after_ticks(80)) }
   for lag in 0..=160 by 20 {
     var duet = Duet.new(leader, first, second, lag)
     duet.expect_nobody_sticks()
@@ -221,11 +228,88 @@ type Peak = Int where 0 <= it <= 12 * one_floor
 test "whoever shares the bed is off it in three seconds, whenever the two land and push" (
   leader: Performer,
   peaks: (Peak, Peak),
-  push_ticks: (u8?, u8?),
+  pushes: (Push, Push),
   lag: u8,
 ) {
-  first = Landing { peak: peaks.0, push_tick: push_ticks.0.map(tick => Int(tick)) }
-  second = Landing { peak: peaks.1, push_tick: push_ticks.1.map(tick => Int(tick)) }
+  first = Landing { peak: peaks.0, push: pushes.0 }
+  second = Landing { peak: peaks.1, push: pushes.1 }
   var duet = Duet.new(leader, first, second, lag)
   duet.expect_nobody_sticks()
+}
+
+// What the one who lands second has gained when the first of them takes off. A loss is negative.
+fn stolen(leader: Performer, first: Landing, second: Landing, lag_ms: Int) -> Int {
+  var duet = Duet.new(leader, first, second, lag_ms * ticks_per_second / 1000)
+  duet.tick()
+  while duet.transfers.is_empty() and duet.trampoline.acrobat(leader).pose is :on_bed(_) {
+    duet.tick()
+  }
+
+  transfer = duet.transfers.first() else return 0
+  if transfer.to == leader { -transfer.amount } else { transfer.amount }
+}
+
+// The next three check the lags that NOTES.md gives for a steal, the first two at every tick.
+fn expect_steals_without_pushes(leader: Performer, first_peak: Int, second_peak: Int) {
+  // One tick apart is a tie, since the two take turns within a tick.
+  for lag_ms in 10..=850 by 5 {
+    gain = stolen(leader, Landing { peak: first_peak }, Landing { peak: second_peak }, lag_ms)
+    expect if 200 <= lag_ms <= 600 { gain >= one_floor / 10 }
+    expect if lag_ms <= 750 and (lag_ms >= 200 or second_peak <= first_peak) { gain > 0 }
+    expect if lag_ms >= 800 { gain == 0 }
+  }
+}
+
+fn expect_steals_with_best_pushes(leader: Performer, first_peak: Int, second_peak: Int) {
+  first = Landing { peak: first_peak, push: each(Push.skipped, :at_bottom) }
+  second = Landing { peak: second_peak, push: each(Push.skipped, :at_bottom) }
+  for lag_ms in 200..=500 by 5 { expect stolen(leader, first, second, lag_ms) > 0 }
+}
+
+fn expect_steals_with_loose_pushes(leader: Performer, first_peak: Int, second_peak: Int) {
+  // These are from 0.25 to 0.55 seconds after the landing.
+  pushes = [Push.skipped] + [50, 65, 78, 82, 92, 110].map(ticks => Push.after_ticks(u8(ticks)))
+  for first_push in pushes {
+    for second_push in pushes {
+      first = Landing { peak: first_peak, push: first_push }
+      second = Landing { peak: second_peak, push: second_push }
+      for lag_ms in 350..=450 by 50 { expect stolen(leader, first, second, lag_ms) > 0 }
+    }
+  }
+}
+
+fn each_sill() -> Int { each(1..=top_floor) * one_floor }
+
+test "with no pushes, landing 0.2 to 0.75 seconds later steals, from every pair of floors" {
+  expect_steals_without_pushes(each(Performer.all), each_sill(), each_sill())
+}
+
+test "with the best pushes, landing 0.2 to 0.5 seconds later steals, from every pair of floors" {
+  expect_steals_with_best_pushes(each(Performer.all), each_sill(), each_sill())
+}
+
+test "with loose pushes, landing 0.35 to 0.45 seconds later steals, from every pair of floors" {
+  expect_steals_with_loose_pushes(each(Performer.all), each_sill(), each_sill())
+}
+
+type WallHeight = Int where one_floor <= it <= top_floor * one_floor
+
+test "the same lags steal from heights between the floors" (
+  leader: Performer,
+  first_peak: WallHeight,
+  second_peak: WallHeight,
+) {
+  expect_steals_without_pushes(leader, first_peak, second_peak)
+  expect_steals_with_loose_pushes(leader, first_peak, second_peak)
+  expect_steals_with_best_pushes(leader, first_peak, second_peak)
+}
+
+// NOTES.md asks whether these should be so. They show that its lags can't be much wider.
+test "landing too soon after a lower partner loses bounce, and so can a mistimed push" {
+  (low, high) = (Landing { peak: one_floor }, Landing { peak: 7 * one_floor })
+  expect stolen(:fay, low, high, 150) < 0
+  expect stolen(:fay, Landing { peak: one_floor / 2 }, high, 250) < 0
+
+  early = Landing { ..low, push: :after_ticks(80) }
+  expect stolen(:fay, early, Landing { ..low, push: :at_bottom }, 200) < 0
 }
