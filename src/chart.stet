@@ -1,7 +1,7 @@
 // Draws the height chart beside the wall, on the wall's own scale.
 import ./canvas { Canvas, dots_across, dots_down }
 import ./look { Layout, color_of, stage_columns }
-import ./performance { Loan, Performance, ticks_per_sample }
+import ./performance { Loan, Performance, is_in_order, ticks_per_sample }
 import ./trampoline { Performer }
 import ./units { one_floor, top_floor }
 
@@ -44,8 +44,12 @@ pub fn draw(edit canvas: Canvas, layout: Layout, performance: Performance, selec
   }
 }
 
-// The loans are in order of time.
 fn loans_within(loans: [Loan], span: Span) -> [Loan] {
+  proved require is_in_order(loans)
+
+  // No transfer that's in view is left out, and none is drawn outside it.
+  claim result == loans.filter(loan => span.first <= loan.tick / ticks_per_column < span.end)
+
   from = loans.partition_point(loan => loan.tick / ticks_per_column < span.first)
   to = loans.partition_point(loan => loan.tick / ticks_per_column < span.end)
   loans[from..to]

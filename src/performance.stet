@@ -29,6 +29,13 @@ pub type Performance {
   // The history accounts for all that each of them has borrowed.
   claim lent_to(:fay, @loans) == @trampoline.fay.borrowed
   claim lent_to(:jun, @loans) == @trampoline.jun.borrowed
+  // No sample is missed, and the loans are in order of time, which is how the chart finds them.
+  claim @ticks >= 0 and @samples.size == @ticks.ceil_div(ticks_per_sample)
+  claim is_in_order(@loans) and every loan in @loans { 0 <= loan.tick <= @ticks }
+  // The history is only ever added to.
+  claim every method {
+    (old @samples).is_prefix_of(@samples) and (old @loans).is_prefix_of(@loans)
+  }
   // Time passing never pushes for the player.
   claim every method except [push] {
     @trampoline.fay.bounce + @trampoline.jun.bounce
@@ -40,6 +47,12 @@ pub type Performance {
 
 spec fn lent_to(who: Performer, loans: [Loan]) -> Int {
   loans.sum(loan => if loan.transfer.to == who { loan.transfer.amount } else { 0 })
+}
+
+pub spec fn is_in_order(loans: [Loan]) -> Bool {
+  every later in 0..loans.size {
+    every earlier in 0..later { loans[earlier].tick <= loans[later].tick }
+  }
 }
 
 pub fn Performance.new(take calls: List<Call>) -> Performance {
@@ -71,6 +84,12 @@ pub fn Performance.tick(edit self) {
     is_answered(@calls[at], @trampoline) and not is_answered(@calls[at], old @trampoline)
   }
 
+  // A new sample has each acrobat's own height.
+  claim every at in (old @samples).size..@samples.size {
+    @samples[at].of_performer(:fay) == old @trampoline.fay.height
+      and @samples[at].of_performer(:jun) == old @trampoline.jun.height
+  }
+
   // Nothing stands still until the routine is over.
   claim if old @score < @calls.size { keeps_moving(old @trampoline, @trampoline) }
 
@@ -98,6 +117,15 @@ fn Performance.move(edit self, who: Performer) {
           } else {
             0
           }
+
+  // Each transfer gets one loan, which says who gained, when, and from what bounce to what.
+  claim @loans.size <= (old @loans).size + 1
+  claim every loan in @loans[(old @loans).size..] {
+    loan.tick == @ticks
+      and loan.transfer.amount > 0
+      and loan.bounce == @trampoline.acrobat(loan.transfer.to).bounce
+      and loan.bounce - loan.transfer.amount == (old @trampoline).acrobat(loan.transfer.to).bounce
+  }
 
   was_resting = @trampoline.acrobat(who).is_resting()
   if @trampoline.move(who) is some(transfer) {
