@@ -1,4 +1,6 @@
+import random
 import extra/tui { Frame }
+import ./cells { Cell, cells_of, text_of }
 import ./routine { Routine }
 import ./units { ticks_per_second }
 
@@ -10,6 +12,22 @@ fn after_bouncing(seconds: Int, lag: Int) -> Performance {
     if tick == lag { performance.toggle_rest(:jun) }
     for who in Performer.all {
       if performance.trampoline.acrobat(who).is_rising { _ = performance.push(who) }
+    }
+
+    performance.tick()
+  }
+
+  performance
+}
+
+// Half a minute of pushes and wall steps at random moments, which makes transfers of every size.
+fn after_random_keys(seed: u64) -> Performance {
+  var performance = Performance.new(Routine.top_of_the_bill.calls()), rng = random.new(seed)
+  for who in Performer.all { performance.toggle_rest(who) }
+  for _ in 0..30 * ticks_per_second {
+    for who in Performer.all {
+      if rng.below(150) == 0 { _ = performance.push(who) }
+      if rng.below(400) == 0 { _ = performance.step_on_wall(who) }
     }
 
     performance.tick()
@@ -52,4 +70,159 @@ test "an older transfer comes back into view when it's selected" {
     column = lines[marks_row + 1].char_list().find('↑') else panic("nothing is selected")
     expect lines[marks_row].char_list()[column] is '▲' | '2'..='9'
   }
+}
+
+const ticks_per_cell = ticks_per_second / 4
+
+// A chart, read as a player would: by the scale that's printed beside it, and not by the layout.
+type Reading {
+  cells: List<List<Cell>>,
+  first_floor_row: Int,
+  rows_per_floor: Int,
+  // The tick at the left edge.
+  start: Int,
+}
+
+fn Reading.new(size: (Int, Int), performance: Performance, selected: Size?) -> Reading {
+  (columns, rows) = size
+  var canvas = Canvas.new(columns, rows, look.night), frame = Frame.new(size)
+  draw(edit canvas, Layout.new(rows), performance, selected)
+  canvas.copy_to(edit frame)
+  cells = cells_of(frame)
+
+  scale = cells.map(row => row[columns - 1].char)
+  scale_rows =
+    "1234567".char_list().map(digit => scale.find(digit) else panic("{digit} is missing"))
+  rows_per_floor = scale_rows[0] - scale_rows[1]
+  expect every at, row in scale_rows { row == scale_rows[0] - at * rows_per_floor }
+
+  // The arrow points at the selected transfer. Otherwise the chart scrolls once it's full.
+  first = if selected is some(at) {
+    [arrow] = cells.filter_map(row => row.find_where(cell => cell.char == '↑'))
+      else panic("expected one arrow")
+    expect stage_columns <= arrow < columns - 2
+    performance.loans[at].tick / ticks_per_cell - (arrow - stage_columns)
+  } else {
+    max(performance.ticks / ticks_per_cell - (columns - 3 - stage_columns), 0)
+  }
+
+  Reading { cells, first_floor_row: scale_rows[0], rows_per_floor, start: first * ticks_per_cell }
+}
+
+fn Reading.bed_row(self) -> Int { @first_floor_row + @rows_per_floor }
+
+// How far a row is above a height, in millionths of a row.
+fn Reading.rows_above(self, row: Int, height: Int) -> Int {
+  (@bed_row() - row) * one_floor - max(height, 0) * @rows_per_floor
+}
+
+// Whether a row is at most `margin` millionths of a row outside a range of heights.
+fn Reading.is_between(self, row: Int, low: Int, high: Int, margin: Int) -> Bool {
+  @rows_above(row, low) > -margin and @rows_above(row, high) <= margin
+}
+
+// Every dot is on the line of the performer whose color it has, and no height is missing.
+fn Reading.expect_lines(self, column: Int, performance: Performance, tick: Int) {
+  first = tick / ticks_per_sample
+  end = min((tick + ticks_per_cell) / ticks_per_sample, performance.samples.size)
+  margin = one_floor * 3 / 4
+  for row in 1..=@bed_row() {
+    cell = @cells[row][column]
+    if not is_dotted(cell) { continue }
+    who = Performer.all.first_where(who => color_of(who) == cell.color) else panic("it's nobody's")
+    heights = performance.samples[max(first - 1, 0)..end].map(sample => sample.of_performer(who))
+    (some(low), some(high)) = (heights.min(), heights.max()) else panic("it's in the future")
+    expect first < end and @is_between(row, low, high, margin)
+  }
+
+  for at in first..end {
+    for who in Performer.all {
+      height = performance.samples[at].of_performer(who)
+      is_above_chart = @rows_above(1, height) < 0
+      expect is_above_chart or any row in 1..=@bed_row() {
+        cell = @cells[row][column]
+        @is_between(row, height, height, margin)
+          and (is_dotted(cell) or cell.char == '█' or cell.color == look.gold)
+      }
+    }
+  }
+}
+
+fn is_dotted(cell: Cell) -> Bool { cell.char is '\u{2801}'..='⣿' }
+
+// Each transfer of a tenth of a floor has a bar from its taker's old bounce to the new one.
+fn Reading.expect_bars(self, column: Int, loans: [Loan]) {
+  for row in 1..@cells.size {
+    covering = loans.last_where(
+      loan => has_bar(loan)
+        and @is_between(row, loan.bounce - loan.transfer.amount, loan.bounce, one_floor / 2)
+    )
+
+    cell = @cells[row][column]
+    expect (cell.char == '█') == (covering is not none)
+    expect if covering is some(loan) { cell.color == color_of(loan.transfer.to) }
+  }
+}
+
+fn has_bar(loan: Loan) -> Bool { loan.transfer.amount >= one_floor / 10 }
+
+// The size is beside the top of the bar, on the left if there's room.
+fn Reading.expect_label(self, column: Int, loan: Loan) {
+  row = @cells.first_where(row => row[column].char == '█') else panic("there's no bar")
+  tenths = loan.transfer.amount * 10 / one_floor
+  left = if column >= stage_columns + 4 { column - 4 } else { column + 1 }
+  expect text_of(row[left..left + 4]) == "+{tenths / 10}.{tenths % 10}"
+}
+
+fn Reading.expect_mark(self, column: Int, loans: [Loan]) {
+  cell = @cells[@bed_row() + 1][column]
+  match loans {
+    [] => expect cell.char == '┄'
+    [loan] => expect cell == Cell { char: '▲', color: color_of(loan.transfer.to) }
+    else => expect "{cell.char}" == "{loans.size}"
+  }
+}
+
+fn expect_true_chart(size: (Int, Int), performance: Performance, selected: Size?) {
+  reading = Reading.new(size, performance, selected)
+  for column in stage_columns..size.0 - 2 {
+    tick = reading.start + (column - stage_columns) * ticks_per_cell
+    loans = performance.loans.filter(loan => tick <= loan.tick < tick + ticks_per_cell)
+    reading.expect_lines(column, performance, tick)
+    reading.expect_bars(column, loans)
+    reading.expect_mark(column, loans)
+
+    // Labels that are close together may overlap.
+    nearby = performance.loans.count(loan => (loan.tick - tick).abs() < 9 * ticks_per_cell)
+    if loans is [loan] and has_bar(loan) and nearby == 1 { reading.expect_label(column, loan) }
+  }
+}
+
+// The sizes at which a floor gains a row, and those just before.
+fn each_size() -> (Int, Int) { each((80, 24), (81, 32), (100, 33), (120, 42), (211, 60)) }
+
+test "the lines, bars and marks tell the truth, at any size and as the chart scrolls" {
+  set_time_limit(120s)
+  expect_true_chart(
+    each_size(),
+    after_bouncing(each(2, 10, 11, 60), each(0, 15, 40, 90, 200)),
+    none,
+  )
+}
+
+test "the chart tells the truth around each transfer that's selected" {
+  set_time_limit(120s)
+  size = each_size()
+  performance = after_random_keys(1)
+  expect Performer.all.all(who => performance.loans.any(loan => loan.transfer.to == who))
+  for at in 0..performance.loans.size { expect_true_chart(size, performance, at) }
+}
+
+test "the chart tells the truth whatever has been pressed" (
+  seed: u64,
+  extra_columns: u8,
+  extra_rows: u8,
+) {
+  set_time_limit(120s)
+  expect_true_chart((80 + extra_columns % 100, 24 + extra_rows % 40), after_random_keys(seed), none)
 }

@@ -1,4 +1,6 @@
 // A Session runs the view with no terminal.
+import extra/tui { Frame }
+import ./cells { cells_of }
 
 const up = "\x1b[A"
 const down = "\x1b[B"
@@ -20,9 +22,11 @@ fn Game.new(size: (Int, Int) = (80, 24)) -> Game {
   game
 }
 
-fn Game.screen(edit self) -> Text {
-  @session.render((edit provider) => with ui.View = edit provider { show(edit @app) }).text()
+fn Game.frame(edit self) -> Frame {
+  @session.render((edit provider) => with ui.View = edit provider { show(edit @app) })
 }
+
+fn Game.screen(edit self) -> Text { @frame().text() }
 
 fn Game.press(edit self, keys: Str) {
   @session.send_keys(keys, uses_alt: false)
@@ -151,6 +155,44 @@ test "the arrows go through every transfer during a pause" {
   expect game.screen().contains("Transfer 1 of {count}, at 0:01.6: Jun took 0.58")
   game.press(left)
   expect game.screen().contains("Transfer {count} of {count}")
+}
+
+// Jun takes 581,726 from Fay at tick 337, and Fay takes 361,571 back at tick 857.
+fn Game.after_two_steals(size: (Int, Int)) -> Game {
+  var game = Game.new(size)
+  game.press("s")
+  game.wait(200ms)
+  game.press("l")
+  game.wait(4500ms)
+  expect game.app.performance.loans.map(loan => loan.transfer.to) == [:jun, :fay]
+  game
+}
+
+test "the pause screen says what each of them has borrowed, in all and in each transfer" {
+  var game = Game.after_two_steals((80, 24))
+  game.press(" ")
+  expect game.screen().contains("In 2 transfers, Fay borrowed 0.3 floors and Jun 0.5.")
+  game.press(left)
+  expect game.screen().contains("Transfer 2 of 2, at 0:04.2: Fay took 0.36 floors from Jun.")
+  game.press(left)
+  expect game.screen().contains("Transfer 1 of 2, at 0:01.6: Jun took 0.58 floors from Fay.")
+}
+
+// chart.tests checks what the chart draws.
+test "nothing covers the chart, in play or in a pause, and it shows the transfer that's selected" {
+  size = each((80, 24), (80, 32), (100, 33), (120, 42))
+  var game = Game.after_two_steals(size)
+  game.press(each("", " ", " " + left, " " + right))
+
+  layout = Layout.new(size.1)
+  selected = game.app.selected_transfer()
+  var canvas = Canvas.new(size.0, size.1, look.night), alone = Frame.new(size)
+  chart.draw(edit canvas, layout, game.app.performance, selected)
+  canvas.copy_to(edit alone)
+  (shown, drawn) = (cells_of(game.frame()), cells_of(alone))
+  for row in 1..=layout.rim_row + if selected is none { 1 } else { 2 } {
+    expect shown[row][look.stage_columns..] == drawn[row][look.stage_columns..]
+  }
 }
 
 // Plays by what the screen says, which is enough for a routine with no steals.
