@@ -34,7 +34,8 @@
 - The bed alone decides a transfer. So outside the lags, heights and pushes of rule 4, bounce can pass
   to the one who landed first. With no pushes, nothing passes from a lag of 0.8 seconds on.
 - A transfer is counted when the first of the two leaves the bed. If several share a column of the
-  chart, its mark is their count.
+  chart, its mark is their count, or # from ten on.
+- A bar that would rise above the chart stops at its top row, and no label hides a bar.
 - Resting gives up any bounce above the sill. Both acrobats may rest on one floor.
 - Pressing rest again in the air calls the reach off, and so does landing.
 - Resting in a window that isn't called costs nothing but time. A routine can't be failed.

@@ -31,8 +31,7 @@ pub fn draw(edit canvas: Canvas, layout: Layout, performance: Performance, selec
 
   draw_scale(edit canvas, layout, performance, width)
   for who in Performer.all { draw_line(edit canvas, layout, performance, span, who) }
-  for loan in loans { draw_bar(edit canvas, layout, span, loan) }
-  draw_marks(edit canvas, layout, span, loans)
+  draw_loans(edit canvas, layout, span, loans)
   if selected is some(at) {
     canvas.write(
       span.column_at(performance.loans[at].tick),
@@ -98,18 +97,32 @@ fn dot_row(layout: Layout, height: Int) -> Int {
   bottom - max(height, 0) * layout.rows_per_floor * dots_down / one_floor
 }
 
+fn draw_loans(edit canvas: Canvas, layout: Layout, span: Span, loans: [Loan]) {
+  // The labels go first, so that none hides a bar.
+  captioned = loans.filter(loan => look.is_worth_a_caption(loan.transfer))
+  for loan in captioned { draw_label(edit canvas, layout, span, loan) }
+  for loan in captioned { draw_bar(edit canvas, layout, span, loan) }
+  draw_marks(edit canvas, layout, span, loans)
+}
+
 // The bar covers the part of the taker's bounce that was borrowed.
 fn draw_bar(edit canvas: Canvas, layout: Layout, span: Span, loan: Loan) {
-  if not look.is_worth_a_caption(loan.transfer) { return }
-  column = span.column_at(loan.tick)
-  top = max(layout.row_at(loan.bounce), 1)
-  bottom = layout.row_at(max(loan.bounce - loan.transfer.amount, 0))
-  for row in top..=bottom { canvas.write(column, row, "█", color_of(loan.transfer.to)) }
+  top = bar_row(layout, loan.bounce)
+  bottom = bar_row(layout, loan.bounce - loan.transfer.amount)
+  for row in top..=bottom {
+    canvas.write(span.column_at(loan.tick), row, "█", color_of(loan.transfer.to))
+  }
+}
 
+fn draw_label(edit canvas: Canvas, layout: Layout, span: Span, loan: Loan) {
+  column = span.column_at(loan.tick)
   label = "+{look.floors(loan.transfer.amount)}"
   left = if column - label.size >= stage_columns { column - label.size } else { column + 1 }
-  canvas.write(left, top, label, look.gold, bold: true)
+  canvas.write(left, bar_row(layout, loan.bounce), label, look.gold, bold: true)
 }
+
+// The chart's top row stands for all that's above it too.
+fn bar_row(layout: Layout, height: Int) -> Int { max(layout.row_at(max(height, 0)), 1) }
 
 // Every transfer, however small, has a mark below the chart. Several in one column show their
 // count.

@@ -2,6 +2,7 @@ import random
 import extra/tui { Frame }
 import ./cells { Cell, cells_of, text_of }
 import ./routine { Routine }
+import ./trampoline { Transfer }
 import ./units { ticks_per_second }
 
 // Jun drops `lag` ticks after Fay, and both push near the bottom of every landing.
@@ -152,11 +153,12 @@ fn is_dotted(cell: Cell) -> Bool { cell.char is '\u{2801}'..='⣿' }
 
 // Each transfer of a tenth of a floor has a bar from its taker's old bounce to the new one.
 fn Reading.expect_bars(self, column: Int, loans: [Loan]) {
+  top_of_chart = (@bed_row() - 1) * one_floor / @rows_per_floor
   for row in 1..@cells.size {
-    covering = loans.last_where(
-      loan => has_bar(loan)
-        and @is_between(row, loan.bounce - loan.transfer.amount, loan.bounce, one_floor / 2)
-    )
+    covering = loans.last_where(loan => {
+      low = min(loan.bounce - loan.transfer.amount, top_of_chart)
+      has_bar(loan) and @is_between(row, low, loan.bounce, one_floor / 2)
+    })
 
     cell = @cells[row][column]
     expect (cell.char == '█') == (covering is not none)
@@ -225,4 +227,33 @@ test "the chart tells the truth whatever has been pressed" (
 ) {
   set_time_limit(120s)
   expect_true_chart((80 + extra_columns % 100, 24 + extra_rows % 40), after_random_keys(seed), none)
+}
+
+// The rest draw loans that are too rare for play to come across.
+fn loan_in(column: Int, bounce: Int, amount: Int) -> Loan {
+  Loan { transfer: Transfer { to: :fay, amount }, tick: column * ticks_per_cell, bounce }
+}
+
+// One column of the chart, from the top down.
+fn drawn_column(loans: [Loan], column: Int) -> Text {
+  var canvas = Canvas.new(80, 24, look.night), frame = Frame.new((80, 24))
+  draw_loans(edit canvas, Layout.new(24), Span { first: 0, end: 41 }, loans)
+  canvas.copy_to(edit frame)
+  text_of(cells_of(frame).map(row => row[stage_columns + column]))
+}
+
+test "the smallest transfer has a mark, and several in a column show their count" {
+  (count, mark) = each((1, "▲"), (2, "2"), (9, "9"), (10, "#"))
+  expect drawn_column(List.filled(count, loan_in(5, one_floor, 1)), 5).trim() == mark
+}
+
+test "a transfer of a tenth of a floor has a bar, even if all of it is above the chart" {
+  bounce = each(1, 9, 12) * one_floor
+  expect drawn_column([loan_in(5, bounce, one_floor / 10)], 5).count("█") == 1
+  expect drawn_column([loan_in(5, bounce, one_floor / 10 - 1)], 5).count("█") == 0
+}
+
+test "the next transfer's label doesn't hide a bar" {
+  loans = [5, 7].map(column => loan_in(column, one_floor, one_floor / 5))
+  expect drawn_column(loans, 5).count("█") == 1 and drawn_column(loans, 7).count("█") == 1
 }
