@@ -47,6 +47,8 @@ and one of a tenth of a floor or more has a bar for the height that was borrowed
 - **A window scores only when it's the next one called and its named performer comes to rest in it.**
 - **Nobody stalls in the air or alone on the bed, and two on the bed never both stall.** One can be
   held up only while the other is more than half as deep again.
+- **A routine's best time is its fastest finish.** That the finish is credited to the routine that was
+  played, and how the menu shows it, are only tested.
 - **The chart's history is true.** It has each acrobat's own height for every eighth of a second, and
   each transfer once, with who gained, when and how much. Nothing in it is changed later, and the
   search for the transfers in view misses none.

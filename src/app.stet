@@ -25,8 +25,15 @@ pub type App {
   pub readonly last_pushes: Map<Performer, Push> = Map(),
   last_score_tick: Int? = none,
 }
+  // No best time is ever lost, or replaced by a slower one.
+  claim every method {
+    every routine, was in old @best_ticks { @best_ticks.get(routine) is some(now) and now <= was }
+  }
+  claim every method except [advance_frame] { @best_ticks == old @best_ticks }
 
 pub fn App.new() -> App {
+  claim result.best_ticks.is_empty()
+
   App { routine: :warm_up, performance: Performance.new(Routine.warm_up.calls()) }
 }
 
@@ -38,6 +45,10 @@ pub fn App.choose_routine(edit self, offset: Int) {
 }
 
 pub fn App.start(edit self) {
+  claim @performance.calls == @routine.calls()
+    and @performance.score == 0
+    and @performance.ticks == 0
+
   @screen = :playing
   @performance = Performance.new(@routine.calls())
   @last_pushes.clear()
@@ -74,6 +85,19 @@ pub fn App.step_on_wall(edit self, who: Performer) { _ = @performance.step_on_wa
 pub fn App.toggle_rest(edit self, who: Performer) { @performance.toggle_rest(who) }
 
 pub fn App.advance_frame(edit self) {
+  // A finish is the routine's best time unless there's a faster one. Nothing else sets a time.
+  claim every routine: Routine {
+    was = (old @best_ticks).get(routine)
+    is_record = routine == old @routine
+      and @performance.score == @performance.calls.size
+      and not (was is some(ticks) and ticks < @performance.ticks)
+    if is_record {
+      @best_ticks.get(routine) == @performance.ticks
+    } else {
+      @best_ticks.get(routine) == was
+    }
+  }
+
   score = @performance.score
   ticks = if @is_half_speed { ticks_per_frame / 2 } else { ticks_per_frame }
   for _ in 0..ticks { @performance.tick() }

@@ -226,6 +226,32 @@ test "finishing earns stars, keeps the time and leads to the next routine" {
   expect game.screen().lines().any(line => line.contains("Warm-up") and line.contains(result))
 }
 
+// Finishes the routine that has just been started, after Fay has idled on the bed for a while.
+fn Game.finish_after(edit self, idle_frames: Int) -> Int {
+  @press("s")
+  for _ in 0..idle_frames { @app.advance_frame() }
+  @follow_the_screen()
+  @app.performance.ticks
+}
+
+test "the menu keeps the fastest finish, for that routine alone" {
+  set_time_limit(120s)
+  var game = Game.new(), times = List<Int>()
+  for idle_frames in [300, 0, 600] {
+    times.push(game.finish_after(idle_frames))
+    game.press("r")
+  }
+
+  expect times[1] < times[0] < times[2]
+
+  // The fourth attempt is given up, so its time doesn't count.
+  game.press("s")
+  game.wait(1s)
+  game.press(escape + escape)
+  [line] = game.screen().lines().filter(line => line.contains("★")) else panic("expected one time")
+  expect line.contains("Warm-up") and line.contains(look.clock(times[1]))
+}
+
 type Choices = List<u8> where it.size <= 25
 
 test "any keys, on a screen of any size, leave a game that can be quit" (
