@@ -44,6 +44,7 @@ and one of a tenth of a floor or more has a bar for the height that was borrowed
 - **Borrowed height wears off.** Each landing costs a third of the bounce above half a floor. So even
   with a full push, it takes away a third of what's above 4.85 floors.
 - **A push works exactly when that acrobat is on the bed and hasn't pushed since landing.**
+- **A flight has exactly three wall steps,** and none adds any bounce.
 - **A window scores only when it's the next one called and its named performer comes to rest in it.**
 - **Nobody stalls in the air or alone on the bed, and two on the bed never both stall.** One can be
   held up only while the other is more than half as deep again.

@@ -22,6 +22,8 @@ pub fn Routine.stars(self, ticks: Int) -> Int {
 expect [24, 25, 36, 37].map(seconds => Routine.warm_up.stars(seconds * ticks_per_second))
   == [3, 2, 2, 1]
 
+expect [24, 36].map(seconds => Routine.warm_up.stars(seconds * ticks_per_second + 1)) == [2, 1]
+
 pub fn Routine.calls(self) -> List<Call> {
   match self {
     :warm_up => [fay(2), jun(3), fay(4)]

@@ -37,6 +37,9 @@ pub type Trampoline { pub readonly fay: Acrobat, pub readonly jun: Acrobat }
   claim every method {
     pays_for_landing(old @fay, @fay) and pays_for_landing(old @jun, @jun)
   }
+  claim every method {
+    has_three_steps(old @fay, @fay) and has_three_steps(old @jun, @jun)
+  }
   // These two ask only whether an acrobat borrows now, so earlier steals don't loosen them.
   claim every method {
     loan_wears_off(old @fay, @fay) and loan_wears_off(old @jun, @jun)
@@ -56,6 +59,15 @@ spec fn physical_energy(one: Acrobat, other: Acrobat) -> Int {
 
 spec fn keeps_push_spent(was: Acrobat, now: Acrobat) -> Bool {
   if was.pose is :on_bed(true) { now.pose is not :on_bed(false) } else { true }
+}
+
+// A flight starts with three wall steps and no reach, and nothing gives a step back.
+spec fn has_three_steps(was: Acrobat, now: Acrobat) -> Bool {
+  match (was.pose, now.pose) {
+    (:in_air(before), :in_air(after)) => after.steps_left <= before.steps_left
+    (_, :in_air(flight)) => flight.steps_left == 3 and not flight.is_reaching
+    else => true
+  }
 }
 
 spec fn lands(was: Acrobat, now: Acrobat) -> Bool {
@@ -121,8 +133,18 @@ pub fn Trampoline.push(edit self, who: Performer) -> Strength? {
 
 pub fn Trampoline.step_on_wall(edit self, who: Performer) -> Bool {
   claim @fay.bounce == old @fay.bounce and @jun.bounce == old @jun.bounce
+  claim result == (steps_left((old self).acrobat(who)) > 0)
+  claim if result {
+    steps_left(@acrobat(who)) == steps_left((old self).acrobat(who)) - 1
+  } else {
+    self == old self
+  }
 
   if who is :fay { @fay.step_on_wall() } else { @jun.step_on_wall() }
+}
+
+spec fn steps_left(acrobat: Acrobat) -> Int {
+  if acrobat.pose is :in_air(flight) { flight.steps_left } else { 0 }
 }
 
 pub fn Trampoline.toggle_rest(edit self, who: Performer) {

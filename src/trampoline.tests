@@ -59,6 +59,21 @@ test "a push is weak at first touch and full at the bottom" {
   expect early.push(:fay) == 25 and timely.push(:fay) == 100
 }
 
+test "a push's strength rises by small steps to the bottom, and then falls by small steps" {
+  var trampoline = Trampoline { fay: about_to_land(each(1, 4, 7) * one_floor), jun: Acrobat.new() }
+  _ = trampoline.move(:fay)
+  var strengths = List<Int>()
+  while trampoline.fay.push_strength() is some(strength) {
+    strengths.push(strength)
+    _ = trampoline.move(:fay)
+  }
+
+  best = strengths.find(100) else panic("no push was full")
+  expect strengths[..best].is_sorted() and strengths[best..].reversed().is_sorted()
+  expect every at in 1..strengths.size { (strengths[at] - strengths[at - 1]).abs() <= 3 }
+  expect strengths[0] == 25 and strengths[strengths.size - 1] <= 27
+}
+
 test "there's one push for each landing, and none in the air" {
   var trampoline = both_dropped()
   for _ in 0..3 {
@@ -141,6 +156,15 @@ test "reaching on the way down catches the next window, or none below the first 
   trampoline.toggle_rest(:fay)
   _ = trampoline.move_until(:fay, now => now.pose is not :in_air(_))
   expect trampoline.fay.pose == if floor == 0 { :on_bed(false) } else { :resting(floor) }
+}
+
+test "reaching from above the roof catches the top window" {
+  var trampoline = Trampoline { fay: about_to_land(14 * one_floor), jun: Acrobat.new() }
+  _ = trampoline.move_until(:fay, now => now.height > 9 * one_floor)
+  trampoline.toggle_rest(:fay)
+  expect trampoline.fay.window_in_reach() == top_floor
+  _ = trampoline.move_until(:fay, now => now.pose is not :in_air(_))
+  expect trampoline.fay.pose == :resting(top_floor)
 }
 
 test "a second press calls the reach off" {
