@@ -122,7 +122,7 @@ fn Reading.is_between(self, row: Int, low: Int, high: Int, margin: Int) -> Bool 
   @rows_above(row, low) > -margin and @rows_above(row, high) <= margin
 }
 
-// Every dot is on the line of the performer whose color it has, and no height is missing.
+// Every dot is on the line of the performer whose color it has, and neither line has a gap.
 fn Reading.expect_lines(self, column: Int, performance: Performance, tick: Int) {
   first = tick / ticks_per_sample
   end = min((tick + ticks_per_cell) / ticks_per_sample, performance.samples.size)
@@ -141,12 +141,22 @@ fn Reading.expect_lines(self, column: Int, performance: Performance, tick: Int) 
       height = performance.samples[at].of_performer(who)
       is_above_chart = @rows_above(1, height) < 0
       expect is_above_chart or any row in 1..=@bed_row() {
-        cell = @cells[row][column]
-        @is_between(row, height, height, margin)
-          and (is_dotted(cell) or cell.char == '█' or cell.color == look.gold)
+        @is_between(row, height, height, margin) and is_drawn_on(@cells[row][column])
+      }
+
+      previous = performance.samples[max(at - 1, 0)].of_performer(who)
+      expect every row in 1..=@bed_row() {
+        if @is_between(row, min(previous, height), max(previous, height), -one_floor / 4) {
+          is_drawn_on(@cells[row][column])
+        }
       }
     }
   }
+}
+
+// A bar or its label may cover a line.
+fn is_drawn_on(cell: Cell) -> Bool {
+  is_dotted(cell) or cell.char == '█' or cell.color == look.gold
 }
 
 fn is_dotted(cell: Cell) -> Bool { cell.char is '\u{2801}'..='⣿' }

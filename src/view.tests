@@ -1,6 +1,6 @@
 // A Session runs the view with no terminal.
-import extra/tui { Frame }
-import ./cells { cells_of }
+import extra/tui { Color, Frame }
+import ./cells { cells_of, text_of }
 
 const up = "\x1b[A"
 const down = "\x1b[B"
@@ -27,6 +27,16 @@ fn Game.frame(edit self) -> Frame {
 }
 
 fn Game.screen(edit self) -> Text { @frame().text() }
+
+// The row of the first place that shows this text, and the color that it begins in.
+fn Game.locate(edit self, text: Str) -> (Int, Color) {
+  for at, row in cells_of(@frame()) {
+    (before, after) = text_of(row).cut_text(text)
+    if after is not none { return (at, row[before.char_count()].color) }
+  }
+
+  panic("the screen doesn't show {text}")
+}
 
 fn Game.press(edit self, keys: Str) {
   @session.send_keys(keys, uses_alt: false)
@@ -66,6 +76,51 @@ test "each hand's keys move only its own acrobat" {
   var game = Game.new()
   game.press("lk")
   expect game.screen().contains("Fay at window 1") and game.screen().contains("Jun peak 1.0 •• ")
+  game.press("sdd")
+  expect game.screen().contains("Fay peak 1.0 •  ") and game.screen().contains("Jun peak 1.0 •• ")
+}
+
+test "the called window is lit on the wall, at the height that the chart marks for it" {
+  size = each((80, 24), (120, 42))
+  var game = Game.new(size)
+  cells = cells_of(game.frame())
+  sill_row = cells.find_where(row => row[size.0 - 1].char == '2') else panic("there's no scale")
+  expect game.locate("FAY").0 == sill_row - 1
+    and game.locate("2▸") == (sill_row - 1, color_of(:fay))
+  expect cells[sill_row][look.stage_columns + 5].color == look.shade_of(:fay)
+}
+
+test "each acrobat is drawn at their own height, in their own color" {
+  size = each((80, 24), (120, 42))
+  var game = Game.new(size)
+  game.press("l")
+  game.wait(1100ms)
+  game.press("j")
+  game.wait(400ms)
+  for _ in 0..8 {
+    game.wait(200ms)
+    wall = cells_of(game.frame())[..Layout.new(size.1).rim_row + 1]
+      .map(row => copy row[2..look.stage_columns])
+    for who in Performer.all {
+      feet_row = wall.find_last_where(row => row.any(cell => cell.color == color_of(who)))
+      expect feet_row
+        == Layout.new(size.1).row_at(game.app.performance.trampoline.acrobat(who).height)
+    }
+  }
+}
+
+test "a steal's captions have a plus beside the taker and a minus beside the partner" {
+  var game = Game.new()
+  game.press("s")
+  game.wait(200ms)
+  game.press("l")
+  expect game.locate("Coming up: Jun").1 == color_of(:jun)
+  game.wait(1600ms)
+
+  // Fay is on the left of the wall, and Jun on the right.
+  rows = cells_of(game.frame())
+  expect rows.any(row => text_of(row[..18]).contains("-0.5"))
+  expect rows.any(row => text_of(row[18..look.stage_columns]).contains("+0.5"))
 }
 
 test "the show waits while the terminal is too small" {
@@ -116,9 +171,10 @@ test "a pause stops the clock and the acrobats' keys, and only then does R resta
   game.wait(1s)
   game.press("r ")
   paused = game.app.performance
-  game.press("fdsjkl")
+  game.press("fdsjkl\r")
   game.wait(100ms)
   expect game.app.performance == paused and game.screen().contains("0:01.0")
+  expect game.screen().contains("Paused, with 0 of 3 windows scored")
 
   game.press(" ")
   game.wait(100ms)
@@ -176,6 +232,17 @@ test "the pause screen says what each of them has borrowed, in all and in each t
   expect game.screen().contains("Transfer 2 of 2, at 0:04.2: Fay took 0.36 floors from Jun.")
   game.press(left)
   expect game.screen().contains("Transfer 1 of 2, at 0:01.6: Jun took 0.58 floors from Fay.")
+  expect game.locate("Transfer 1").1 == color_of(:jun)
+}
+
+test "a transfer that's too small for a bar can still be reviewed" {
+  var game = Game.new()
+  game.press("s")
+  game.wait(760ms)
+  game.press("l")
+  game.wait(1s)
+  game.press(" " + right)
+  expect game.screen().contains("Jun took under 0.01 floors from Fay.")
 }
 
 // chart.tests checks what the chart draws.
@@ -221,7 +288,7 @@ test "finishing earns stars, keeps the time and leads to the next routine" {
   expect game.screen().contains("Bravo! {result}") and game.screen().count("✓") == 3
 
   game.press("\r")
-  expect game.screen().starts_with(" First Loan")
+  expect game.screen().starts_with(" First Loan") and game.screen().contains("[Fay 4]")
   game.press(escape + escape)
   expect game.screen().lines().any(line => line.contains("Warm-up") and line.contains(result))
 }
