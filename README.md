@@ -2,8 +2,8 @@
 
 A terminal game for two hands. Fay and Jun share a trampoline at the foot of a wall with seven floors
 of windows. Alone, neither gets past the fourth. But land while your partner is still sinking into
-the bed, and you can leave with their bounce. Each of the five routines calls for windows in order, and
-you score one by resting in it with the performer that it names.
+the bed, and you can leave with their bounce. Each of the five routines calls for windows in order,
+and you score one by resting in it with the performer that it names.
 
     stet build
     tmp/main
@@ -35,34 +35,37 @@ and one of a tenth of a floor or more has a bar for the height that was borrowed
 
 ## What's proved
 
-- **There's no free height.** Only a push adds to the energy of the acrobats and the bed, by 1.45
-  floors at most. Otherwise an acrobat's bounce grows only by a transfer, which needs both of them on
-  the bed and costs the partner exactly the same.
-- **Nobody reaches the fifth floor without a transfer, however much they borrowed before.** Once an
-  acrobat's bounce is under five floors, counting a push that's still to come, it stays there until
-  they borrow again.
+- **There's no free height.** Only a push adds to the energy of the acrobats and the bed, by 25% to
+  100% of 1.45 floors. Otherwise an acrobat's bounce grows only by a transfer, which needs both of
+  them on the bed and costs the partner exactly the same.
+- **Nobody climbs to the fifth floor alone.** Once an acrobat's bounce is under five floors, counting
+  a push that's still to come, it stays there until they borrow again, whatever they borrowed before.
 - **Borrowed height wears off.** Each landing costs a third of the bounce above half a floor. So even
   with a full push, it takes away a third of what's above 4.85 floors.
 - **A push works exactly when that acrobat is on the bed and hasn't pushed since landing.**
-- **A flight has exactly three wall steps,** and none adds any bounce.
+- **A flight allows exactly three wall steps,** and none adds any bounce.
 - **A window scores only when it's the next one called and its named performer comes to rest in it.**
 - **Nobody stalls in the air or alone on the bed, and two on the bed never both stall.** One can be
   held up only while the other is more than half as deep again.
-- **A routine's best time is its fastest finish.** That the finish is credited to the routine that was
-  played, and how the menu shows it, are only tested.
-- **The chart's history is true.** It has each acrobat's own height for every eighth of a second, and
-  each transfer once, with who gained, when and how much. Nothing in it is changed later, and the
-  search for the transfers in view misses none.
+- **The chart's history is true.** Each sample has each acrobat's own height, and none is missed. Each
+  transfer is there once, with who gained, when and how much. Nothing is changed later, and the search
+  for the transfers in a stretch of time finds them all.
+- **A routine's best time is the fastest finish that was credited to it.**
 
-Overflow and indexes are checked at run time.
+The proofs take the bed's formula as given. They're about the game's state, and stop short of the keys
+and the timer that drive it, and the screen that shows it. Overflow and indexes are checked at run
+time.
 
 ## What's only tested
 
 - Who gains from a shared landing, and how much. The lags that NOTES.md gives for a steal are tried
-  from every pair of floors, and from heights between them. The proofs take the bed's formula as given.
+  from every pair of floors, and from a sample of the heights between them. Loose pushes are sampled.
 - That two who share the bed are off it within three seconds. The proof doesn't rule out that they
   hold each other up by turns.
-- The timing of pushes, wall steps and catching a window.
+- How a push's timing sets its strength, how long a wall step takes, and which window a reach catches.
 - That the suggestions finish every routine, whatever was pressed before and even with sloppy
   timing, and that every par can be made.
-- The keys and all of the drawing, including that the chart marks every recorded transfer.
+- That the chart draws its history truly. Its lines, bars, labels and marks are read back against its
+  scale, with their colors and at several sizes.
+- That a finish is credited to the routine that was played, and the stars that it earns.
+- The keys, the pause screen's totals and the rest of the drawing.

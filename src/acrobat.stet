@@ -81,7 +81,11 @@ pub fn Acrobat.new() -> Acrobat {
   Acrobat { pose: :resting(1), height: one_floor, bounce: one_floor }
 }
 
-pub fn Acrobat.depth(self) -> Int { max(-@height, 0) }
+pub fn Acrobat.depth(self) -> Int {
+  claim if @height < 0 { result == -@height } else { result == 0 }
+
+  max(-@height, 0)
+}
 
 pub fn Acrobat.is_resting(self) -> Bool { @pose is :resting(_) }
 

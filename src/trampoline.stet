@@ -9,6 +9,8 @@ pub table Performer | title: Str {
 }
 
 pub fn Performer.partner(self) -> Performer {
+  claim result != self
+
   if self is :fay { :jun } else { :fay }
 }
 
