@@ -134,6 +134,18 @@ test "each wall step delays the landing by 0.2 seconds, up to three in a flight"
   expect stepping == plain
 }
 
+test "a wall step just above the bed still delays the landing by 0.2 seconds" {
+  var trampoline = both_dropped()
+  for who in Performer.all {
+    _ = trampoline.move_until(who, now => now.height < one_floor / 10)
+  }
+
+  expect trampoline.step_on_wall(:fay)
+  delay = trampoline.move_until(:fay, now => now.pose is :on_bed(_))
+    - trampoline.move_until(:jun, now => now.pose is :on_bed(_))
+  expect delay == ticks_per_second / 5
+}
+
 test "there are no wall steps on the bed or in a window" {
   var trampoline = Trampoline.new()
   expect not trampoline.step_on_wall(:jun)
