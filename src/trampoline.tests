@@ -146,6 +146,33 @@ test "a wall step just above the bed still delays the landing by 0.2 seconds" {
   expect delay == ticks_per_second / 5
 }
 
+type Peak = Int where 0 <= it <= 12 * one_floor
+
+test "wherever in a flight the wall steps come, each delays the landing by 0.2 seconds" (
+  peak: Peak,
+  waits: List<u8>,
+) {
+  var plain = Trampoline { fay: about_to_land(peak), jun: Acrobat.new() }
+  _ = plain.move(:fay)
+  _ = plain.move_until(:fay, now => now.pose is :in_air(_))
+
+  var stepping = copy plain, ticks = 0, steps = 0
+  for wait in waits {
+    for _ in 0..wait {
+      if stepping.fay.pose is :on_bed(_) { break }
+      _ = stepping.move(:fay)
+      ticks += 1
+    }
+
+    if stepping.step_on_wall(:fay) { steps += 1 }
+  }
+
+  ticks += stepping.move_until(:fay, now => now.pose is :on_bed(_))
+  expect ticks
+    == plain.move_until(:fay, now => now.pose is :on_bed(_)) + steps * ticks_per_second / 5
+  expect stepping == plain
+}
+
 test "there are no wall steps on the bed or in a window" {
   var trampoline = Trampoline.new()
   expect not trampoline.step_on_wall(:jun)
@@ -258,8 +285,6 @@ test "whoever shares the bed is off it in three seconds, even with next to no bo
     duet.expect_nobody_sticks()
   }
 }
-
-type Peak = Int where 0 <= it <= 12 * one_floor
 
 test "whoever shares the bed is off it in three seconds, whenever the two land and push" (
   leader: Performer,
