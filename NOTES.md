@@ -36,6 +36,7 @@
 - A transfer is counted when the first of the two leaves the bed. If several share a column of the
   chart, its mark is their count, or # from ten on.
 - A bar that would rise above the chart stops at its top row, and no label hides a bar.
+- A wall step that comes late in a flight holds the acrobat just above the bed until it has run out.
 - Resting gives up any bounce above the sill. Both acrobats may rest on one floor.
 - Pressing rest again in the air calls the reach off, and so does landing.
 - Resting in a window that isn't called costs nothing but time. A routine can't be failed.

@@ -152,12 +152,16 @@ pub fn Acrobat.fly(edit self) {
       and @height + rise <= floor * one_floor {
     sill = floor * one_floor
     self = Acrobat { ..self, pose: :resting(floor), height: sill, motion: 0, bounce: sill }
-  } else if @height + rise <= 0 {
-    kept = @bounce - max(@bounce - idle_hop, 0) / 3
-    self = Acrobat { ..self, pose: :on_bed(false), height: 0, motion: kept, bounce: kept }
-  } else {
+  } else if @height + rise > 0 {
     @height += rise
     @motion -= rise
+  } else if flight.wall_ticks > 1 {
+    // There's no flight left to slow down, so they wait out the step. Standing still for a tick
+    // loses as much time as two ticks at half speed.
+    @pose = :in_air(Flight { ..flight, wall_ticks: flight.wall_ticks - 2 })
+  } else {
+    kept = @bounce - max(@bounce - idle_hop, 0) / 3
+    self = Acrobat { ..self, pose: :on_bed(false), height: 0, motion: kept, bounce: kept }
   }
 }
 
