@@ -1,3 +1,6 @@
+import ./performance { Performance }
+import ./routine { Call }
+
 fn Trampoline.run(edit self, ticks: Int) -> List<Transfer> {
   var transfers = List<Transfer>()
   for _ in 0..ticks {
@@ -41,4 +44,15 @@ test "the steal that's forecast for a drop is the one that happens" {
 
   trampoline.toggle_rest(:jun)
   expect trampoline.run(forecast.contacts[:jun].takeoff).first() == forecast.transfer
+}
+
+test "the steal that's forecast is the one that happens while Jun is called" {
+  var performance = Performance.new([Call { who: :jun, floor: 7 }])
+  performance.toggle_rest(:fay)
+  for _ in 0..10 { performance.tick() }
+  performance.toggle_rest(:jun)
+  forecast = Forecast.new(performance.trampoline)
+
+  while performance.loans.is_empty() { performance.tick() }
+  expect performance.loans[0].transfer == forecast.transfer
 }
