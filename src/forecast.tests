@@ -56,3 +56,43 @@ test "the steal that's forecast is the one that happens while Jun is called" {
   while performance.loans.is_empty() { performance.tick() }
   expect performance.loans[0].transfer == forecast.transfer
 }
+
+type Input = push(Performer) | step(Performer) | wait(u8)
+
+// Plays on with no keys pressed, and checks each moment that the lanes would have marked.
+fn expect_true_forecast(take performance: Performance) {
+  forecast = Forecast.new(performance.trampoline)
+  expect forecast.contacts.size == 2
+  earlier_loans = performance.loans.size
+  var history: List<Trampoline> = [performance.trampoline]
+  while forecast.contacts.any((_, contact) => contact.takeoff >= history.size) {
+    performance.tick()
+    history.push(performance.trampoline)
+  }
+
+  expect forecast.transfer == performance.loans.get(earlier_loans)?.transfer
+  for who, contact in forecast.contacts {
+    states = history.map(trampoline => trampoline.acrobat(who))
+    expect states.find_where(now => now.pose is :on_bed(_)) == contact.landing
+    since = states[contact.landing..]
+    expect since.find_where(now => now.is_rising) == contact.bottom - contact.landing
+    expect since.find_where(now => now.pose is :in_air(_)) == contact.takeoff - contact.landing
+  }
+}
+
+test "whoever is called and whatever was pressed, what's forecast is what happens" (
+  called: Performer,
+  inputs: List<Input>,
+) {
+  var performance = Performance.new([Call { who: called, floor: 7 }])
+  for who in Performer.all { performance.toggle_rest(who) }
+  for input in inputs {
+    match input {
+      :push(who) => _ = performance.push(who)
+      :step(who) => _ = performance.step_on_wall(who)
+      :wait(ticks) => for _ in 0..ticks { performance.tick() }
+    }
+  }
+
+  expect_true_forecast(performance)
+}
