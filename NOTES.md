@@ -40,7 +40,8 @@
 - Resting gives up any bounce above the sill. Both acrobats may rest on one floor.
 - Pressing rest again in the air calls the reach off, and so does landing.
 - Resting in a window that isn't called costs nothing but time. A routine can't be failed.
-- If both come to rest at the same instant, the one who's called counts as first.
+- If both come to rest at the same instant, the one who's called counts as first. The call makes no
+  difference to how they move.
 - Par earns three stars, up to half as long again earns two, and finishing earns one. The clock
   slows at half speed, so those times count too. Best times last until the program ends.
 - The game waits while the terminal is smaller than 80 by 24.

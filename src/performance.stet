@@ -42,7 +42,7 @@ pub type Performance {
       <= old @trampoline.fay.bounce + old @trampoline.jun.bounce
   }
   // Pressing a key never scores by itself, and nothing changes the routine.
-  claim every method except [tick, move] { @score == old @score }
+  claim every method except [tick, judge] { @score == old @score }
   claim every method { @calls == old @calls }
 
 spec fn lent_to(who: Performer, loans: [Loan]) -> Int {
@@ -80,8 +80,15 @@ pub fn Performance.toggle_rest(edit self, who: Performer) { @trampoline.toggle_r
 pub fn Performance.tick(edit self) {
   // Whatever is scored was next in the routine, and has its named performer newly sitting in it.
   claim @score >= old @score
+  claim every at in old @score..@score { arrives(@calls[at], old @trampoline, @trampoline) }
+
+  // An arrival in the called window always scores, and only once.
+  claim if @score < @calls.size and arrives(@calls[@score], old @trampoline, @trampoline) {
+    any at in old @score..@score { @calls[at].who == @calls[@score].who }
+  }
+
   claim every at in old @score..@score {
-    is_answered(@calls[at], @trampoline) and not is_answered(@calls[at], old @trampoline)
+    every earlier in old @score..at { @calls[earlier].who != @calls[at].who }
   }
 
   // A new sample has each acrobat's own height.
@@ -100,24 +107,17 @@ pub fn Performance.tick(edit self) {
 
   @ticks += 1
 
+  // Who moves first affects a steal, so this is always the forecast's order.
+  was = @trampoline
+  for who in Performer.all { @move(who) }
+
   // If both come to rest in one tick, the one who's called counts as the earlier.
   first = @calls[@score].who
-  @move(first)
-  @move(first.partner())
+  @judge(first, was)
+  @judge(first.partner(), was)
 }
 
 fn Performance.move(edit self, who: Performer) {
-  // The called window always scores when its performer comes to rest in it, and nothing else does.
-  claim @score
-    == old @score
-      + if old @score < @calls.size
-          and is_answered(@calls[old @score], @trampoline)
-          and not is_answered(@calls[old @score], old @trampoline) {
-            1
-          } else {
-            0
-          }
-
   // Each transfer gets one loan, which says who gained, when, and from what bounce to what.
   claim @loans.size <= (old @loans).size + 1
   claim every loan in @loans[(old @loans).size..] {
@@ -127,12 +127,14 @@ fn Performance.move(edit self, who: Performer) {
       and loan.bounce - loan.transfer.amount == (old @trampoline).acrobat(loan.transfer.to).bounce
   }
 
-  was_resting = @trampoline.acrobat(who).is_resting()
   if @trampoline.move(who) is some(transfer) {
     @loans.push(Loan { transfer, tick: @ticks, bounce: @trampoline.acrobat(transfer.to).bounce })
   }
+}
 
-  if not was_resting
+// Scores the called window, if this performer has just come to rest in it.
+fn Performance.judge(edit self, who: Performer, was: Trampoline) {
+  if not was.acrobat(who).is_resting()
       and @trampoline.acrobat(who).pose is :resting(floor)
       and @call() == Call { who, floor } {
     @score += 1
@@ -148,6 +150,10 @@ spec fn keeps_moving(was: Trampoline, now: Trampoline) -> Bool {
   } else {
     (fay_moves or was.fay.pose is :resting(_)) and (jun_moves or was.jun.pose is :resting(_))
   }
+}
+
+spec fn arrives(call: Call, was: Trampoline, now: Trampoline) -> Bool {
+  is_answered(call, now) and not is_answered(call, was)
 }
 
 spec fn is_answered(call: Call, trampoline: Trampoline) -> Bool {
