@@ -43,5 +43,6 @@
 - If both come to rest at the same instant, the one who's called counts as first. The call makes no
   difference to how they move.
 - Par earns three stars, up to half as long again earns two, and finishing earns one. The clock
-  slows at half speed, so those times count too. Best times last until the program ends.
+  rounds up to a tenth of a second. It slows at half speed, so those times count too. Best times
+  last until the program ends.
 - The game waits while the terminal is smaller than 80 by 24.

@@ -56,8 +56,9 @@ pub fn floors(height: Int) -> Text {
 // A smaller transfer would read as 0.0.
 pub fn is_worth_a_caption(transfer: Transfer) -> Bool { transfer.amount >= one_floor / 10 }
 
+// This rounds up, so a time that reads as par has made par.
 pub fn clock(ticks: Int) -> Text {
-  tenths = ticks * 10 / ticks_per_second
+  tenths = (ticks * 10).ceil_div(ticks_per_second)
   "{tenths / 600}:{(tenths / 10 % 60).zero_pad(2)}.{tenths % 10}"
 }
 

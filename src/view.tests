@@ -208,7 +208,7 @@ test "the arrows go through every transfer during a pause" {
   }
 
   game.press(right)
-  expect game.screen().contains("Transfer 1 of {count}, at 0:01.6: Jun took 0.58")
+  expect game.screen().contains("Transfer 1 of {count}, at 0:01.7: Jun took 0.58")
   game.press(left)
   expect game.screen().contains("Transfer {count} of {count}")
 }
@@ -229,9 +229,9 @@ test "the pause screen says what each of them has borrowed, in all and in each t
   game.press(" ")
   expect game.screen().contains("In 2 transfers, Fay borrowed 0.3 floors and Jun 0.5.")
   game.press(left)
-  expect game.screen().contains("Transfer 2 of 2, at 0:04.2: Fay took 0.36 floors from Jun.")
+  expect game.screen().contains("Transfer 2 of 2, at 0:04.3: Fay took 0.36 floors from Jun.")
   game.press(left)
-  expect game.screen().contains("Transfer 1 of 2, at 0:01.6: Jun took 0.58 floors from Fay.")
+  expect game.screen().contains("Transfer 1 of 2, at 0:01.7: Jun took 0.58 floors from Fay.")
   expect game.locate("Transfer 1").1 == color_of(:jun)
 }
 
