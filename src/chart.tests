@@ -267,3 +267,14 @@ test "the next transfer's label doesn't hide a bar" {
   loans = [5, 7].map(column => loan_in(column, one_floor, one_floor / 5))
   expect drawn_column(loans, 5).count("█") == 1 and drawn_column(loans, 7).count("█") == 1
 }
+
+test "a label at the left edge doesn't run into the next one" {
+  var performance = Performance.new(Routine.warm_up.calls())
+  for tick in 0..=2150 {
+    if tick == 0 { performance.toggle_rest(:fay) }
+    if tick == 15 { performance.toggle_rest(:jun) }
+    performance.tick()
+  }
+
+  for line in lines_of(performance, none) { expect not line.contains("+0.+") }
+}
