@@ -278,3 +278,31 @@ test "a label at the left edge doesn't run into the next one" {
 
   for line in lines_of(performance, none) { expect not line.contains("+0.+") }
 }
+
+type Column = Int where 0 <= it < 16
+type Tenths = Int where 1 <= it <= 25
+
+test "however crowded the bars are, a label is whole, and is left out only if its place is taken" (
+  bars: List<(Column, Tenths)>,
+) {
+  // The amounts differ, but the bars all end in one row.
+  loans =
+    bars.sorted().map(((column, tenths)) => loan_in(column, 3 * one_floor, tenths * one_floor / 10))
+  var canvas = Canvas.new(80, 24, look.night), frame = Frame.new((80, 24))
+  draw_loans(edit canvas, Layout.new(24), Span { first: 0, end: 41 }, loans)
+  canvas.copy_to(edit frame)
+  row = cells_of(frame)[Layout.new(24).row_at(3 * one_floor)][stage_columns..]
+
+  var labeled = Set<Int>()
+  for (column, tenths) in bars {
+    expect row[column].char == '█'
+    left = if column >= 4 { column - 4 } else { column + 1 }
+    place = row[left..left + 4]
+    expect not text_of(place).is_blank()
+    if text_of(place) == "+{tenths / 10}.{tenths % 10}" {
+      for at in left..left + 4 { labeled.add(at) }
+    }
+  }
+
+  for at, cell in row { expect cell.char is ' ' | '█' or labeled.has(at) }
+}
