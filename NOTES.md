@@ -35,7 +35,8 @@
   to the one who landed first. With no pushes, nothing passes from a lag of 0.8 seconds on.
 - A transfer is counted when the first of the two leaves the bed. If several share a column of the
   chart, its mark is their count, or # from ten on.
-- A bar that would rise above the chart stops at its top row, and no label hides a bar.
+- A bar that would rise above the chart stops at its top row. A label is left out if a bar or a
+  later label is in its way, and the pause screen still gives that transfer's size.
 - A wall step that comes late in a flight holds the acrobat just above the bed until it has run out.
 - Resting gives up any bounce above the sill. Both acrobats may rest on one floor.
 - Pressing rest again in the air calls the reach off, and so does landing.

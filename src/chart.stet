@@ -97,28 +97,39 @@ fn dot_row(layout: Layout, height: Int) -> Int {
   bottom - max(height, 0) * layout.rows_per_floor * dots_down / one_floor
 }
 
+data Spot { column: Int, row: Int }
+
 fn draw_loans(edit canvas: Canvas, layout: Layout, span: Span, loans: [Loan]) {
-  // The labels go first, so that none hides a bar.
+  // The bars have first call on the space, and then the labels of the latest transfers.
   captioned = loans.filter(loan => look.is_worth_a_caption(loan.transfer))
-  for loan in captioned { draw_label(edit canvas, layout, span, loan) }
-  for loan in captioned { draw_bar(edit canvas, layout, span, loan) }
+  var taken = Set<Spot>()
+  for loan in captioned { draw_bar(edit canvas, edit taken, layout, span, loan) }
+  for loan in reverse captioned { draw_label(edit canvas, edit taken, layout, span, loan) }
   draw_marks(edit canvas, layout, span, loans)
 }
 
 // The bar covers the part of the taker's bounce that was borrowed.
-fn draw_bar(edit canvas: Canvas, layout: Layout, span: Span, loan: Loan) {
+fn draw_bar(edit canvas: Canvas, edit taken: Set<Spot>, layout: Layout, span: Span, loan: Loan) {
+  column = span.column_at(loan.tick)
   top = bar_row(layout, loan.bounce)
   bottom = bar_row(layout, loan.bounce - loan.transfer.amount)
   for row in top..=bottom {
-    canvas.write(span.column_at(loan.tick), row, "█", color_of(loan.transfer.to))
+    canvas.write(column, row, "█", color_of(loan.transfer.to))
+    taken.add(Spot { column, row })
   }
 }
 
-fn draw_label(edit canvas: Canvas, layout: Layout, span: Span, loan: Loan) {
+// Part of a label would read as another number, so one that doesn't fit is left out.
+fn draw_label(edit canvas: Canvas, edit taken: Set<Spot>, layout: Layout, span: Span, loan: Loan) {
   column = span.column_at(loan.tick)
+  row = bar_row(layout, loan.bounce)
   label = "+{look.floors(loan.transfer.amount)}"
   left = if column - label.size >= stage_columns { column - label.size } else { column + 1 }
-  canvas.write(left, bar_row(layout, loan.bounce), label, look.gold, bold: true)
+  spots = List.filled_by(label.size, at => Spot { column: left + at, row })
+  if spots.any(spot => taken.has(spot)) { return }
+
+  canvas.write(left, row, label, look.gold, bold: true)
+  taken.extend(spots)
 }
 
 // The chart's top row stands for all that's above it too.

@@ -204,7 +204,7 @@ fn expect_true_chart(size: (Int, Int), performance: Performance, selected: Size?
     reading.expect_bars(column, loans)
     reading.expect_mark(column, loans)
 
-    // Labels that are close together may overlap.
+    // A label may be left out for want of room, which is tested below.
     nearby = performance.loans.count(loan => (loan.tick - tick).abs() < 9 * ticks_per_cell)
     if loans is [loan] and has_bar(loan) and nearby == 1 { reading.expect_label(column, loan) }
   }
