@@ -188,6 +188,22 @@ test "reaching on the way up catches the highest window of the flight" {
   expect trampoline.fay.pose == :resting(4) and trampoline.fay.bounce == 4 * one_floor
 }
 
+test "a flight whose peak is just at a sill catches that window" {
+  var trampoline = Trampoline.new()
+  for tick in 0..=353 {
+    if tick == 0 { trampoline.toggle_rest(:fay) }
+    if tick == 18 { trampoline.toggle_rest(:jun) }
+    if tick == 226 { _ = trampoline.push(:jun) }
+    if tick == 244 { _ = trampoline.push(:fay) }
+    for who in Performer.all { _ = trampoline.move(who) }
+  }
+
+  expect trampoline.jun.pose is :in_air(_) and trampoline.jun.bounce == 3 * one_floor
+  trampoline.toggle_rest(:jun)
+  _ = trampoline.move_until(:jun, now => now.pose is not :in_air(_))
+  expect trampoline.jun.pose == :resting(3)
+}
+
 test "reaching on the way down catches the next window, or none below the first floor" {
   var trampoline = at_takeoff()
   floor = each(0..=3)
