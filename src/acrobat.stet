@@ -77,6 +77,13 @@ pub spec fn makes_headway(was: Acrobat, now: Acrobat) -> Bool {
   }
 }
 
+// The next window on the way down, or 0 if there's none. On the way up, that's the highest one that
+// the peak gets to, even if only just. After the turn, it's the highest that's still below.
+spec fn floor_due(acrobat: Acrobat) -> Int {
+  highest = if acrobat.is_rising { acrobat.bounce } else { max(acrobat.height - 1, 0) }
+  min(highest / one_floor, top_floor)
+}
+
 pub fn Acrobat.new() -> Acrobat {
   Acrobat { pose: :resting(1), height: one_floor, bounce: one_floor }
 }
@@ -91,6 +98,8 @@ pub fn Acrobat.is_resting(self) -> Bool { @pose is :resting(_) }
 
 // The window in which an acrobat in the air would come to rest, by reaching from now on.
 pub fn Acrobat.window_in_reach(self) -> Floor? {
+  claim (result else 0) == if @pose is :in_air(_) { floor_due(self) } else { 0 }
+
   if @pose is not :in_air(_) { return none }
   floor_below(if @is_rising { @bounce } else { @height })
 }
@@ -137,6 +146,14 @@ pub fn Acrobat.toggle_rest(edit self) {
 // Moves one tick through the air, which may end in a window or on the bed.
 pub fn Acrobat.fly(edit self) {
   claim makes_headway(old self, self)
+
+  // A reach ends in the window that was due when it began, and nobody rests without one.
+  claim if (old @pose) is :in_air(flight) and flight.is_reaching and floor_due(old self) >= 1 {
+    floor_due(self) == floor_due(old self) and @pose is :in_air(now) and now.is_reaching
+      or @pose is :resting(floor) and floor == floor_due(old self)
+  } else {
+    @pose is not :resting(_)
+  }
 
   :in_air(flight) = @pose else panic("only an acrobat in the air can fly")
   if flight.wall_ticks > 0 {
