@@ -44,7 +44,10 @@ and one of a tenth of a floor or more has a bar for the height that was borrowed
   with a full push, it takes away a third of what's above 4.85 floors.
 - **A push works exactly when that acrobat is on the bed and hasn't pushed since landing.**
 - **A flight allows exactly three wall steps,** and none adds any bounce.
-- **A window scores only when it's the next one called and its named performer comes to rest in it.**
+- **A reach catches the next window on the way down,** even one that the peak only just gets to.
+  Nobody comes to rest without a reach.
+- **A window scores exactly when it's the next one called and its named performer comes to rest in
+  it.** One arrival never scores twice.
 - **Nobody stalls in the air or alone on the bed, and two on the bed never both stall.** One can be
   held up only while the other is more than half as deep again.
 - **The chart's history is true.** Each sample has each acrobat's own height, and none is missed. Each
@@ -62,7 +65,8 @@ time.
   from every pair of floors, and from a sample of the heights between them. Loose pushes are sampled.
 - That two who share the bed are off it within three seconds. The proof doesn't rule out that they
   hold each other up by turns.
-- How a push's timing sets its strength, how long a wall step takes, and which window a reach catches.
+- How a push's timing sets its strength, and that a wall step is worth 0.2 seconds wherever it comes.
+- That the lanes' forecast is what happens if no key is pressed.
 - That the suggestions finish every routine, whatever was pressed before and even with sloppy
   timing, and that every par can be made.
 - That the chart draws its history truly. Its lines, bars, labels and marks are read back against its

@@ -101,7 +101,10 @@ pub fn Acrobat.window_in_reach(self) -> Floor? {
   claim (result else 0) == if @pose is :in_air(_) { floor_due(self) } else { 0 }
 
   if @pose is not :in_air(_) { return none }
-  floor_below(if @is_rising { @bounce } else { @height })
+
+  // The peak only has to get to a sill, but whoever is falling has left the one that's level.
+  highest = if @is_rising { @bounce } else { @height - 1 }
+  Floor.of(min(highest / one_floor, top_floor))
 }
 
 // A push is strongest at the bottom of the bed, where all of the motion has gone into the stretch.
@@ -161,11 +164,14 @@ pub fn Acrobat.fly(edit self) {
     if flight.wall_ticks % 2 == 0 { return }
   }
 
+  // Ticks can stop just short of the peak, so the window is chosen before the turn.
+  window = @window_in_reach()
   speed = @speed()
   rise = min(speed - gravity / 2, @motion)
   @is_rising = speed > gravity
   if flight.is_reaching
-      and floor_below(@height) is some(floor)
+      and not @is_rising
+      and window is some(floor)
       and @height + rise <= floor * one_floor {
     sill = floor * one_floor
     self = Acrobat { ..self, pose: :resting(floor), height: sill, motion: 0, bounce: sill }
@@ -181,9 +187,6 @@ pub fn Acrobat.fly(edit self) {
     self = Acrobat { ..self, pose: :on_bed(false), height: 0, motion: kept, bounce: kept }
   }
 }
-
-// The highest floor whose sills are below this height.
-fn floor_below(height: Int) -> Floor? { Floor.of(min((height - 1) / one_floor, top_floor)) }
 
 // Moves one tick on the bed, and takes off if that reaches its rim. Returns what the acrobat
 // carried off beyond their own share, which is negative if they left some behind, and 0 until they
