@@ -46,6 +46,9 @@ and one of a tenth of a floor or more has a bar for the height that was borrowed
 - **A flight allows exactly three wall steps,** and none adds any bounce.
 - **A reach catches the next window on the way down,** even one that the peak only just gets to.
   Nobody comes to rest without a reach.
+- **Nothing is taken away unasked.** Only an acrobat's own key uses up their push or a wall step, or
+  drops them from a window. A reach lasts until they call it off or come down. Bounce is lost only to
+  a landing, a rest or the partner.
 - **A window scores exactly when it's the next one called and its named performer comes to rest in
   it.** One arrival never scores twice.
 - **Nobody stalls in the air or alone on the bed, and two on the bed never both stall.** One can be

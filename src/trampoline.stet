@@ -42,6 +42,14 @@ pub type Trampoline { pub readonly fay: Acrobat, pub readonly jun: Acrobat }
   claim every method {
     has_three_steps(old @fay, @fay) and has_three_steps(old @jun, @jun)
   }
+  // Only its own key uses up a push or a wall step, or changes a reach or a rest.
+  claim every method except [push] { keeps_push(old @fay, @fay) and keeps_push(old @jun, @jun) }
+  claim every method except [step_on_wall] {
+    keeps_steps(old @fay, @fay) and keeps_steps(old @jun, @jun)
+  }
+  claim every method except [toggle_rest] {
+    keeps_reach(old @fay, @fay) and keeps_reach(old @jun, @jun)
+  }
   // These two ask only whether an acrobat borrows now, so earlier steals don't loosen them.
   claim every method {
     loan_wears_off(old @fay, @fay) and loan_wears_off(old @jun, @jun)
@@ -69,6 +77,27 @@ spec fn has_three_steps(was: Acrobat, now: Acrobat) -> Bool {
     (:in_air(before), :in_air(after)) => after.steps_left <= before.steps_left
     (_, :in_air(flight)) => flight.steps_left == 3 and not flight.is_reaching
     else => true
+  }
+}
+
+spec fn keeps_push(was: Acrobat, now: Acrobat) -> Bool {
+  if was.pose is :on_bed(false) { now.pose is not :on_bed(true) } else { true }
+}
+
+spec fn keeps_steps(was: Acrobat, now: Acrobat) -> Bool {
+  match (was.pose, now.pose) {
+    (:in_air(before), :in_air(after)) => after.steps_left == before.steps_left
+    else => true
+  }
+}
+
+// Nobody leaves a window, or comes to rest in one without reaching for it.
+spec fn keeps_reach(was: Acrobat, now: Acrobat) -> Bool {
+  match (was.pose, now.pose) {
+    (:resting(_), _) => now.pose == was.pose
+    (:in_air(before), :in_air(after)) => after.is_reaching == before.is_reaching
+    (:in_air(before), :resting(_)) => before.is_reaching
+    else => now.pose is not :resting(_)
   }
 }
 
@@ -142,6 +171,8 @@ pub fn Trampoline.step_on_wall(edit self, who: Performer) -> Bool {
     self == old self
   }
 
+  claim @acrobat(who.partner()) == (old self).acrobat(who.partner())
+
   if who is :fay { @fay.step_on_wall() } else { @jun.step_on_wall() }
 }
 
@@ -151,6 +182,12 @@ spec fn steps_left(acrobat: Acrobat) -> Int {
 
 pub fn Trampoline.toggle_rest(edit self, who: Performer) {
   claim @fay.bounce == old @fay.bounce and @jun.bounce == old @jun.bounce
+  claim @acrobat(who.partner()) == (old self).acrobat(who.partner())
+  claim match (old self).acrobat(who).pose {
+    :resting(_) => @acrobat(who).pose is :in_air(_)
+    :in_air(was) => @acrobat(who).pose is :in_air(now) and now.is_reaching != was.is_reaching
+    :on_bed(_) => self == old self
+  }
 
   if who is :fay { @fay.toggle_rest() } else { @jun.toggle_rest() }
 }
@@ -160,6 +197,11 @@ pub fn Trampoline.move(edit self, who: Performer) -> Transfer? {
   // Nobody gains any bounce except by the transfer that's reported.
   claim if result is none {
     @fay.bounce <= old @fay.bounce and @jun.bounce <= old @jun.bounce
+  }
+
+  // Nobody loses any either, except by landing or by coming to rest.
+  claim if result is none {
+    keeps_bounce(old @fay, @fay) and keeps_bounce(old @jun, @jun)
   }
 
   // A transfer needs both of them on the bed, and costs one just what it gives the other.
@@ -181,6 +223,10 @@ pub fn Trampoline.move(edit self, who: Performer) -> Transfer? {
   gain = if who is :fay { move_one(edit @fay, edit @jun) } else { move_one(edit @jun, edit @fay) }
   if gain == 0 { return none }
   Transfer { to: if gain > 0 { who } else { who.partner() }, amount: gain.abs() }
+}
+
+spec fn keeps_bounce(was: Acrobat, now: Acrobat) -> Bool {
+  now.bounce == was.bounce or was.pose is :in_air(_) and now.pose is not :in_air(_)
 }
 
 spec fn is_free_to_move(trampoline: Trampoline, who: Performer) -> Bool {
