@@ -5,6 +5,10 @@
   the lags in rule 4, and elsewhere it can backfire. From floor 7, I lose bounce by landing 0.15
   seconds after a partner from floor 1. So I do at 0.2 seconds with both from floor 1, if they push
   just before they turn and I push at the bottom. The lanes' ▓ and the menu's story leave this out.
+  With the best pushes, about one landing in thirteen on the first cell of the ▓ loses bounce, and
+  next to none further right. The ▓ could start later, or the bed could always favor the later one.
+- **Should a finish at half speed count?** Here it earns the same stars and best time, with no mark
+  on them, even if the speed was changed partway. It could be marked, or left out.
 - **What does it take to score a window?** The spec doesn't say. Here the performer has to come to
   rest in it. Flying past isn't enough.
 - **Does arriving early count?** Here it doesn't. A performer who is already sitting in a window

@@ -68,7 +68,8 @@ time.
   from every pair of floors, and from a sample of the heights between them. Loose pushes are sampled.
 - That two who share the bed are off it within three seconds. The proof doesn't rule out that they
   hold each other up by turns.
-- How a push's timing sets its strength, and that a wall step is worth 0.2 seconds wherever it comes.
+- How long a fall takes, how a push's timing sets its strength, and that a wall step is worth 0.2
+  seconds wherever it comes.
 - That the lanes' forecast is what happens if no key is pressed.
 - That the suggestions finish every routine, whatever was pressed before and even with sloppy
   timing, and that every par can be made.
