@@ -9,12 +9,6 @@
   next to none further right. The ▓ could start later, or the bed could always favor the later one.
 - **Should a finish at half speed count?** Here it earns the same stars and best time, with no mark
   on them, even if the speed was changed partway. It could be marked, or left out.
-- **What does it take to score a window?** The spec doesn't say. Here the performer has to come to
-  rest in it. Flying past isn't enough.
-- **Does arriving early count?** Here it doesn't. A performer who is already sitting in a window
-  when it's called has to leave it and come back.
-- **Does a wall step add height?** The spec says that acrobats run up the wall, and also that height
-  comes only from pushes and the partner. Here a step only delays the landing.
 
 ## Rules that must always hold
 1. There's no free height. It comes only from a push or from my partner, who loses exactly what I gain.
@@ -33,6 +27,10 @@
 
 ## Other rules
 - Both acrobats start in the first floor's window, and the clock starts at the first drop.
+- A window scores when the performer comes to rest in it. Flying past isn't enough.
+- Arriving early doesn't count. A performer who is already sitting in a window when it's called has
+  to leave it and come back.
+- A wall step only delays the landing, and adds no height.
 - A landing costs a third of the bounce above half a floor. A push gives from 25% to 100% of its full
   strength, by its timing.
 - The bed alone decides a transfer. So outside the lags, heights and pushes of rule 4, bounce can pass
