@@ -1,6 +1,12 @@
 import ./acrobat { about_to_land }
 import ./units { one_floor, ticks_per_second, top_floor }
 
+// Neither acrobat may be on the bed.
+pub fn trampoline_with(who: Performer, acrobat: Acrobat, partner: Acrobat) -> Trampoline {
+  (fay, jun) = if who is :fay { (acrobat, partner) } else { (partner, acrobat) }
+  Trampoline { fay, jun }
+}
+
 fn both_dropped() -> Trampoline {
   var trampoline = Trampoline.new()
   for who in Performer.all { trampoline.toggle_rest(who) }
@@ -258,8 +264,7 @@ type Duet {
 }
 
 fn Duet.new(leader: Performer, first: Landing, second: Landing, lag: Int) -> Duet {
-  (fay, jun) = if leader is :fay { (first, second) } else { (second, first) }
-  trampoline = Trampoline { fay: about_to_land(fay.peak), jun: about_to_land(jun.peak) }
+  trampoline = trampoline_with(leader, about_to_land(first.peak), about_to_land(second.peak))
   Duet { trampoline, leader, first, second, lag }
 }
 
