@@ -1,8 +1,8 @@
 // These tests read the lanes as a player would, and then see what the bed does.
 import extra/tui { Frame }
-import ./acrobat { in_window }
+import ./acrobat { about_to_fall, in_window }
 import ./cells { cells_of }
-import ./trampoline { trampoline_with }
+import ./trampoline { WallHeight, each_sill, is_at_bottom, trampoline_with }
 import ./units { Floor, one_floor }
 
 // Each performer's lane, from the line onward.
@@ -67,5 +67,141 @@ test "a landing 0.3 seconds after the partner's is in line with the ▓ all the 
   while trampoline.jun.pose is :in_air(_) {
     expect Lanes.new(trampoline).is_in_line(:jun)
     trampoline.tick()
+  }
+}
+
+// Both are falling, and the taker will land `lag` ticks after the partner.
+fn falling(taker: Performer, takers_peak: Int, partners_peak: Int, lag: Int) -> Trampoline {
+  var trampoline = trampoline_with(taker, about_to_fall(takers_peak), about_to_fall(partners_peak))
+  contacts = Forecast.new(trampoline).contacts
+  spare = contacts[taker].landing - contacts[taker.partner()].landing - lag
+  for _ in 0..spare.abs() {
+    _ = trampoline.move(if spare > 0 { taker } else { taker.partner() })
+  }
+
+  trampoline
+}
+
+// What the taker gains, in all, before they next take off. `pushers` push at the bottom.
+fn gain(take trampoline: Trampoline, taker: Performer, pushers: [Performer]) -> Int {
+  var total = 0, has_landed = false
+  while not has_landed or trampoline.acrobat(taker).pose is :on_bed(_) {
+    for who in Performer.all {
+      if pushers.has(who) and is_at_bottom(trampoline.acrobat(who)) { _ = trampoline.push(who) }
+      if trampoline.move(who) is some(transfer) {
+        total += if transfer.to == taker { transfer.amount } else { -transfer.amount }
+      }
+    }
+
+    has_landed = has_landed or trampoline.acrobat(taker).pose is :on_bed(_)
+  }
+
+  total
+}
+
+// Whether the taker's landing gains, whichever of the two push at the bottom.
+fn is_sure_gain(trampoline: Trampoline, taker: Performer) -> Bool {
+  choices: List<List<Performer>> = [[], [:fay], [:jun], [:fay, :jun]]
+  choices.all(pushers => gain(trampoline, taker, pushers) > 0)
+}
+
+// Whether the taker's ▼ is in line with the ▓ in any of the last `ticks` before they land.
+fn is_ever_in_line(take trampoline: Trampoline, taker: Performer, ticks: Int) -> Bool {
+  for ticks_left in reverse 1..=Forecast.new(trampoline).contacts[taker].landing {
+    if ticks_left <= ticks and Lanes.new(trampoline).is_in_line(taker) { return true }
+    trampoline.tick()
+  }
+
+  false
+}
+
+test "a ▼ that's in line with the ▓ gains, at every lag and from every pair of floors" {
+  set_time_limit(120s)
+  (taker, takers_peak, partners_peak) = (each(Performer.all), each_sill(), each_sill())
+  for lag in 0..=ticks_per_second / 2 {
+    trampoline = falling(taker, takers_peak, partners_peak, lag)
+
+    // This watches the last cell of the partner's fall, and then their time on the bed.
+    expect is_sure_gain(trampoline, taker)
+      or not is_ever_in_line(trampoline, taker, lag + ticks_per_column)
+  }
+}
+
+type Lag = Int where -ticks_per_second / 2 <= it <= ticks_per_second
+type Steps = Int where 0 <= it <= 3
+
+test "a ▼ that's in line with the ▓ gains, from between the floors and after wall steps" (
+  taker: Performer,
+  peaks: (WallHeight, WallHeight),
+  lag: Lag,
+  steps: (Steps, Steps),
+) {
+  set_time_limit(120s)
+  var trampoline = falling(taker, peaks.0, peaks.1, lag)
+  for _ in 0..steps.0 { _ = trampoline.step_on_wall(taker) }
+  for _ in 0..steps.1 { _ = trampoline.step_on_wall(taker.partner()) }
+  expect is_sure_gain(trampoline, taker) or not is_ever_in_line(trampoline, taker, Int.max_value())
+}
+
+test "a drop gains whenever its ▽ is in line with the ▓, from every pair of floors" {
+  set_time_limit(120s)
+  taker = each(Performer.all)
+  var trampoline = trampoline_with(taker, in_window(each(1..=7)), about_to_fall(each_sill()))
+
+  // With these steps, even a partner from the first floor is slow enough to be followed.
+  for _ in 0..each(0, 3) { _ = trampoline.step_on_wall(taker.partner()) }
+  while not is_at_bottom(trampoline.acrobat(taker.partner())) {
+    if Lanes.new(trampoline).is_in_line(taker) {
+      var dropped = copy trampoline
+      dropped.toggle_rest(taker)
+      expect is_sure_gain(dropped, taker)
+    }
+
+    trampoline.tick()
+  }
+}
+
+// Drawing no ▓ at all would pass the tests above.
+test "a landing 0.3 seconds after the partner's is always in line with the ▓" (
+  taker: Performer,
+  peaks: (WallHeight, WallHeight),
+) {
+  set_time_limit(120s)
+  var trampoline = falling(taker, peaks.0, peaks.1, ticks_per_second * 3 / 10)
+  while trampoline.acrobat(taker).pose is :in_air(_) {
+    expect Lanes.new(trampoline).is_in_line(taker)
+    trampoline.tick()
+  }
+}
+
+test "a lane has ▼, ░, two or more ▓, ● and ░ in that order, until they slide over the line" (
+  who: Performer,
+  peaks: (WallHeight, WallHeight),
+  lag: Lag,
+) {
+  set_time_limit(120s)
+  var trampoline = falling(who, peaks.0, peaks.1, lag)
+  contact = Forecast.new(trampoline).contacts[who]
+  for tick in 0..contact.bottom {
+    lane = Lanes.new(trampoline).rows[Int(who)]
+    trampoline.tick()
+
+    // A lane of the narrowest screen can't show all of a time on the bed that's far off.
+    bottom = (contact.bottom - tick).ceil_div(ticks_per_column)
+    if bottom + 1 >= lane.size { continue }
+    expect lane[bottom] == '●' and lane[bottom + 1] == '░'
+    expect lane.find('▼')
+      == if tick < contact.landing {
+        some((contact.landing - tick).ceil_div(ticks_per_column))
+      } else {
+        none
+      }
+
+    sinking = lane[(lane.find('▼') else 0) + 1..bottom]
+    too_soon = sinking.find('▓') else sinking.size
+    expect sinking[..too_soon].all(char => char == '░')
+    expect sinking[too_soon..].all(char => char == '▓')
+    expect sinking.size - too_soon >= 2 or too_soon == 0 and tick >= contact.landing
+    expect too_soon >= 2 or tick >= contact.landing
   }
 }

@@ -24,7 +24,9 @@ fn Trampoline.move_until(edit self, who: Performer, is_done: fn(Acrobat) -> Bool
   ticks
 }
 
-fn is_at_bottom(acrobat: Acrobat) -> Bool { acrobat.pose is :on_bed(false) and acrobat.is_rising }
+pub fn is_at_bottom(acrobat: Acrobat) -> Bool {
+  acrobat.pose is :on_bed(false) and acrobat.is_rising
+}
 
 // Bounces alone with the best pushes, and stops just before the next landing.
 fn Trampoline.pump(edit self, who: Performer, pushes: Int) {
@@ -360,7 +362,7 @@ fn expect_steals_with_loose_pushes(leader: Performer, first_peak: Int, second_pe
   }
 }
 
-fn each_sill() -> Int { each(1..=top_floor) * one_floor }
+pub fn each_sill() -> Int { each(1..=top_floor) * one_floor }
 
 test "with no pushes, landing 0.2 to 0.75 seconds later steals, from every pair of floors" {
   expect_steals_without_pushes(each(Performer.all), each_sill(), each_sill())
@@ -374,7 +376,7 @@ test "with loose pushes, landing 0.35 to 0.45 seconds later steals, from every p
   expect_steals_with_loose_pushes(each(Performer.all), each_sill(), each_sill())
 }
 
-type WallHeight = Int where one_floor <= it <= top_floor * one_floor
+pub type WallHeight = Int where one_floor <= it <= top_floor * one_floor
 
 test "the same lags steal from heights between the floors" (
   leader: Performer,
