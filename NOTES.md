@@ -1,12 +1,6 @@
 # Notes
 
 ## Open questions about the spec
-- **Should landing just after my partner always steal?** The spec says that it "can". Here it does at
-  the lags in rule 4, and elsewhere it can backfire. From floor 7, I lose bounce by landing 0.15
-  seconds after a partner from floor 1. So I do at 0.2 seconds with both from floor 1, if they push
-  just before they turn and I push at the bottom. The lanes' ▓ and the menu's story leave this out.
-  With the best pushes, about one landing in thirteen on the first cell of the ▓ loses bounce, and
-  next to none further right. The ▓ could start later, or the bed could always favor the later one.
 - **Should a finish at half speed count?** Here it earns the same stars and best time, with no mark
   on them, even if the speed was changed partway. It could be marked, or left out.
 
@@ -24,6 +18,9 @@
 5. A window scores only for the named performer, in the called order.
 6. The height chart shows every transfer.
 7. I'm never stuck: whatever I've pressed, the routine can still be finished.
+8. Landing on my partner's ▓ never costs me bounce. A ▼ or ▽ that's in line with it gains, if we both
+   fall from between one floor and seven, and any push comes at the bottom. That holds once they're
+   already on the bed, too.
 
 ## Other rules
 - Both acrobats start in the first floor's window, and the clock starts at the first drop.
@@ -35,6 +32,11 @@
   strength, by its timing.
 - The bed alone decides a transfer. So outside the lags, heights and pushes of rule 4, bounce can pass
   to the one who landed first. With no pushes, nothing passes from a lag of 0.8 seconds on.
+- The ▓ runs from 0.2 seconds after a landing up to the ●, and the rest of a time on the bed is ░. The
+  cell in which it starts is ░, unless the partner's ▼ or ▽ is in that cell and late enough.
+- The ▓ is two cells wide or more until it slides over the line, and a landing 0.3 seconds after the
+  partner's is in line with it. After a hop of under a twentieth of a floor, the ● can come too soon
+  to leave room for that.
 - A transfer is counted when the first of the two leaves the bed. If several share a column of the
   chart, its mark is their count, or # from ten on.
 - A bar that would rise above the chart stops at its top row. A label is left out if a bar or a

@@ -2,8 +2,9 @@
 
 A terminal game for two hands. Fay and Jun share a trampoline at the foot of a wall with seven floors
 of windows. Alone, neither gets past the fourth. But land while your partner is still sinking into
-the bed, and you can leave with their bounce. Each of the five routines calls for windows in order,
-and you score one by resting in it with the performer that it names.
+the bed, and you can leave with their bounce, though landing too soon can give bounce away. Each of
+the five routines calls for windows in order, and you score one by resting in it with the performer
+that it names.
 
     stet build
     tmp/main
@@ -23,12 +24,16 @@ R restarts and Esc opens the menu. A line near the bottom always suggests a next
 
 The two lanes beside the bed show each next landing, sliding toward the line that marks the present:
 
-    Fay ┃····▼▓▓▓▓▓▓●░░░░░░·········
-    Jun ┃········▼▓▓▓▓▓▓●░░░░░░·····
+    Fay ┃····▼░░░▓▓▓●░░░░░░░░░░░░░·····
+    Jun ┃·········▼░░░▓▓▓●░░░░░░·······
 
 Push as ● meets the line. To steal, get one acrobat's landing (▼) in line with the other's ▓, as
-Jun's is here. The right-hand end of the ▓ is the safest, most of all if the partner has less
-bounce. For an acrobat in a window, ▽ is where they'd land if they dropped now.
+Jun's is here. The ░ before it is too soon, and can give bounce away. For an acrobat in a window, ▽ is
+where they'd land if they dropped now.
+
+You can trust the ▓ when both fall from between one floor and seven, and each of them either doesn't
+push or pushes at the bottom, once ● has met the line. After a lower or a higher fall, or with a push
+at another time, a landing on it can still lose.
 
 Above the lanes, the chart traces both heights. Each transfer has a ▲ in the color of whoever gained,
 and one of a tenth of a floor or more has a bar for the height that was borrowed.
@@ -70,6 +75,8 @@ time.
   hold each other up by turns.
 - How long a fall takes, how a push's timing sets its strength, and that a wall step is worth 0.2
   seconds wherever it comes.
+- That a ▼ or ▽ in line with the ▓ gains. The lanes are read back at every lag up to half a second
+  from every pair of floors, and at a sample of other lags and heights. So is the width of the ▓.
 - That the lanes' forecast is what happens if no key is pressed.
 - That the suggestions finish every routine, whatever was pressed before and even with sloppy
   timing, and that every par can be made.

@@ -41,6 +41,8 @@ pub type Acrobat {
   pub readonly bounce: Int,
   // All that has ever been taken from the partner.
   pub readonly borrowed: Int = 0,
+  // How long ago the landing was, or 0 off the bed. It makes no difference to how they move.
+  pub readonly ticks_on_bed: Int = 0,
 }
   claim @motion >= 0 and @borrowed >= 0
   claim if @pose is :on_bed(_) {
@@ -48,6 +50,7 @@ pub type Acrobat {
   } else {
     @height >= 0 and @bounce == @height + @motion
   }
+  claim @pose is :on_bed(_) or @ticks_on_bed == 0
   claim if @pose is :resting(floor) { @height == floor * one_floor and @motion == 0 }
   // Whatever is above the solo limit was borrowed, even after a push that's still to come.
   claim @bounce + (if @pose is :on_bed(false) { full_push } else { 0 }) <= solo_limit + @borrowed
@@ -201,6 +204,9 @@ pub fn Acrobat.ride_bed(edit self, partner_depth: Int) -> Int {
   // Only a partner who is more than half as deep again can hold an acrobat up, or turn them back.
   claim if 0 <= 2 * partner_depth <= 3 * (old self).depth() { makes_headway(old self, self) }
 
+  claim if @pose is :on_bed(_) { @ticks_on_bed == old @ticks_on_bed + 1 }
+
+  @ticks_on_bed += 1
   depth = @depth()
   speed = @speed()
   lift = bed.lift(depth, partner_depth)
@@ -224,6 +230,7 @@ pub fn Acrobat.ride_bed(edit self, partner_depth: Int) -> Int {
     pose: :in_air(Flight {}),
     bounce: @motion,
     borrowed: @borrowed + max(gain, 0),
+    ticks_on_bed: 0,
   }
 
   gain

@@ -6,8 +6,12 @@ import ./units { ticks_per_second }
 // Enough for the longest flight, with all of its wall steps, and the landing after it.
 const horizon = 6 * ticks_per_second
 
-// A time on the bed, in ticks from now. A moment that has already passed is 0.
-pub data Contact { landing: Int, bottom: Int, takeoff: Int }
+// Landing any sooner than this after the partner can give bounce away. See rule 4 in NOTES.md.
+const safe_lag = ticks_per_second / 5
+
+// A time on the bed, in ticks from now. A moment that has already passed is 0. It's open to a steal
+// by a partner who lands from `opening` until `bottom`.
+pub data Contact { landing: Int, opening: Int, bottom: Int, takeoff: Int }
 
 // An acrobat who is in a window, or is about to catch one, has no contact.
 pub data Forecast {
@@ -37,7 +41,8 @@ pub fn Forecast.new(now: Trampoline) -> Forecast {
       if not was.acrobat(who).is_rising { continue }
       bottom = bottoms.get_or_insert(who, tick)
       if future.acrobat(who).pose is :in_air(_) {
-        forecast.contacts[who] = Contact { landing, bottom, takeoff: tick + 1 }
+        opening = max(landing + safe_lag - now.acrobat(who).ticks_on_bed, 0)
+        forecast.contacts[who] = Contact { landing, opening, bottom, takeoff: tick + 1 }
       }
     }
   }

@@ -174,13 +174,8 @@ test "a landing 0.3 seconds after the partner's is always in line with the ▓" 
   }
 }
 
-test "a lane has ▼, ░, two or more ▓, ● and ░ in that order, until they slide over the line" (
-  who: Performer,
-  peaks: (WallHeight, WallHeight),
-  lag: Lag,
-) {
-  set_time_limit(120s)
-  var trampoline = falling(who, peaks.0, peaks.1, lag)
+// Watches a lane until its ● meets the line.
+fn expect_marks_in_order(take trampoline: Trampoline, who: Performer) {
   contact = Forecast.new(trampoline).contacts[who]
   for tick in 0..contact.bottom {
     lane = Lanes.new(trampoline).rows[Int(who)]
@@ -204,4 +199,18 @@ test "a lane has ▼, ░, two or more ▓, ● and ░ in that order, until the
     expect sinking.size - too_soon >= 2 or too_soon == 0 and tick >= contact.landing
     expect too_soon >= 2 or tick >= contact.landing
   }
+}
+
+test "a lane has ▼, ░, two or more ▓, ● and ░ in that order, until they slide over the line" (
+  who: Performer,
+  peaks: (WallHeight, WallHeight),
+  lag: Lag,
+) {
+  set_time_limit(120s)
+  expect_marks_in_order(falling(who, peaks.0, peaks.1, lag), who)
+}
+
+test "so has the lane of a mere hop" {
+  hop = about_to_fall(each(one_floor / 20, one_floor / 2))
+  expect_marks_in_order(trampoline_with(:fay, hop, in_window(1)), :fay)
 }

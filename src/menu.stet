@@ -16,6 +16,7 @@ const second_word = 36
 const story = [
   "Alone, neither acrobat gets past the fourth floor. But land while your",
   "partner is still sinking into the bed, and you leave with their bounce.",
+  "Aim for the ▓ in their lane, since landing too soon can give bounce away.",
   "Rest in each called window, in order, with the performer that it names.",
 ]
 
@@ -41,12 +42,12 @@ pub fn draw(edit canvas: Canvas, app: App) {
 
   for row, line in story { canvas.write(left, top + 5 + row, line, look.bright) }
 
-  canvas.write(left, top + 9, "Fay", color_of(:fay), bold: true)
-  canvas.write(left + 4, top + 9, "Jun", color_of(:jun), bold: true)
+  canvas.write(left, top + 10, "Fay", color_of(:fay), bold: true)
+  canvas.write(left + 4, top + 10, "Jun", color_of(:jun), bold: true)
   for row, (fay_key, jun_key, meaning) in moves {
-    canvas.write(left + 1, top + 10 + row, fay_key, color_of(:fay), bold: true)
-    canvas.write(left + 5, top + 10 + row, jun_key, color_of(:jun), bold: true)
-    canvas.write(left + 9, top + 10 + row, meaning, look.muted)
+    canvas.write(left + 1, top + 11 + row, fay_key, color_of(:fay), bold: true)
+    canvas.write(left + 5, top + 11 + row, jun_key, color_of(:jun), bold: true)
+    canvas.write(left + 9, top + 11 + row, meaning, look.muted)
   }
 
   for routine in Routine.all {

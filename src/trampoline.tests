@@ -388,7 +388,7 @@ test "the same lags steal from heights between the floors" (
   expect_steals_with_best_pushes(leader, first_peak, second_peak)
 }
 
-// NOTES.md asks whether these should be so. They show that its lags can't be much wider.
+// These show that the lags in NOTES.md can't be much wider.
 test "landing too soon after a lower partner loses bounce, and so can a mistimed push" {
   (low, high) = (Landing { peak: one_floor }, Landing { peak: 7 * one_floor })
   expect stolen(:fay, low, high, 150) < 0

@@ -142,7 +142,7 @@ test "the lanes show a steal coming, before and after the drop that sets it up" 
   expect game.screen().contains("If Jun drops now, Jun steals about 0.5")
   game.press("l")
   expect game.screen().contains("Coming up: Jun steals about 0.5")
-    and game.screen().count("▼▓") == 2
+    and game.screen().count("▼░") == 2
 }
 
 test "the push mark reaches the line when a push is strongest, and goes once it's used" {
@@ -151,6 +151,10 @@ test "the push mark reaches the line when a push is strongest, and goes once it'
   while not game.screen().contains("Fay ●") { game.wait(frame_time) }
   game.press("f")
   expect game.screen().contains("Fay push 100%") and game.screen().contains("Fay ┃░")
+}
+
+test "the menu's story says that landing too soon can backfire" {
+  expect Game.at_menu().screen().contains("landing too soon can give bounce away.")
 }
 
 test "the menu starts the chosen routine, and Esc twice comes back" {
