@@ -1,6 +1,9 @@
 import random
+import ./acrobat { about_to_fall, in_window }
+import ./lanes { Lanes, falling }
 import ./performance { Performance }
 import ./routine { Routine }
+import ./trampoline { trampoline_with }
 import ./units { ticks_per_second }
 
 // Plays by the coach's advice and the lanes, and by nothing else.
@@ -128,4 +131,50 @@ test "a partner who is left bouncing is parked first, so that they don't take ea
   performance = after_inputs(:first_loan, [:wait(240), :push(:fay), :push(:jun), :wait(150)])
   expect performance.trampoline.jun.window_in_reach() == 2
   expect advise(performance.trampoline, Call { who: :fay, floor: 4 }) == :park(:jun)
+}
+
+// Whether the lanes show the moment at which a hint for this call says to drop.
+fn is_time_to_drop(trampoline: Trampoline, call: Call) -> Bool {
+  words = hint(trampoline, call)
+  lanes = Lanes.new(trampoline)
+  if words.contains("▽ lines up with {call.who.partner().title}'s ▓") {
+    return lanes.is_in_line(call.who)
+  }
+
+  (_, some(place)) = words.cut_text("▽ is ") else return false
+  cells = if place.starts_with("just left of") {
+    1
+  } else {
+    place.cut_text(" cells left of").0.to_int() else panic("a player can't follow {words}")
+  }
+
+  lanes.landing(call.who.partner()) is some(dropped) and lanes.landing(call.who) == dropped + cells
+}
+
+// Steps on the wall for as long as the hint says to.
+fn after_hinted_steps(take trampoline: Trampoline, call: Call) -> Trampoline {
+  while hint(trampoline, call).contains("to step on the wall") {
+    expect trampoline.step_on_wall(call.who)
+  }
+
+  trampoline
+}
+
+test "dropping the partner when the hint says to puts the called one on the ▓" {
+  call = Call { who: :jun, floor: 7 }
+  var trampoline = trampoline_with(:jun, about_to_fall(6 * one_floor), in_window(4))
+  expect advise(trampoline, call) == :time_drop(:fay)
+  while not is_time_to_drop(trampoline, call) {
+    expect trampoline.jun.pose is :in_air(_)
+    _ = trampoline.move(:jun)
+  }
+
+  expect hint(trampoline, call).contains("▓")
+  trampoline.toggle_rest(:fay)
+  expect Lanes.new(trampoline).is_in_line(:jun)
+}
+
+test "the hint to step goes on past the landings that are too soon" {
+  trampoline = falling(:jun, 4 * one_floor, 4 * one_floor, -ticks_per_second / 10)
+  expect Lanes.new(after_hinted_steps(trampoline, Call { who: :jun, floor: 5 })).is_in_line(:jun)
 }

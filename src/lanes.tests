@@ -8,8 +8,9 @@ import ./units { Floor, one_floor }
 // Each performer's lane, from the line onward.
 pub type Lanes { rows: List<List<Char>> }
 
+// The screen is wide enough to show the end of the longest flight.
 pub fn Lanes.new(trampoline: Trampoline) -> Lanes {
-  var canvas = Canvas.new(look.min_columns, 3, look.night), frame = Frame.new((look.min_columns, 3))
+  var canvas = Canvas.new(140, 3, look.night), frame = Frame.new((140, 3))
   draw(edit canvas, Layout { rows_per_floor: 0, rim_row: 0, ground_row: 2 }, trampoline)
   canvas.copy_to(edit frame)
   Lanes { rows: cells_of(frame)[..2].map(row => row[now_column..].map(cell => cell.char)) }
@@ -71,7 +72,7 @@ test "a landing 0.3 seconds after the partner's is in line with the ▓ all the 
 }
 
 // Both are falling, and the taker will land `lag` ticks after the partner.
-fn falling(taker: Performer, takers_peak: Int, partners_peak: Int, lag: Int) -> Trampoline {
+pub fn falling(taker: Performer, takers_peak: Int, partners_peak: Int, lag: Int) -> Trampoline {
   var trampoline = trampoline_with(taker, about_to_fall(takers_peak), about_to_fall(partners_peak))
   contacts = Forecast.new(trampoline).contacts
   spare = contacts[taker].landing - contacts[taker.partner()].landing - lag
@@ -181,9 +182,7 @@ fn expect_marks_in_order(take trampoline: Trampoline, who: Performer) {
     lane = Lanes.new(trampoline).rows[Int(who)]
     trampoline.tick()
 
-    // A lane of the narrowest screen can't show all of a time on the bed that's far off.
     bottom = (contact.bottom - tick).ceil_div(ticks_per_column)
-    if bottom + 1 >= lane.size { continue }
     expect lane[bottom] == '●' and lane[bottom + 1] == '░'
     expect lane.find('▼')
       == if tick < contact.landing {
