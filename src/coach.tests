@@ -1,9 +1,9 @@
 import random
 import ./acrobat { about_to_fall, in_window }
-import ./lanes { Lanes, falling }
+import ./lanes { Lanes, falling, gain }
 import ./performance { Performance }
 import ./routine { Routine }
-import ./trampoline { trampoline_with }
+import ./trampoline { each_sill, trampoline_with }
 import ./units { ticks_per_second }
 
 // Plays by the coach's advice and the lanes, and by nothing else.
@@ -13,6 +13,8 @@ type Player {
   // Each push and timed drop is early or late by up to this many ticks.
   sloppiness: Int,
   timing_error: Int = 0,
+  // Whether drops are timed by the hint's own words, and not by a feel for the lag.
+  is_literal: Bool,
 }
 
 // The player looks at the screen this often, in ticks.
@@ -35,13 +37,20 @@ fn Player.follow(edit self, call: Call) {
     :catch_window => if trampoline.acrobat(call.who).window_in_reach() == call.floor {
       @rest(call.who)
     }
+    :time_drop(who) if @is_literal => if is_time_to_drop(trampoline, call) {
+      @rest(who)
+      expect Lanes.new(@performance.trampoline).is_in_line(call.who)
+    }
     :time_drop(who) => {
       contacts = (Forecast.if_dropped(trampoline, who) else panic("they aren't resting")).contacts
       star = contacts.get(call.who) else return
       helper = contacts.get(call.who.partner()) else return
       if (star.landing - helper.landing - 45 - @timing_error).abs() <= glance { @rest(who) }
     }
-    :step => _ = @performance.step_on_wall(call.who)
+    :step => {
+      expect Lanes.new(after_hinted_steps(trampoline, call)).is_in_line(call.who)
+      _ = @performance.step_on_wall(call.who)
+    }
     :push(_) | :steal => {}
   }
 }
@@ -51,9 +60,14 @@ fn play(routine: Routine, sloppiness: Int, seed: u64) -> Int? {
 }
 
 // Returns the ticks that the routine took, or none if it isn't over in five more minutes.
-fn finish(take performance: Performance, sloppiness: Int, seed: u64) -> Int? {
+fn finish(
+  take performance: Performance,
+  sloppiness: Int,
+  seed: u64,
+  is_literal: Bool = false,
+) -> Int? {
   deadline = performance.ticks + 300 * ticks_per_second
-  var player = Player { performance, rng: random.new(seed), sloppiness }
+  var player = Player { performance, rng: random.new(seed), sloppiness, is_literal }
   var push_ticks = Map<Performer, Int>()
   while player.performance.call() is some(call) {
     now = player.performance.ticks
@@ -162,7 +176,7 @@ fn after_hinted_steps(take trampoline: Trampoline, call: Call) -> Trampoline {
 
 test "dropping the partner when the hint says to puts the called one on the ▓" {
   call = Call { who: :jun, floor: 7 }
-  var trampoline = trampoline_with(:jun, about_to_fall(6 * one_floor), in_window(4))
+  var trampoline = trampoline_with(:jun, about_to_fall(7 * one_floor), in_window(4))
   expect advise(trampoline, call) == :time_drop(:fay)
   while not is_time_to_drop(trampoline, call) {
     expect trampoline.jun.pose is :in_air(_)
@@ -177,4 +191,26 @@ test "dropping the partner when the hint says to puts the called one on the ▓"
 test "the hint to step goes on past the landings that are too soon" {
   trampoline = falling(:jun, 4 * one_floor, 4 * one_floor, -ticks_per_second / 10)
   expect Lanes.new(after_hinted_steps(trampoline, Call { who: :jun, floor: 5 })).is_in_line(:jun)
+}
+
+test "the hints' own words finish every routine, and each timed drop or step is onto the ▓" (
+  inputs: List<Input>,
+) {
+  set_time_limit(120s)
+  expect finish(after_inputs(each(Routine.all), inputs), 0, 1, is_literal: true) is not none
+}
+
+test "at every lag, the steps that are hinted end on the ▓, and a steal that's announced comes" {
+  set_time_limit(120s)
+  call = Call { who: each(Performer.all), floor: 7 }
+  (peak, partners_peak) = (each_sill(), each_sill())
+  for lag in -ticks_per_second / 2..=ticks_per_second / 2 {
+    trampoline = falling(call.who, peak, partners_peak, lag)
+    stepped = after_hinted_steps(trampoline, call)
+    if stepped != trampoline {
+      expect Lanes.new(stepped).is_in_line(call.who) and advise(stepped, call) is :steal
+    }
+
+    if advise(stepped, call) is :steal { expect gain(stepped, call.who, Performer.all) > 0 }
+  }
 }

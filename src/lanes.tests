@@ -84,7 +84,7 @@ pub fn falling(taker: Performer, takers_peak: Int, partners_peak: Int, lag: Int)
 }
 
 // What the taker gains, in all, before they next take off. `pushers` push at the bottom.
-fn gain(take trampoline: Trampoline, taker: Performer, pushers: [Performer]) -> Int {
+pub fn gain(take trampoline: Trampoline, taker: Performer, pushers: [Performer]) -> Int {
   var total = 0, has_landed = false
   while not has_landed or trampoline.acrobat(taker).pose is :on_bed(_) {
     for who in Performer.all {
