@@ -37,6 +37,9 @@
 - The ▓ is two cells wide or more until it slides over the line, and a landing 0.3 seconds after the
   partner's is in line with it. After a hop of under a twentieth of a floor, the ● can come too soon
   to leave room for that.
+- Every hint that times a landing aims at the ▓. A partner in a window has none yet, so that hint says
+  to drop them when their ▽ is 5 cells left of the ▼. Wall steps are suggested only if they'd end on
+  the ▓. A steal that's coming from elsewhere is still announced, if steps can't move it there.
 - A transfer is counted when the first of the two leaves the bed. If several share a column of the
   chart, its mark is their count, or # from ten on.
 - A bar that would rise above the chart stops at its top row. A label is left out if a bar or a

@@ -3,6 +3,7 @@
 import ./acrobat { solo_limit }
 import ./forecast { Forecast }
 import ./keys { keys_of }
+import ./lanes
 import ./routine { Call }
 import ./trampoline { Performer, Trampoline }
 import ./units { one_floor }
@@ -16,9 +17,9 @@ type Advice =
   | catch_window
   // Rest in any window, to keep the height for later or to clear the bed.
   | park(Performer)
-  // Drop this performer at the moment that has the called one land just after the other.
+  // Drop this performer at the moment that has the called one land on the other's ▓.
   | time_drop(Performer)
-  // Wall steps would have the called performer land just after the other.
+  // Wall steps would have the called performer land on the other's ▓.
   | step
   // The called performer is about to steal, and both should push.
   | steal
@@ -38,8 +39,8 @@ pub fn hint(trampoline: Trampoline, call: Call) -> Text {
     :park(who) => reach_hint(trampoline, who, "any window")
     :time_drop(who) if who == call.who =>
       "Keep pushing. Drop {star} with {keys_of(who).rest} when ▽ lines up with {helper}'s ▓."
-    :time_drop(who) =>
-      "Keep pushing. Drop {helper} with {keys_of(who).rest} when ▽ is just left of {star}'s ▼."
+    // A partner has no ▓ until they drop. Five cells are 0.3 seconds, which is always on it.
+    :time_drop(who) => "Keep pushing. Drop {helper} with {keys_of(who).rest} when ▽ is 5 cells left of ▼, so {star} hits {helper}'s ▓."
     :step => "Press {keys_of(call.who).step} to step on the wall, until {star}'s ▼ lines up with {helper}'s ▓."
     :steal => "Here comes the steal: push {keys_of(call.who.partner()).push}, then {keys_of(call.who).push}."
   }
@@ -63,8 +64,12 @@ fn advise(trampoline: Trampoline, call: Call) -> Advice {
   }
 
   if not star.is_resting() and not helper.is_resting() {
-    if is_good_steal(trampoline, call.who) { return :steal }
-    if can_step_into_steal(trampoline, call.who) { return :step }
+    forecast = Forecast.new(trampoline)
+    if not lanes.stays_in_line(forecast, call.who) and can_step_into_steal(trampoline, call.who) {
+      return :step
+    }
+
+    if is_good_steal(forecast, call.who) { return :steal }
     higher = if star.bounce >= helper.bounce { call.who } else { call.who.partner() }
     return if trampoline.acrobat(higher).window_in_reach() is none {
       :push(higher)
@@ -98,14 +103,13 @@ fn build_up(trampoline: Trampoline, who: Performer) -> Advice {
 fn can_step_into_steal(trampoline: Trampoline, taker: Performer) -> Bool {
   var stepped = trampoline
   while stepped.step_on_wall(taker) {
-    if is_good_steal(stepped, taker) { return true }
+    forecast = Forecast.new(stepped)
+    if lanes.stays_in_line(forecast, taker) and is_good_steal(forecast, taker) { return true }
   }
 
   false
 }
 
-fn is_good_steal(trampoline: Trampoline, taker: Performer) -> Bool {
-  Forecast.new(trampoline).transfer is some(transfer)
-    and transfer.to == taker
-    and transfer.amount >= one_floor / 2
+fn is_good_steal(forecast: Forecast, taker: Performer) -> Bool {
+  forecast.transfer is some(transfer) and transfer.to == taker and transfer.amount >= one_floor / 2
 }

@@ -49,6 +49,19 @@ pub fn draw(edit canvas: Canvas, layout: Layout, trampoline: Trampoline) {
 
 fn column_at(ticks: Int) -> Int { now_column + ticks.ceil_div(ticks_per_column) }
 
+// Whether the taker's ▼ is in line with the partner's ▓ however the columns fall, and so doesn't
+// slip onto the ● as the two slide.
+pub fn stays_in_line(forecast: Forecast, taker: Performer) -> Bool {
+  claim if result {
+    landing = forecast.contacts[taker].landing
+    is_open(column_at(landing), forecast.contacts[taker.partner()], landing)
+  }
+
+  own = forecast.contacts.get(taker) else return false
+  partners = forecast.contacts.get(taker.partner()) else return false
+  partners.opening <= own.landing <= partners.bottom - ticks_per_column
+}
+
 // Whether a column of this contact is drawn as ▓. The opening can fall partway through a column,
 // which then counts only if the partner lands in its open part.
 fn is_open(column: Int, contact: Contact, partners_landing: Int?) -> Bool {
