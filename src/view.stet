@@ -127,7 +127,7 @@ fn draw_keys(edit canvas: Canvas, app: App) {
     :menu => "↑↓ routine   Enter start   {speed}"
     :playing => "Space pause"
     :reviewing(_) if app.performance.is_finished() =>
-      "←→ transfers   Enter next routine   R again   Esc menu"
+      "←→ transfers   Enter next routine   R again   {speed}   Esc menu"
     :reviewing(_) => "←→ transfers   Space resume   R restart   {speed}   Esc menu"
   }
 

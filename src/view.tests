@@ -290,6 +290,8 @@ test "finishing earns stars, keeps the time and leads to the next routine" {
   result = "{look.clock(game.app.performance.ticks)} ★★★"
   game.press(" ")
   expect game.screen().contains("Bravo! {result}") and game.screen().count("✓") == 3
+  expect game.screen()
+    .contains("←→ transfers   Enter next routine   R again   H half speed   Esc menu   Q quit")
 
   game.press("\r")
   expect game.screen().starts_with(" First Loan") and game.screen().contains("[Fay 4]")
