@@ -1,6 +1,9 @@
 // A Session runs the view with no terminal.
 import extra/tui { Color, Frame }
 import ./cells { cells_of, text_of }
+import ./routine { Call }
+import ./trampoline { is_at_bottom }
+import ./units { ticks_per_second }
 
 const up = "\x1b[A"
 const down = "\x1b[B"
@@ -323,6 +326,79 @@ test "the menu keeps the fastest finish, for that routine alone" {
   game.press(escape + escape)
   [line] = game.screen().lines().filter(line => line.contains("★")) else panic("expected one time")
   expect line.contains("Warm-up") and line.contains(look.clock(times[1]))
+}
+
+fn App.is_reaching(self, who: Performer) -> Bool {
+  @performance.trampoline.acrobat(who).pose is :in_air(flight) and flight.is_reaching
+}
+
+fn App.go_for(edit self, call: Call) {
+  acrobat = @performance.trampoline.acrobat(call.who)
+  if is_at_bottom(acrobat) { @push(call.who) }
+  if acrobat.is_resting()
+      or acrobat.window_in_reach() == call.floor and not @is_reaching(call.who) {
+    @toggle_rest(call.who)
+  }
+}
+
+// Plays a frame of Warm-up without drawing it. Each starts off as soon as the other is reaching.
+fn App.play_frame(edit self) {
+  call = @performance.call() else return
+  if @is_reaching(call.who) and @performance.calls.get(@performance.score + 1) is some(next) {
+    @go_for(next)
+  }
+
+  @go_for(call)
+  @advance_frame()
+}
+
+fn App.play_to_the_end(edit self) {
+  while @screen is :playing { @play_frame() }
+}
+
+// Dawdles before Fay's last drop for as long as it takes to finish in this time.
+fn Game.finish_in(edit self, time: Duration) {
+  while not @app.is_reaching(:jun) { @app.play_frame() }
+  var prompt = copy @app
+  prompt.play_to_the_end()
+
+  // The clock rounds up, so this aims at the middle of the last tenth.
+  spare = (time - 50ms).ms() * ticks_per_second / 1000 - prompt.performance.ticks
+  expect spare >= 0
+  resume_at = @app.performance.ticks + spare
+  while @app.performance.ticks < resume_at { @app.advance_frame() }
+  @app.play_to_the_end()
+}
+
+fn Game.header(edit self) -> Text { @screen().lines()[0].trim_end() }
+
+// What the menu, which has to be open, shows after Warm-up's calls.
+fn Game.best_shown(edit self) -> Text {
+  screen = @screen()
+  line = screen.lines().first_where(line => line.contains("Warm-up")) else panic("there's no menu")
+  (line.cut_text("Fay 4").1 else panic("there are no calls")).trim()
+}
+
+test "a half-speed finish is marked, and a full-speed one takes its place for good" {
+  var game = Game.at_menu()
+  game.press("h\r")
+  game.finish_in(18s)
+  expect game.header().ends_with(" ½ 0:18.0")
+  expect game.screen().contains("Bravo! 0:18.0 ★★★ ½   Par is 0:24.0")
+  expect game.screen().contains("H full speed")
+  game.press(escape)
+  expect game.best_shown() == "0:18.0 ★★★ ½"
+
+  game.press("h\r")
+  game.finish_in(30s)
+  game.press(escape)
+  expect game.best_shown() == "0:30.0 ★★☆"
+
+  game.press("h\r")
+  game.finish_in(17900ms)
+  expect game.screen().contains("Bravo! 0:17.9 ★★★ ½")
+  game.press(escape)
+  expect game.best_shown() == "0:30.0 ★★☆"
 }
 
 type Choices = List<u8> where it.size <= 25
