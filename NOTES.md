@@ -1,8 +1,7 @@
 # Notes
 
 ## Open questions about the spec
-- **Should a finish at half speed count?** Here it earns the same stars and best time, with no mark
-  on them, even if the speed was changed partway. It could be marked, or left out.
+There are none.
 
 ## Rules that must always hold
 1. There's no free height. It comes only from a push or from my partner, who loses exactly what I gain.
@@ -21,6 +20,7 @@
 8. Landing on my partner's ▓ never costs me bounce. A ▼ or ▽ that's in line with it gains, if we both
    fall from between one floor and seven, and any push comes at the bottom. That holds once they're
    already on the bed, too.
+9. A run with any time at half speed is never shown as a full-speed result, and never replaces one.
 
 ## Other rules
 - Both acrobats start in the first floor's window, and the clock starts at the first drop.
@@ -51,6 +51,9 @@
 - If both come to rest at the same instant, the one who's called counts as first. The call makes no
   difference to how they move.
 - Par earns three stars, up to half as long again earns two, and finishing earns one. The clock
-  rounds up to a tenth of a second. It slows at half speed, so those times count too. Best times
-  last until the program ends.
+  rounds up to a tenth of a second. It slows at half speed, where stars are judged the same way. Best
+  times last until the program ends.
+- A run is a half-speed run once its clock has advanced at half speed, however briefly, and only a
+  restart clears that. Switching speed and back in one pause doesn't count, and nor does waiting at
+  half speed before the first drop.
 - The game waits while the terminal is smaller than 80 by 24.

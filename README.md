@@ -22,6 +22,10 @@ It needs a terminal of at least 80 by 24 with Unicode, and looks best with 33 ro
 Space pauses and Q quits. During a pause, ← and → go through the transfers, H plays at half speed,
 R restarts and Esc opens the menu. A line near the bottom always suggests a next move.
 
+Half speed is for practice. Once a run's clock has advanced at half speed, it has a ½ before the clock
+and after its stars. The menu shows each routine's fastest full-speed finish, and the fastest
+half-speed one only where there's none.
+
 The two lanes beside the bed show each next landing, sliding toward the line that marks the present:
 
     Fay ┃····▼░░░▓▓▓●░░░░░░░░░░░░░·····
@@ -61,7 +65,10 @@ and one of a tenth of a floor or more has a bar for the height that was borrowed
 - **The chart's history is true.** Each sample has each acrobat's own height, and none is missed. Each
   transfer is there once, with who gained, when and how much. Nothing is changed later, and the search
   for the transfers in a stretch of time finds them all.
-- **A routine's best time is the fastest finish that was credited to it.**
+- **A run counts as half speed exactly when its clock has advanced at half speed,** and only a new run
+  clears that.
+- **A routine's best time is the fastest full-speed finish that was credited to it,** or the fastest
+  half-speed one if there's none. A half-speed run never sets a full-speed time, or replaces one.
 
 The proofs take the bed's formula as given. They're about the game's state, and stop short of the keys
 and the timer that drive it, and the screen that shows it. Overflow and indexes are checked at run
@@ -83,4 +90,5 @@ time.
 - That the chart draws its history truly. Its lines, bars, labels and marks are read back against its
   scale, with their colors and at several sizes.
 - That a finish is credited to the routine that was played, and the stars that it earns.
+- That the header, the finish screen and the menu show ½ for just the half-speed runs.
 - The keys, the pause screen's totals and the rest of the drawing.

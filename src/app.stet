@@ -1,7 +1,7 @@
 // The state of the game, and what the player can do to it.
 import ./acrobat { Strength }
 import ./performance { Performance }
-import ./routine { Routine }
+import ./routine { Routine, Time }
 import ./trampoline { Performer }
 import ./units { one_floor, ticks_per_second }
 
@@ -21,18 +21,32 @@ pub type App {
   pub readonly routine: Routine,
   pub readonly performance: Performance,
   pub readonly is_half_speed: Bool = false,
-  pub readonly best_ticks: Map<Routine, Int> = Map(),
+  pub readonly best_times: Map<Routine, Time> = Map(),
   pub readonly last_pushes: Map<Performer, Push> = Map(),
   last_score_tick: Int? = none,
+  has_run_at_half_speed: Bool = false,
 }
-  // No best time is ever lost, or replaced by a slower one.
+  // No best time is ever lost, or replaced by a worse one.
   claim every method {
-    every routine, was in old @best_ticks { @best_ticks.get(routine) is some(now) and now <= was }
+    every routine, was in old @best_times {
+      @best_times.get(routine) is some(now) and is_as_good(now, was)
+    }
   }
-  claim every method except [advance_frame] { @best_ticks == old @best_ticks }
+  claim every method except [advance_frame] { @best_times == old @best_times }
+  // Switching speed neither marks a run nor clears its mark, and no key moves its clock.
+  claim every method except [start, advance_frame] { @time() == (old self).time() }
+
+// At the same speed it's no slower. Otherwise, it's the one at full speed.
+spec fn is_as_good(time: Time, other: Time) -> Bool {
+  if time.is_half_speed == other.is_half_speed {
+    time.ticks <= other.ticks
+  } else {
+    other.is_half_speed
+  }
+}
 
 pub fn App.new() -> App {
-  claim result.best_ticks.is_empty()
+  claim result.best_times.is_empty() and not result.time().is_half_speed
 
   App { routine: :warm_up, performance: Performance.new(Routine.warm_up.calls()) }
 }
@@ -48,11 +62,19 @@ pub fn App.start(edit self) {
   claim @performance.calls == @routine.calls()
     and @performance.score == 0
     and @performance.ticks == 0
+    and not @time().is_half_speed
 
   @screen = :playing
   @performance = Performance.new(@routine.calls())
   @last_pushes.clear()
   @last_score_tick = none
+  @has_run_at_half_speed = false
+}
+
+pub fn App.time(self) -> Time {
+  claim result.ticks == @performance.ticks
+
+  Time { ticks: @performance.ticks, is_half_speed: @has_run_at_half_speed }
 }
 
 pub fn App.pause(edit self) { @screen = :reviewing(none) }
@@ -85,28 +107,43 @@ pub fn App.step_on_wall(edit self, who: Performer) { _ = @performance.step_on_wa
 pub fn App.toggle_rest(edit self, who: Performer) { @performance.toggle_rest(who) }
 
 pub fn App.advance_frame(edit self) {
-  // A finish is the routine's best time unless there's a faster one. Nothing else sets a time.
+  // A run is a half-speed run exactly once its clock has advanced at half speed.
+  claim @time().is_half_speed
+    == ((old self).time().is_half_speed
+      or (old @is_half_speed) and @performance.ticks != old @performance.ticks)
+
+  // A finish is the routine's best time unless there's one as good. Nothing else sets a time.
   claim every routine: Routine {
-    was = (old @best_ticks).get(routine)
+    was = (old @best_times).get(routine)
     is_record = routine == old @routine
       and @performance.score == @performance.calls.size
-      and not (was is some(ticks) and ticks < @performance.ticks)
-    if is_record {
-      @best_ticks.get(routine) == @performance.ticks
-    } else {
-      @best_ticks.get(routine) == was
+      and not (was is some(best) and is_as_good(best, @time()))
+    @best_times.get(routine) == if is_record { some(@time()) } else { was }
+  }
+
+  // A half-speed run never sets a full-speed time, and never replaces one.
+  claim if @time().is_half_speed {
+    every routine: Routine {
+      full_speed_ticks(@best_times.get(routine)) == full_speed_ticks((old @best_times).get(routine))
     }
   }
 
   score = @performance.score
+  ticks_before = @performance.ticks
   ticks = if @is_half_speed { ticks_per_frame / 2 } else { ticks_per_frame }
   for _ in 0..ticks { @performance.tick() }
+  if @is_half_speed and @performance.ticks > ticks_before { @has_run_at_half_speed = true }
   if @performance.score > score { @last_score_tick = @performance.ticks }
   if @performance.is_finished() {
-    edit best = @best_ticks.get_or_insert(@routine, @performance.ticks)
-    best = min(best, @performance.ticks)
+    time = @time()
+    edit best = @best_times.get_or_insert(@routine, time)
+    if time.beats(best) { best = time }
     @screen = :reviewing(none)
   }
+}
+
+spec fn full_speed_ticks(best: Time?) -> Int? {
+  if best is some(time) and not time.is_half_speed { time.ticks } else { none }
 }
 
 // The neighbors cheer a window that scores, and a big steal.

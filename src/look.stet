@@ -1,6 +1,6 @@
 // The colors, the layout and the ways of writing numbers that the parts of the screen share.
 import extra/tui { Color }
-import ./routine { Routine }
+import ./routine { Routine, Time }
 import ./trampoline { Performer, Transfer }
 import ./units { one_floor, ticks_per_second }
 
@@ -62,10 +62,11 @@ pub fn clock(ticks: Int) -> Text {
   "{tenths / 600}:{(tenths / 10 % 60).zero_pad(2)}.{tenths % 10}"
 }
 
-// A finishing time, with the stars that it earns.
-pub fn result(routine: Routine, ticks: Int) -> Text {
-  stars = routine.stars(ticks)
-  "{clock(ticks)} {"★".repeat(stars)}{"☆".repeat(3 - stars)}"
+// A finishing time, with the stars that it earns and any mark of half speed.
+pub fn result(routine: Routine, time: Time) -> Text {
+  stars = routine.stars(time.ticks)
+  mark = if time.is_half_speed { " ½" } else { "" }
+  "{clock(time.ticks)} {"★".repeat(stars)}{"☆".repeat(3 - stars)}{mark}"
 }
 
 expect floors(4_999_999) == "4.9"

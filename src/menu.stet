@@ -73,7 +73,7 @@ fn draw_routine(edit canvas: Canvas, left: Int, row: Int, app: App, routine: Rou
     canvas.write(left + 19 + at * 7, row, "{call.who.title} {call.floor}", color_of(call.who))
   }
 
-  if app.best_ticks.get(routine) is some(ticks) {
-    canvas.write(left + 61, row, look.result(routine, ticks), look.gold)
+  if app.best_times.get(routine) is some(time) {
+    canvas.write(left + 61, row, look.result(routine, time), look.gold)
   }
 }

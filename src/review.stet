@@ -9,7 +9,7 @@ pub fn draw(edit canvas: Canvas, layout: Layout, app: App) {
   performance = app.performance
   canvas.fill(stage_columns, layout.ground_row, canvas.columns - stage_columns, 1, look.panel)
   result: Text = if performance.is_finished() {
-    "Bravo! {look.result(app.routine, performance.ticks)}   Par is {look.clock(app.routine.par_ticks())}"
+    "Bravo! {look.result(app.routine, app.time())}   Par is {look.clock(app.routine.par_ticks())}"
   } else {
     "Paused, with {performance.score} of {performance.calls.size} windows scored"
   }

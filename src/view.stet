@@ -115,8 +115,9 @@ fn draw_header(edit canvas: Canvas, app: App) {
     }
   }
 
-  time = look.clock(app.performance.ticks)
-  canvas.write(canvas.columns - time.size - 1, 0, time, look.bright)
+  time = app.time()
+  clock = "{if time.is_half_speed { "½ " } else { "" }}{look.clock(time.ticks)}"
+  canvas.write(canvas.columns - clock.char_count() - 1, 0, clock, look.bright)
 }
 
 fn draw_keys(edit canvas: Canvas, app: App) {
