@@ -86,7 +86,8 @@ time.
   from every pair of floors, and at a sample of other lags and heights. So is the width of the ▓.
 - That the lanes' forecast is what happens if no key is pressed.
 - That the suggestions finish every routine, whatever was pressed before and even with sloppy
-  timing, and that every par can be made. A drop or a step that's made as they say lands on the ▓.
+  timing, and that every par can be made. A drop that they time, or the wall steps that they ask
+  for, end on the ▓.
 - That the chart draws its history truly. Its lines, bars, labels and marks are read back against its
   scale, with their colors and at several sizes.
 - That a finish is credited to the routine that was played, and the stars that it earns.

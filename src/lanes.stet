@@ -12,6 +12,8 @@ const now_column = stage_columns + 4
 pub fn draw(edit canvas: Canvas, layout: Layout, trampoline: Trampoline) {
   forecast = Forecast.new(trampoline)
   var outlook = outlook_of(forecast, "Coming up: ")
+
+  // Each ▼ and ▽ is found first, since the partner's ▓ depends on it.
   var landings = Map.of_pairs(forecast.contacts.map((who, contact) => (who, contact.landing)))
   for who in Performer.all {
     if Forecast.if_dropped(trampoline, who) is some(dropped)
