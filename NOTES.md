@@ -1,7 +1,11 @@
 # Notes
 
 ## Open questions about the spec
-There are none.
+1. Should a rest spoil the window when both come to rest at one instant and neither scores? The ticket
+   says that such an instant "doesn't spoil the next", but speaks there of windows that score. For now
+   it spoils, like any rest that doesn't score. If either of them scores, it spoils nothing.
+2. Is it a tie when a routine's time reads the same as its record, but is a few hundredths faster? For
+   now it is, so "New record" never appears beside the time that the menu already had.
 
 ## Rules that must always hold
 1. There's no free height. It comes only from a push or from my partner, who loses exactly what I gain.
@@ -21,6 +25,10 @@ There are none.
    fall from between one floor and seven, and any push comes at the bottom. That holds once they're
    already on the bed, too.
 9. A run with any time at half speed is never shown as a full-speed result, and never replaces one.
+10. In a show, time comes only from a window that scores, once, and by exactly its amount. Nothing
+    scores after the end.
+11. A show's calls are the same however and whenever I play it.
+12. A saved record is never lost or replaced by a worse one.
 
 ## Other rules
 - Both acrobats start in the first floor's window, and the clock starts at the first drop.
@@ -47,13 +55,25 @@ There are none.
 - A wall step that comes late in a flight holds the acrobat just above the bed until it has run out.
 - Resting gives up any bounce above the sill. Both acrobats may rest on one floor.
 - Pressing rest again in the air calls the reach off, and so does landing.
-- Resting in a window that isn't called costs nothing but time. A routine can't be failed.
+- In a routine, resting in a window that isn't called costs nothing but time. A routine can't be failed.
 - If both come to rest at the same instant, the one who's called counts as first. The call makes no
   difference to how they move.
 - Par earns three stars, up to half as long again earns two, and finishing earns one. The clock
-  rounds up to a tenth of a second. It slows at half speed, where stars are judged the same way. Best
-  times last until the program ends.
+  rounds up to a tenth of a second. It slows at half speed, where stars are judged the same way.
 - A run is a half-speed run once its clock has advanced at half speed, however briefly, and only a
   restart clears that. Switching speed and back in one pause doesn't count, and nor does waiting at
   half speed before the first drop.
+- In a show, each set of six calls has floors 2 to 7 once each, and the first call is floor 4 or lower.
+  No floor is called twice running. Each pair of calls (1 and 2, 3 and 4 and so on) names both
+  performers, so neither is called three times running. No two shows share their first twelve calls.
+- The countdown rounds up too, so it reads 0:00.0 only once the show is over. A window that scores at
+  that very instant counts, and any time that it adds keeps the show going.
+- If both come to rest at one instant, no window that scores then is flying.
+- What a window added shows beside it for a second and a half, even if that's "+0 s".
+- Enter after Top of the Bill starts the chosen show, and Enter after show 99 starts show 1.
+- The records file is read at the start, and again whenever a record is saved. A finish that another
+  copy of the game has already matched or beaten there isn't a new record.
+- An empty file counts as damaged. With no home folder and no `--records`, nothing is saved.
+- While records aren't being saved, each finish tries again. If that works, it saves all that were
+  kept, and the warning goes. A save waits up to two seconds for another copy's, and then fails.
 - The game waits while the terminal is smaller than 80 by 24.
