@@ -12,3 +12,8 @@ pub fn in_window(floor: Floor) -> Acrobat {
   sill = floor * one_floor
   Acrobat { pose: :resting(floor), height: sill, bounce: sill, borrowed: sill }
 }
+
+// An acrobat who will catch this window in the next tick.
+pub fn about_to_rest(floor: Floor) -> Acrobat {
+  Acrobat { ..about_to_fall(floor * one_floor + 1), pose: :in_air(Flight { is_reaching: true }) }
+}

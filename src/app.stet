@@ -23,7 +23,6 @@ pub type App {
   pub readonly is_half_speed: Bool = false,
   pub readonly best_times: Map<Routine, Time> = Map(),
   pub readonly last_pushes: Map<Performer, Push> = Map(),
-  last_score_tick: Int? = none,
   has_run_at_half_speed: Bool = false,
 }
   // No best time is ever lost, or replaced by a worse one.
@@ -67,7 +66,6 @@ pub fn App.start(edit self) {
   @screen = :playing
   @performance = Performance.new(@routine.calls())
   @last_pushes.clear()
-  @last_score_tick = none
   @has_run_at_half_speed = false
 }
 
@@ -128,12 +126,10 @@ pub fn App.advance_frame(edit self) {
     }
   }
 
-  score = @performance.score
   ticks_before = @performance.ticks
   ticks = if @is_half_speed { ticks_per_frame / 2 } else { ticks_per_frame }
   for _ in 0..ticks { @performance.tick() }
   if @is_half_speed and @performance.ticks > ticks_before { @has_run_at_half_speed = true }
-  if @performance.score > score { @last_score_tick = @performance.ticks }
   if @performance.is_finished() {
     time = @time()
     edit best = @best_times.get_or_insert(@routine, time)
@@ -149,7 +145,7 @@ spec fn full_speed_ticks(best: Time?) -> Int? {
 // The neighbors cheer a window that scores, and a big steal.
 pub fn App.is_crowd_cheering(self) -> Bool {
   since = @performance.ticks - cheer_ticks
-  (@last_score_tick is some(tick) and tick > since)
+  (@performance.windows.last() is some(window) and window.tick > since)
     or (@performance.loans.last() is some(loan)
       and loan.tick > since
       and loan.transfer.amount > one_floor)

@@ -15,17 +15,23 @@ pub fn Heights.of_performer(self, who: Performer) -> Int {
 // A transfer, with when it was settled and the bounce that it left its taker with.
 pub data Loan { transfer: Transfer, tick: Int, bounce: Int }
 
+// A call that was answered, and when.
+pub data Window { call: Call, tick: Int, is_flying: Bool }
+
 pub type Performance {
   pub readonly calls: List<Call>,
   // How many of the calls, from the first, have been answered.
   pub readonly score: Size = 0,
+  pub readonly windows: List<Window> = [],
+  // Whether somebody has come to rest without scoring since the last window, or since the start.
+  pub readonly is_spoiled: Bool = false,
   pub readonly trampoline: Trampoline,
   pub readonly ticks: Int = 0,
   // Sample n was taken at tick n * `ticks_per_sample`.
   pub readonly samples: List<Heights> = [],
   pub readonly loans: List<Loan> = [],
 }
-  claim @score <= @calls.size
+  claim @score <= @calls.size and @score == @windows.size
   // The history accounts for all that each of them has borrowed.
   claim lent_to(:fay, @loans) == @trampoline.fay.borrowed
   claim lent_to(:jun, @loans) == @trampoline.jun.borrowed
@@ -36,6 +42,7 @@ pub type Performance {
   claim every method {
     (old @samples).is_prefix_of(@samples) and (old @loans).is_prefix_of(@loans)
   }
+  claim every method { (old @windows).is_prefix_of(@windows) }
   // Time passing never pushes for the player.
   claim every method except [push] {
     @trampoline.fay.bounce + @trampoline.jun.bounce
@@ -44,6 +51,7 @@ pub type Performance {
   // Pressing a key never scores by itself, and nothing changes the routine.
   claim every method except [tick, judge] { @score == old @score }
   claim every method { @calls == old @calls }
+  claim every method except [tick] { @is_spoiled == old @is_spoiled }
 
 spec fn lent_to(who: Performer, loans: [Loan]) -> Int {
   loans.sum(loan => if loan.transfer.to == who { loan.transfer.amount } else { 0 })
@@ -66,6 +74,8 @@ pub fn Performance.call(self) -> Call? { @calls.get(@score) }
 
 pub fn Performance.is_finished(self) -> Bool { @score == @calls.size }
 
+pub fn Performance.flying_count(self) -> Int { @windows.count(window => window.is_flying) }
+
 // The clock starts when somebody first leaves a window.
 pub fn Performance.has_started(self) -> Bool {
   @ticks > 0 or Performer.all.any(who => not @trampoline.acrobat(who).is_resting())
@@ -81,6 +91,9 @@ pub fn Performance.tick(edit self) {
   // Whatever is scored was next in the routine, and has its named performer newly sitting in it.
   claim @score >= old @score
   claim every at in old @score..@score { arrives(@calls[at], old @trampoline, @trampoline) }
+  claim every at in old @score..@score {
+    @windows[at].call == @calls[at] and @windows[at].tick == @ticks
+  }
 
   // An arrival in the called window always scores, and only once.
   claim if @score < @calls.size and arrives(@calls[@score], old @trampoline, @trampoline) {
@@ -90,6 +103,19 @@ pub fn Performance.tick(edit self) {
   claim every at in old @score..@score {
     every earlier in old @score..at { @calls[earlier].who != @calls[at].who }
   }
+
+  // A window is flying exactly if the partner isn't resting, and no rest has spoiled it.
+  claim every window in @windows[old @score..] {
+    window.is_flying
+      == (not old @is_spoiled and not @trampoline.acrobat(window.call.who.partner()).is_resting())
+  }
+
+  // A rest spoils the window unless one scores at that instant, and only a score clears that.
+  claim @is_spoiled
+    == (@score == old @score
+      and (old @is_spoiled
+        or not (old @trampoline.fay).is_resting() and @trampoline.fay.is_resting()
+        or not (old @trampoline.jun).is_resting() and @trampoline.jun.is_resting()))
 
   // A new sample has each acrobat's own height.
   claim every at in (old @samples).size..@samples.size {
@@ -112,9 +138,15 @@ pub fn Performance.tick(edit self) {
   for who in Performer.all { @move(who) }
 
   // If both come to rest in one tick, the one who's called counts as the earlier.
+  score = @score
   first = @calls[@score].who
   @judge(first, was)
   @judge(first.partner(), was)
+  if @score > score {
+    @is_spoiled = false
+  } else if Performer.all.any(who => @arrival(who, was) is not none) {
+    @is_spoiled = true
+  }
 }
 
 fn Performance.move(edit self, who: Performer) {
@@ -134,10 +166,19 @@ fn Performance.move(edit self, who: Performer) {
 
 // Scores the called window, if this performer has just come to rest in it.
 fn Performance.judge(edit self, who: Performer, was: Trampoline) {
-  if not was.acrobat(who).is_resting()
-      and @trampoline.acrobat(who).pose is :resting(floor)
-      and @call() == Call { who, floor } {
+  if @arrival(who, was) is some(call) and @call() == call {
+    is_flying = not @is_spoiled and not @trampoline.acrobat(who.partner()).is_resting()
+    @windows.push(Window { call, tick: @ticks, is_flying })
     @score += 1
+  }
+}
+
+// The call that this performer would answer, if they have just come to rest.
+fn Performance.arrival(self, who: Performer, was: Trampoline) -> Call? {
+  if not was.acrobat(who).is_resting() and @trampoline.acrobat(who).pose is :resting(floor) {
+    Call { who, floor }
+  } else {
+    none
   }
 }
 

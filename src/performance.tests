@@ -1,10 +1,12 @@
+import ./acrobat { about_to_fall, about_to_rest }
+import ./trampoline { trampoline_with }
 import ./units { Floor, one_floor }
 
-fn call(who: Performer, floor: Floor) -> Call { Call { who, floor } }
+pub fn call(who: Performer, floor: Floor) -> Call { Call { who, floor } }
 
-// Drops from a window, bounces until the flight clears `floor`, and comes to rest there.
+// Drops from any window, bounces until the flight clears `floor`, and comes to rest there.
 fn Performance.climb(edit self, who: Performer, floor: Floor) {
-  @toggle_rest(who)
+  if @trampoline.acrobat(who).is_resting() { @toggle_rest(who) }
   while @trampoline.acrobat(who).pose is not :resting(_) {
     acrobat = @trampoline.acrobat(who)
     if acrobat.push_strength() == 100 { _ = @push(who) }
@@ -61,6 +63,67 @@ test "two windows that are reached in one tick both score" {
 
   for _ in 0..ticks_per_second { performance.tick() }
   expect performance.is_finished()
+}
+
+// Has these performers come to rest in the next tick. A partner who is bouncing is put in the air.
+pub fn stage_rests(edit performance: Performance, rests: [Call]) {
+  [fay, jun] = Performer.all.map(who => {
+    if rests.first_where(rest => rest.who == who) is some(rest) { return about_to_rest(rest.floor) }
+    acrobat = performance.trampoline.acrobat(who)
+    if acrobat.is_resting() { acrobat } else { about_to_fall(one_floor) }
+  }) else panic("there are two performers")
+
+  performance.trampoline = trampoline_with(:fay, fay, jun)
+}
+
+fn Performance.rest(edit self, rests: [Call]) {
+  stage_rests(edit self, rests)
+  @tick()
+}
+
+fn Performance.drop_both(edit self) {
+  for who in Performer.all {
+    if @trampoline.acrobat(who).is_resting() { @toggle_rest(who) }
+  }
+}
+
+fn Performance.flying(self) -> List<Bool> { @windows.map(window => window.is_flying) }
+
+fn both_bouncing() -> Performance {
+  var performance = Performance.new([call(:fay, 2), call(:jun, 3), call(:jun, 4)])
+  performance.drop_both()
+  performance
+}
+
+test "a window is flying only while the partner isn't resting" {
+  var performance = both_bouncing()
+  performance.climb(:fay, 2)
+  expect performance.flying() == [true] and not performance.is_spoiled
+  performance.climb(:jun, 3)
+  expect performance.flying() == [true, false] and performance.flying_count() == 1
+}
+
+test "a rest that doesn't score spoils that window, and not the next" {
+  var performance = both_bouncing()
+  performance.rest(
+    each<List<Call>>([call(:jun, 1)], [call(:fay, 3)], [call(:fay, 1), call(:jun, 1)])
+  )
+  performance.drop_both()
+  expect performance.is_spoiled
+  performance.rest([call(:fay, 2)])
+  expect not performance.is_spoiled
+  performance.drop_both()
+  performance.rest([call(:jun, 3)])
+  expect performance.flying() == [false, true]
+}
+
+test "when both come to rest at one instant, no window is flying and the next isn't spoiled" {
+  jun_floor = each(3, 1)
+  var performance = both_bouncing()
+  performance.rest([call(:fay, 2), call(:jun, jun_floor)])
+  performance.drop_both()
+  performance.rest([performance.call() else panic("a call is left")])
+  expect performance.flying() == if jun_floor == 3 { [false, false, true] } else { [false, true] }
 }
 
 test "a transfer goes into the history" {
