@@ -58,7 +58,7 @@ pub fn App.choose_routine(edit self, offset: Int) {
 }
 
 pub fn App.start(edit self) {
-  claim @performance.calls == @routine.calls()
+  claim (@performance.calls is :listed(calls) and calls == @routine.calls())
     and @performance.score == 0
     and @performance.ticks == 0
     and not @time().is_half_speed
@@ -114,7 +114,7 @@ pub fn App.advance_frame(edit self) {
   claim every routine: Routine {
     was = (old @best_times).get(routine)
     is_record = routine == old @routine
-      and @performance.score == @performance.calls.size
+      and @performance.is_finished()
       and not (was is some(best) and is_as_good(best, @time()))
     @best_times.get(routine) == if is_record { some(@time()) } else { was }
   }

@@ -1,5 +1,6 @@
 import random
 import ./acrobat { about_to_fall, in_window }
+import ./encore { Show, call_at }
 import ./lanes { Lanes, falling, gain }
 import ./performance { Performance }
 import ./routine { Routine }
@@ -116,6 +117,12 @@ test "a steady player makes par in every routine" {
 }
 
 type Input = push(Performer) | step(Performer) | rest(Performer) | wait(u8)
+
+test "the advice answers a show's calls, as it does a routine's" (show: Show) {
+  set_time_limit(120s)
+  calls = List.filled_by(8, at => call_at(show, at))
+  expect finish(Performance.new(calls), 0, 1) is not none
+}
 
 // Both drop, and then these keys are pressed.
 fn after_inputs(routine: Routine, inputs: [Input]) -> Performance {

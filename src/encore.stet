@@ -1,4 +1,4 @@
-// The Encore's shows, whose calls never run out.
+// The Encore's shows, whose calls never run out, and the time that they allow.
 //
 // Saved records were earned on these very calls, so a change here must leave them as they are.
 import random
@@ -12,6 +12,15 @@ pub type Show = Int where 1 <= it <= show_count
 
 // Counts on from a show, or back, and around at the ends.
 pub fn show_after(show: Show, offset: Int) -> Show { (show - 1 + offset).floor_mod(show_count) + 1 }
+
+pub const opening_seconds = 60
+
+pub type Bonus = Int where 0 <= it <= 8
+
+// The seconds that a window adds, after this many have scored before it.
+pub fn bonus(earlier: Size, is_flying: Bool) -> Bonus {
+  max((if is_flying { 8 } else { 3 }) - earlier / 12, 0)
+}
 
 const set_size = 6
 const highest_first_floor = 4

@@ -46,3 +46,10 @@ test "the calls are still those on which records were set" {
   all = every_show().map(show => in_words(first_calls(show, 300))).join("\n")
   expect crc.crc32(0, all) == 1_183_485_400
 }
+
+test "both amounts shrink by a second after every twelve windows, down to nothing" {
+  amounts = [1, 12, 13, 24, 25, 36, 37, 96, 97, 1000].map(
+    nth => (bonus(nth - 1, true), bonus(nth - 1, false))
+  )
+  expect amounts == [(8, 3), (8, 3), (7, 2), (7, 2), (6, 1), (6, 1), (5, 0), (1, 0), (0, 0), (0, 0)]
+}

@@ -1,5 +1,7 @@
-// One attempt at a routine: the trampoline, the score, and the history that the chart draws.
+// One attempt at a routine or a show: the trampoline, the score, and the history that the chart
+// draws.
 import ./acrobat { Strength, makes_headway }
+import ./encore { Bonus, Show }
 import ./routine { Call }
 import ./trampoline { Performer, Trampoline, Transfer }
 import ./units { ticks_per_second }
@@ -15,11 +17,21 @@ pub fn Heights.of_performer(self, who: Performer) -> Int {
 // A transfer, with when it was settled and the bounce that it left its taker with.
 pub data Loan { transfer: Transfer, tick: Int, bounce: Int }
 
-// A call that was answered, and when.
-pub data Window { call: Call, tick: Int, is_flying: Bool }
+// A routine ends with its last call. A show's calls never run out, and it ends when its time does.
+pub type Calls = listed(List<Call>) | show(Show)
+
+pub fn Calls.get(self, at: Size) -> Call? {
+  match self {
+    :listed(calls) => calls.get(at)
+    :show(show) => encore.call_at(show, at)
+  }
+}
+
+// A call that was answered, and when. The bonus is what it adds to a show's countdown.
+pub data Window { call: Call, tick: Int, is_flying: Bool, bonus: Bonus }
 
 pub type Performance {
-  pub readonly calls: List<Call>,
+  pub readonly calls: Calls,
   // How many of the calls, from the first, have been answered.
   pub readonly score: Size = 0,
   pub readonly windows: List<Window> = [],
@@ -31,7 +43,11 @@ pub type Performance {
   pub readonly samples: List<Heights> = [],
   pub readonly loans: List<Loan> = [],
 }
-  claim @score <= @calls.size and @score == @windows.size
+  claim @score == @windows.size and if @calls is :listed(calls) { @score <= calls.size }
+  // Each window is worth exactly its amount, and a show never runs past the time that it has
+  // earned.
+  claim every at, window in @windows { window.bonus == seconds_due(at + 1, window.is_flying) }
+  claim if @calls is :show(_) { @ticks <= ticks_earned(@windows) }
   // The history accounts for all that each of them has borrowed.
   claim lent_to(:fay, @loans) == @trampoline.fay.borrowed
   claim lent_to(:jun, @loans) == @trampoline.jun.borrowed
@@ -48,10 +64,20 @@ pub type Performance {
     @trampoline.fay.bounce + @trampoline.jun.bounce
       <= old @trampoline.fay.bounce + old @trampoline.jun.bounce
   }
-  // Pressing a key never scores by itself, and nothing changes the routine.
+  // Pressing a key never scores by itself, and nothing changes the calls.
   claim every method except [tick, judge] { @score == old @score }
   claim every method { @calls == old @calls }
   claim every method except [tick] { @is_spoiled == old @is_spoiled }
+
+// What the nth window of a show adds.
+spec fn seconds_due(nth: Int, is_flying: Bool) -> Int {
+  shrinkage = (nth - 1) / 12
+  if is_flying { 8 - min(shrinkage, 8) } else { 3 - min(shrinkage, 3) }
+}
+
+spec fn ticks_earned(windows: [Window]) -> Int {
+  (60 + windows.sum(window => window.bonus)) * ticks_per_second
+}
 
 spec fn lent_to(who: Performer, loans: [Loan]) -> Int {
   loans.sum(loan => if loan.transfer.to == who { loan.transfer.amount } else { 0 })
@@ -66,13 +92,35 @@ pub spec fn is_in_order(loans: [Loan]) -> Bool {
 pub fn Performance.new(take calls: List<Call>) -> Performance {
   claim result.score == 0
 
-  Performance { calls, trampoline: Trampoline.new() }
+  Performance { calls: :listed(calls), trampoline: Trampoline.new() }
 }
 
-// The window that's called now, or none once the routine is over.
-pub fn Performance.call(self) -> Call? { @calls.get(@score) }
+pub fn Performance.of_show(show: Show) -> Performance {
+  claim result.score == 0 and not result.is_spoiled and result.ticks_left() == 60 * ticks_per_second
 
-pub fn Performance.is_finished(self) -> Bool { @score == @calls.size }
+  Performance { calls: :show(show), trampoline: Trampoline.new() }
+}
+
+// The window that's called now, or none once it's all over.
+pub fn Performance.call(self) -> Call? {
+  if @is_finished() { none } else { @calls.get(@score) }
+}
+
+pub fn Performance.is_finished(self) -> Bool {
+  if @calls is :listed(calls) { @score == calls.size } else { @ticks_left() == 0 }
+}
+
+// A show's countdown. A routine has none.
+pub fn Performance.ticks_left(self) -> Int? {
+  // Time comes only from the windows that have scored, once from each.
+  claim match @calls {
+    :listed(_) => result is none
+    :show(_) => result is some(left) and left == ticks_earned(@windows) - @ticks and left >= 0
+  }
+
+  if @calls is :listed(_) { return none }
+  (encore.opening_seconds + @windows.sum(window => Int(window.bonus))) * ticks_per_second - @ticks
+}
 
 pub fn Performance.flying_count(self) -> Int { @windows.count(window => window.is_flying) }
 
@@ -88,20 +136,21 @@ pub fn Performance.step_on_wall(edit self, who: Performer) -> Bool { @trampoline
 pub fn Performance.toggle_rest(edit self, who: Performer) { @trampoline.toggle_rest(who) }
 
 pub fn Performance.tick(edit self) {
-  // Whatever is scored was next in the routine, and has its named performer newly sitting in it.
+  // Whatever is scored was next to be called, and has its named performer newly sitting in it.
   claim @score >= old @score
-  claim every at in old @score..@score { arrives(@calls[at], old @trampoline, @trampoline) }
   claim every at in old @score..@score {
-    @windows[at].call == @calls[at] and @windows[at].tick == @ticks
+    @calls.get(at) == @windows[at].call
+      and arrives(@windows[at].call, old @trampoline, @trampoline)
+      and @windows[at].tick == @ticks
   }
 
-  // An arrival in the called window always scores, and only once.
-  claim if @score < @calls.size and arrives(@calls[@score], old @trampoline, @trampoline) {
-    any at in old @score..@score { @calls[at].who == @calls[@score].who }
+  // An arrival in the called window always scores, even at a show's last instant, and only once.
+  claim if @calls.get(@score) is some(next) and arrives(next, old @trampoline, @trampoline) {
+    any at in old @score..@score { @windows[at].call.who == next.who }
   }
 
   claim every at in old @score..@score {
-    every earlier in old @score..at { @calls[earlier].who != @calls[at].who }
+    every earlier in old @score..at { @windows[earlier].call.who != @windows[at].call.who }
   }
 
   // A window is flying exactly if the partner isn't resting, and no rest has spoiled it.
@@ -123,10 +172,16 @@ pub fn Performance.tick(edit self) {
       and @samples[at].of_performer(:jun) == old @trampoline.jun.height
   }
 
-  // Nothing stands still until the routine is over.
-  claim if old @score < @calls.size { keeps_moving(old @trampoline, @trampoline) }
+  // Nothing stands still until it's over, and nothing scores or moves after that.
+  claim if (old self).is_finished() {
+    identical(self, old self)
+  } else {
+    keeps_moving(old @trampoline, @trampoline)
+      and @ticks == old @ticks + if (old self).has_started() { 1 } else { 0 }
+  }
 
-  if not @has_started() or @is_finished() { return }
+  if not @has_started() { return }
+  called = @call() else return
   if @ticks % ticks_per_sample == 0 {
     @samples.push(Heights { fay: @trampoline.fay.height, jun: @trampoline.jun.height })
   }
@@ -139,9 +194,8 @@ pub fn Performance.tick(edit self) {
 
   // If both come to rest in one tick, the one who's called counts as the earlier.
   score = @score
-  first = @calls[@score].who
-  @judge(first, was)
-  @judge(first.partner(), was)
+  @judge(called.who, was)
+  @judge(called.who.partner(), was)
   if @score > score {
     @is_spoiled = false
   } else if Performer.all.any(who => @arrival(who, was) is not none) {
@@ -166,9 +220,10 @@ fn Performance.move(edit self, who: Performer) {
 
 // Scores the called window, if this performer has just come to rest in it.
 fn Performance.judge(edit self, who: Performer, was: Trampoline) {
-  if @arrival(who, was) is some(call) and @call() == call {
+  // This can't ask `call`, which is already none at a show's last instant.
+  if @arrival(who, was) is some(call) and @calls.get(@score) == call {
     is_flying = not @is_spoiled and not @trampoline.acrobat(who.partner()).is_resting()
-    @windows.push(Window { call, tick: @ticks, is_flying })
+    @windows.push(Window { call, tick: @ticks, is_flying, bonus: encore.bonus(@score, is_flying) })
     @score += 1
   }
 }

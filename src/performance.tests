@@ -300,3 +300,77 @@ test "in an hour of bouncing, nobody sticks in the bed or flies off" {
     }
   }
 }
+
+// Its calls begin Fay 2, Jun 3, Jun 4.
+const show_17: Show = 17
+
+fn Performance.run_to(edit self, tick: Int) {
+  for _ in @ticks..tick { @tick() }
+}
+
+fn Performance.answer(edit self, is_flying: Bool) {
+  called = @call() else panic("the show is over")
+  @drop_both()
+  if not is_flying { @rest([call(called.who.partner(), 1)]) }
+  @rest([called])
+}
+
+test "a show's minute starts at the first drop, and then nothing moves" {
+  var performance = Performance.of_show(1)
+  performance.run_to(5 * ticks_per_second)
+  expect performance.ticks_left() == 60 * ticks_per_second
+  performance.toggle_rest(:fay)
+  performance.run_to(60 * ticks_per_second - 1)
+  expect performance.ticks_left() == 1 and not performance.is_finished()
+  performance.tick()
+  expect performance.is_finished() and performance.call() is none
+
+  finished = performance
+  performance.tick()
+  expect performance == finished
+}
+
+test "a window at the very last instant keeps the show going, and one a tick later is too late" {
+  lateness = each(0, 1)
+  var performance = Performance.of_show(show_17)
+  performance.toggle_rest(:fay)
+  performance.run_to(60 * ticks_per_second - 1 + lateness)
+  performance.rest([call(:fay, 2)])
+  expect (performance.score, performance.ticks_left(), performance.is_finished())
+    == if lateness == 0 { (1, some(3 * ticks_per_second), false) } else { (0, some(0), true) }
+}
+
+test "two windows at one instant add six seconds, and the next can be flying" {
+  var performance = Performance.of_show(show_17)
+  performance.drop_both()
+  performance.rest([call(:fay, 2), call(:jun, 3)])
+  expect performance.ticks_left() == 66 * ticks_per_second - 1
+  performance.drop_both()
+  performance.rest([call(:jun, 4)])
+  expect performance.flying() == [false, false, true]
+  expect performance.ticks_left() == 74 * ticks_per_second - 2
+}
+
+test "the 12th window adds 8 or 3, the 13th 7 or 2, the 37th 5 or 0 and the 97th nothing" {
+  (nth, if_flying, otherwise) = each((12, 8, 3), (13, 7, 2), (37, 5, 0), (97, 0, 0))
+  is_flying = each(true, false)
+  var performance = Performance.of_show(show_17)
+  for _ in 1..nth { performance.answer(true) }
+  end = performance.end_tick()
+  performance.answer(is_flying)
+  expect performance.end_tick() - end
+    == (if is_flying { if_flying } else { otherwise }) * ticks_per_second
+  expect performance.score == nth
+    and performance.flying_count() == if is_flying { nth } else { nth - 1 }
+}
+
+fn Performance.end_tick(self) -> Int { @ticks + (@ticks_left() else panic("it isn't a show")) }
+
+test "a window that adds nothing still counts at the last instant, and the show ends there" {
+  var performance = Performance.of_show(show_17)
+  for _ in 0..96 { performance.answer(true) }
+  performance.run_to(performance.end_tick() - 1)
+  performance.answer(true)
+  expect performance.score == 97 and performance.is_finished()
+  expect performance.ticks == (60 + 12 * 36) * ticks_per_second
+}

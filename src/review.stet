@@ -11,7 +11,7 @@ pub fn draw(edit canvas: Canvas, layout: Layout, app: App) {
   result: Text = if performance.is_finished() {
     "Bravo! {look.result(app.routine, app.time())}   Par is {look.clock(app.routine.par_ticks())}"
   } else {
-    "Paused, with {performance.score} of {performance.calls.size} windows scored"
+    "Paused, with {performance.score} of {app.routine.calls().size} windows scored"
   }
 
   canvas.write(stage_columns, layout.ground_row, result, look.gold, bold: true)

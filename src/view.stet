@@ -102,7 +102,7 @@ fn draw_header(edit canvas: Canvas, app: App) {
   canvas.fill(0, 0, canvas.columns, 1, look.panel)
   canvas.write(1, 0, app.routine.title, look.bright, bold: true)
   score = app.performance.score
-  for at, call in app.performance.calls {
+  for at, call in app.routine.calls() {
     column = 18 + at * 8
     name = "{call.who.title} {call.floor}"
     if at < score {
