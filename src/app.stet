@@ -1,5 +1,6 @@
 // The state of the game, and what the player can do to it.
 import ./acrobat { Strength }
+import ./encore { Show, show_after }
 import ./performance { Performance }
 import ./routine { Routine, Time }
 import ./trampoline { Performer }
@@ -12,13 +13,16 @@ const cheer_ticks = ticks_per_second * 3 / 2
 
 pub data Push { strength: Strength, tick: Int }
 
-// The chart can be reviewed during a pause and after the last window. That screen holds the
+// The chart can be reviewed during a pause and after the finish. That screen holds the
 // position of the transfer that's selected.
 pub type Screen = menu | playing | reviewing(Size?)
 
 pub type App {
   pub readonly screen: Screen = :menu,
-  pub readonly routine: Routine,
+  // The menu's chosen row, or none for the Encore's.
+  pub readonly routine: Routine?,
+  // The Encore's show, which stays chosen while another row is.
+  pub readonly show: Show = 1,
   pub readonly performance: Performance,
   pub readonly is_half_speed: Bool = false,
   pub readonly best_times: Map<Routine, Time> = Map(),
@@ -52,19 +56,35 @@ pub fn App.new() -> App {
 
 pub fn App.open_menu(edit self) { @screen = :menu }
 
-// Moves down the list of routines, or up it, and around at its ends.
-pub fn App.choose_routine(edit self, offset: Int) {
-  @routine = Routine.all[(Int(@routine) + offset).floor_mod(Routine.all.size)]
+// Moves down the menu, or up it, and around at its ends. The Encore comes after the routines.
+pub fn App.choose_row(edit self, offset: Int) {
+  row = if @routine is some(routine) { Int(routine) } else { Routine.all.size }
+  @routine = Routine.all.get((row + offset).floor_mod(Routine.all.size + 1))
+}
+
+pub fn App.choose_show(edit self, offset: Int) {
+  if @routine is none { @show = show_after(@show, offset) }
+}
+
+// Chooses what comes after a finish: the next row, or in the Encore the next show.
+pub fn App.choose_next(edit self) {
+  if @routine is none { @choose_show(1) } else { @choose_row(1) }
 }
 
 pub fn App.start(edit self) {
-  claim (@performance.calls is :listed(calls) and calls == @routine.calls())
-    and @performance.score == 0
-    and @performance.ticks == 0
-    and not @time().is_half_speed
+  claim match @routine {
+    some(routine) => @performance.calls is :listed(calls) and calls == routine.calls()
+    none => @performance.calls == :show(@show)
+  }
+
+  claim @performance.score == 0 and @performance.ticks == 0 and not @time().is_half_speed
 
   @screen = :playing
-  @performance = Performance.new(@routine.calls())
+  @performance = match @routine {
+    some(routine) => Performance.new(routine.calls())
+    none => Performance.of_show(@show)
+  }
+
   @last_pushes.clear()
   @has_run_at_half_speed = false
 }
@@ -131,9 +151,12 @@ pub fn App.advance_frame(edit self) {
   for _ in 0..ticks { @performance.tick() }
   if @is_half_speed and @performance.ticks > ticks_before { @has_run_at_half_speed = true }
   if @performance.is_finished() {
-    time = @time()
-    edit best = @best_times.get_or_insert(@routine, time)
-    if time.beats(best) { best = time }
+    if @routine is some(routine) {
+      time = @time()
+      edit best = @best_times.get_or_insert(routine, time)
+      if time.beats(best) { best = time }
+    }
+
     @screen = :reviewing(none)
   }
 }

@@ -69,5 +69,7 @@ pub fn result(routine: Routine, time: Time) -> Text {
   "{clock(time.ticks)} {"★".repeat(stars)}{"☆".repeat(3 - stars)}{mark}"
 }
 
+pub fn windows(count: Int) -> Text { count.with_noun("window", "windows") }
+
 expect floors(4_999_999) == "4.9"
 expect clock(61 * ticks_per_second + 100) == "1:01.5"

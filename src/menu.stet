@@ -1,8 +1,9 @@
-// Draws the opening screen, which explains the game and lists the routines.
+// Draws the opening screen, which explains the game and lists the routines and the Encore.
 import ./app { App }
 import ./canvas { Canvas }
+import ./encore
 import ./look { color_of, min_columns, min_rows }
-import ./routine { Routine }
+import ./routine { Call, Routine }
 
 const banner = [
   "█▀▄ ▄▀▄ █▀▄ █▀▄ ▄▀▄ █   █ █▀▀ █▀▄   █▀▄ ▄▀▄ █ █ █▄ █ ▄▀▀ █▀▀",
@@ -18,6 +19,14 @@ const story = [
   "partner is still sinking into the bed, and you leave with their bounce.",
   "Aim for the ▓ in their lane, since landing too soon can give bounce away.",
   "Rest in each called window, in order, with the performer that it names.",
+]
+
+// This takes the story's place while the Encore is chosen.
+const encore_story = [
+  "A show's calls never run out, but its minute does. Each window adds 3 s,",
+  "or 8 s if it's flying: your partner isn't resting as it scores, and nobody",
+  "has come to rest without scoring since the last window. After every twelve",
+  "windows, both amounts shrink by a second.",
 ]
 
 const moves = [
@@ -40,7 +49,8 @@ pub fn draw(edit canvas: Canvas, app: App) {
     }
   }
 
-  for row, line in story { canvas.write(left, top + 5 + row, line, look.bright) }
+  lines = if app.routine is none { encore_story } else { story }
+  for row, line in lines { canvas.write(left, top + 5 + row, line, look.bright) }
 
   canvas.write(left, top + 10, "Fay", color_of(:fay), bold: true)
   canvas.write(left + 4, top + 10, "Jun", color_of(:jun), bold: true)
@@ -53,10 +63,23 @@ pub fn draw(edit canvas: Canvas, app: App) {
   for routine in Routine.all {
     draw_routine(edit canvas, left, top + 15 + Int(routine), app, routine)
   }
+
+  draw_encore(edit canvas, left, top + 15 + Routine.all.size, app)
 }
 
 fn draw_routine(edit canvas: Canvas, left: Int, row: Int, app: App, routine: Routine) {
-  is_chosen = routine == app.routine
+  draw_row(edit canvas, left, row, routine.title, routine.calls(), routine == app.routine)
+  if app.best_times.get(routine) is some(time) {
+    canvas.write(left + 61, row, look.result(routine, time), look.gold)
+  }
+}
+
+fn draw_encore(edit canvas: Canvas, left: Int, row: Int, app: App) {
+  calls = List.filled_by(3, at => encore.call_at(app.show, at))
+  draw_row(edit canvas, left, row, "Encore  show {app.show}", calls, app.routine is none)
+}
+
+fn draw_row(edit canvas: Canvas, left: Int, row: Int, title: Str, calls: [Call], is_chosen: Bool) {
   if is_chosen {
     canvas.fill(left - 1, row, min_columns - 6, 1, look.panel)
     canvas.write(left, row, "▸", look.gold)
@@ -65,15 +88,11 @@ fn draw_routine(edit canvas: Canvas, left: Int, row: Int, app: App, routine: Rou
   canvas.write(
     left + 2,
     row,
-    routine.title,
+    title,
     if is_chosen { look.gold } else { look.bright },
     bold: is_chosen,
   )
-  for at, call in routine.calls() {
+  for at, call in calls {
     canvas.write(left + 19 + at * 7, row, "{call.who.title} {call.floor}", color_of(call.who))
-  }
-
-  if app.best_times.get(routine) is some(time) {
-    canvas.write(left + 61, row, look.result(routine, time), look.gold)
   }
 }

@@ -1,4 +1,4 @@
-// Draws the result and the selected transfer, during a pause and after the last window.
+// Draws the result and the selected transfer, during a pause and after the finish.
 import ./app { App }
 import ./canvas { Canvas }
 import ./look { Layout, color_of, stage_columns }
@@ -8,13 +8,7 @@ import ./units { one_floor }
 pub fn draw(edit canvas: Canvas, layout: Layout, app: App) {
   performance = app.performance
   canvas.fill(stage_columns, layout.ground_row, canvas.columns - stage_columns, 1, look.panel)
-  result: Text = if performance.is_finished() {
-    "Bravo! {look.result(app.routine, app.time())}   Par is {look.clock(app.routine.par_ticks())}"
-  } else {
-    "Paused, with {performance.score} of {app.routine.calls().size} windows scored"
-  }
-
-  canvas.write(stage_columns, layout.ground_row, result, look.gold, bold: true)
+  canvas.write(stage_columns, layout.ground_row, headline(app), look.gold, bold: true)
 
   row = layout.ground_row + 1
   if app.selected_transfer() is some(at) {
@@ -36,6 +30,19 @@ pub fn draw(edit canvas: Canvas, layout: Layout, app: App) {
       "In {performance.loans.size.with_noun("transfer", "transfers")}, Fay borrowed {fay} floors and Jun {jun}.",
       look.bright,
     )
+  }
+}
+
+fn headline(app: App) -> Text {
+  performance = app.performance
+  tally = "{look.windows(performance.score)}, {performance.flying_count()} flying"
+  match (app.routine, performance.is_finished()) {
+    (some(routine), true) =>
+      "Bravo! {look.result(routine, app.time())}   Par is {look.clock(routine.par_ticks())}"
+    (some(routine), false) =>
+      "Paused, with {performance.score} of {routine.calls().size} windows scored"
+    (none, true) => "Time! {tally}{if app.time().is_half_speed { " ½" } else { "" }}"
+    (none, false) => "Paused, with {tally}"
   }
 }
 

@@ -4,6 +4,7 @@ import ./app { App, frame_time }
 import ./canvas { Canvas }
 import ./chart
 import ./coach
+import ./header
 import ./keys { keys_of }
 import ./lanes
 import ./look { Layout, color_of, min_columns, min_rows }
@@ -49,8 +50,10 @@ fn is_typed(capital: Char) -> Bool {
 }
 
 fn handle_menu(edit app: App) {
-  if ui.is_pressed(:up) { app.choose_routine(-1) }
-  if ui.is_pressed(:down) { app.choose_routine(1) }
+  if ui.is_pressed(:up) { app.choose_row(-1) }
+  if ui.is_pressed(:down) { app.choose_row(1) }
+  if ui.is_pressed(:left) { app.choose_show(-1) }
+  if ui.is_pressed(:right) { app.choose_show(1) }
   if is_typed('H') { app.toggle_speed() }
   if ui.is_pressed(:enter) or ui.is_pressed(:char(' ')) { app.start() }
 }
@@ -76,7 +79,7 @@ fn handle_review(edit app: App) {
   if is_typed('R') { app.start() }
   if ui.is_pressed(:escape) { app.open_menu() }
   if app.performance.is_finished() and ui.is_pressed(:enter) {
-    app.choose_routine(1)
+    app.choose_next()
     app.start()
   }
 }
@@ -95,29 +98,7 @@ fn draw_performance(edit canvas: Canvas, app: App) {
     review.draw(edit canvas, layout, app)
   }
 
-  draw_header(edit canvas, app)
-}
-
-fn draw_header(edit canvas: Canvas, app: App) {
-  canvas.fill(0, 0, canvas.columns, 1, look.panel)
-  canvas.write(1, 0, app.routine.title, look.bright, bold: true)
-  score = app.performance.score
-  for at, call in app.routine.calls() {
-    column = 18 + at * 8
-    name = "{call.who.title} {call.floor}"
-    if at < score {
-      canvas.write(column, 0, "✓{name}", look.muted)
-    } else if at == score {
-      canvas.fill(column, 0, 7, 1, look.shade_of(call.who))
-      canvas.write(column, 0, "[{name}]", look.bright, bold: true)
-    } else {
-      canvas.write(column + 1, 0, name, color_of(call.who))
-    }
-  }
-
-  time = app.time()
-  clock = "{if time.is_half_speed { "½ " } else { "" }}{look.clock(time.ticks)}"
-  canvas.write(canvas.columns - clock.char_count() - 1, 0, clock, look.bright)
+  header.draw(edit canvas, app)
 }
 
 fn draw_keys(edit canvas: Canvas, app: App) {
@@ -125,10 +106,11 @@ fn draw_keys(edit canvas: Canvas, app: App) {
   canvas.fill(0, row, canvas.columns, 1, look.panel)
   speed = if app.is_half_speed { "H full speed" } else { "H half speed" }
   help: Text = match app.screen {
+    :menu if app.routine is none => "↑↓ routine   ←→ show   Enter start   {speed}"
     :menu => "↑↓ routine   Enter start   {speed}"
     :playing => "Space pause"
     :reviewing(_) if app.performance.is_finished() =>
-      "←→ transfers   Enter next routine   R again   {speed}   Esc menu"
+      "←→ transfers   Enter {next_up(app)}   R again   {speed}   Esc menu"
     :reviewing(_) => "←→ transfers   Space resume   R restart   {speed}   Esc menu"
   }
 
@@ -139,5 +121,13 @@ fn draw_keys(edit canvas: Canvas, app: App) {
     jun = keys_of(:jun)
     canvas.write(1, row, "Fay: {fay.rest} rest {fay.step} step {fay.push} push", color_of(:fay))
     canvas.write(29, row, "Jun: {jun.push} push {jun.step} step {jun.rest} rest", color_of(:jun))
+  }
+}
+
+fn next_up(app: App) -> Text {
+  match app.routine {
+    none => "next show"
+    some(:top_of_the_bill) => "show {app.show}"
+    some(_) => "next routine"
   }
 }

@@ -1,6 +1,9 @@
 // A Session runs the view with no terminal.
 import extra/tui { Color, Frame }
 import ./cells { cells_of, text_of }
+import ./app { stage_rests }
+import ./encore { Show }
+import ./performance { call }
 import ./routine { Call, Routine }
 import ./trampoline { is_at_bottom }
 import ./units { ticks_per_second }
@@ -169,6 +172,8 @@ test "the menu starts the chosen routine, and Esc twice comes back" {
   game.press(escape)
   game.press(escape)
   game.press(up + up)
+  expect game.screen().contains("▸ Encore")
+  game.press(up)
   expect game.screen().contains("▸ Top of the Bill")
 }
 
@@ -272,7 +277,7 @@ test "nothing covers the chart, in play or in a pause, and it shows the transfer
 // Plays by what the screen says, which is enough for a routine with no steals.
 fn Game.follow_the_screen(edit self) {
   while @app.screen is :playing {
-    expect @app.performance.ticks < 2 * @app.routine.par_ticks()
+    expect @app.performance.ticks < 2 * Routine.warm_up.par_ticks()
     screen = @screen()
     for who in Performer.all {
       hand = keys_of(who)
@@ -479,6 +484,133 @@ test "a run with any time at half speed is never shown as a full-speed one, and 
 fn result_text(ticks: Int, is_half_speed: Bool) -> Text {
   stars = ["★☆☆", "★★☆", "★★★"][Routine.warm_up.stars(ticks) - 1]
   "{look.clock(ticks)} {stars}{if is_half_speed { " ½" } else { "" }}"
+}
+
+// Its calls begin Fay 2, Jun 3, Jun 4.
+const show_17: Show = 17
+
+fn Game.in_show(show: Show) -> Game {
+  var game = Game.at_menu()
+  game.press(up + right.repeat(show - 1) + "\r")
+  game
+}
+
+// Only the last frame is drawn, to keep this quick.
+fn Game.skip_to(edit self, tick: Int) {
+  while @app.performance.ticks < tick - 4 { @app.advance_frame() }
+  while @app.performance.ticks < tick { @wait(frame_time) }
+}
+
+fn Game.run_out_the_clock(edit self) {
+  @skip_to(@app.performance.ticks + (@app.performance.ticks_left() else panic("it isn't a show")))
+}
+
+fn Game.drop_both(edit self) {
+  for who in Performer.all {
+    if @app.performance.trampoline.acrobat(who).is_resting() { @app.toggle_rest(who) }
+  }
+}
+
+// Has these performers come to rest in the next frame.
+fn Game.rest(edit self, rests: [Call]) {
+  stage_rests(edit @app, rests)
+  @wait(frame_time)
+}
+
+// Scores this many more windows, of which the first few are flying.
+fn Game.score(edit self, windows: Int, flying: Int) {
+  for at in 0..windows {
+    called = @app.performance.call() else panic("it's over")
+    @drop_both()
+    if at >= flying { @rest([call(called.who.partner(), 1)]) }
+    @rest([called])
+  }
+}
+
+// The menu's row with this title, with single spaces.
+fn Game.row(edit self, title: Str) -> Text {
+  screen = @screen()
+  line = screen.lines().last_where(line => line.contains(title)) else panic("there's no such row")
+  line.words().list().join(" ")
+}
+
+test "the Encore's row chooses among 99 shows, and the menu then explains flying" {
+  var game = Game.at_menu()
+  game.press(right)
+  expect game.row("Encore") == "Encore show 1 Fay 2 Jun 5 Fay 3"
+  expect not game.screen().contains("flying")
+
+  game.press(down.repeat(5) + left)
+  expect game.row("Encore").starts_with("▸ Encore show 99 ")
+  expect game.screen()
+    .contains("8 s if it's flying: your partner isn't resting as it scores, and nobody")
+  expect game.screen().contains("←→ show")
+  game.press(right.repeat(17))
+  expect game.row("Encore") == "▸ Encore show 17 Fay 2 Jun 3 Jun 4"
+  game.press(down)
+  expect game.screen().contains("▸ Warm-up") and game.row("Encore").contains("show 17")
+}
+
+test "a show with no windows ends a minute after the first drop, and Enter starts the next" {
+  var game = Game.in_show(1)
+  game.wait(5s)
+  expect game.header().starts_with(" Show 1   0 windows    [Fay 2]  Jun 5   Fay 3")
+  expect game.header().ends_with(" 1:00.0") and game.screen().contains("Press S to drop Fay")
+  game.press("s")
+  game.skip_to(60 * ticks_per_second - 4)
+  expect game.header().ends_with(" 0:00.1") and game.app.screen is :playing
+  game.wait(frame_time)
+  screen = game.screen()
+  expect screen.contains("Time! 0 windows, 0 flying") and game.header().ends_with(" 0:00.0")
+  expect not screen.contains("☆") and not screen.contains("Par") and not screen.contains("record")
+  expect screen.contains("Enter next show   R again")
+
+  game.press(" \r")
+  expect game.header().starts_with(" Show 2 ") and game.header().ends_with(" 1:00.0")
+}
+
+test "R repeats a show with the same calls, and show 1 follows show 99" {
+  var game = Game.in_show(99)
+  opening = game.header()
+  game.score(14, flying: 9)
+  game.run_out_the_clock()
+  expect game.screen().contains("Time! 14 windows, 9 flying")
+  if each(true, false) {
+    game.press("r")
+    expect game.header() == opening
+  } else {
+    game.press("\r")
+    expect game.header().starts_with(" Show 1 ")
+  }
+}
+
+test "a show's countdown pauses and slows, and its transfers can be gone through" {
+  var game = Game.in_show(1)
+  game.press("s")
+  game.wait(200ms)
+  game.press("l")
+  expect game.screen().contains("Coming up: Jun steals")
+  game.wait(1800ms)
+  game.press(" " + right)
+  game.wait(1s)
+  expect game.header().ends_with("  0:58.0")
+    and game.screen().contains("Paused, with 0 windows, 0 flying")
+  expect game.screen().contains("Transfer 1 of 1, at 0:01.7: Jun took 0.58")
+  game.press("h ")
+  game.wait(1s)
+  expect game.header().ends_with("½ 0:57.5")
+  game.run_out_the_clock()
+  expect game.screen().contains("Time! 0 windows, 0 flying ½")
+}
+
+test "Enter after Top of the Bill starts the chosen show" {
+  show = each(1, 3)
+  var game = Game.at_menu()
+  game.press(up + right.repeat(show - 1) + up + "\r")
+  game.score(6, flying: 6)
+  expect game.screen().contains("Bravo!") and game.screen().contains("Enter show {show} ")
+  game.press("\r")
+  expect game.header().starts_with(" Show {show} ")
 }
 
 type Choices = List<u8> where it.size <= 25

@@ -1,0 +1,7 @@
+import ./performance as performances
+import ./routine { Call }
+
+// Has these performers come to rest in the next tick.
+pub fn stage_rests(edit app: App, rests: [Call]) {
+  performances.stage_rests(edit app.performance, rests)
+}

@@ -1,0 +1,55 @@
+// Draws the top row of a performance: what's being played, its calls and its clock.
+import ./app { App }
+import ./canvas { Canvas }
+import ./encore
+import ./look { color_of }
+import ./routine { Call, Routine }
+
+const columns_per_call = 8
+
+pub fn draw(edit canvas: Canvas, app: App) {
+  canvas.fill(0, 0, canvas.columns, 1, look.panel)
+  match app.routine {
+    some(routine) => draw_routine(edit canvas, routine, app.performance.score)
+    none => draw_show(edit canvas, app)
+  }
+
+  draw_clock(edit canvas, app)
+}
+
+fn draw_routine(edit canvas: Canvas, routine: Routine, score: Size) {
+  canvas.write(1, 0, routine.title, look.bright, bold: true)
+  for at, call in routine.calls() {
+    draw_call(edit canvas, 18 + at * columns_per_call, call, at - score)
+  }
+}
+
+fn draw_show(edit canvas: Canvas, app: App) {
+  score = app.performance.score
+  canvas.write(1, 0, "Show {app.show}", look.bright, bold: true)
+  canvas.write(10, 0, look.windows(score), look.gold)
+  for ahead in 0..3 {
+    call = encore.call_at(app.show, score + ahead)
+    draw_call(edit canvas, 23 + ahead * columns_per_call, call, ahead)
+  }
+}
+
+// `ahead` is 0 for the current call, and negative for one that has been answered.
+fn draw_call(edit canvas: Canvas, column: Int, call: Call, ahead: Int) {
+  name = "{call.who.title} {call.floor}"
+  if ahead < 0 {
+    canvas.write(column, 0, "✓{name}", look.muted)
+  } else if ahead == 0 {
+    canvas.fill(column, 0, 7, 1, look.shade_of(call.who))
+    canvas.write(column, 0, "[{name}]", look.bright, bold: true)
+  } else {
+    canvas.write(column + 1, 0, name, color_of(call.who))
+  }
+}
+
+fn draw_clock(edit canvas: Canvas, app: App) {
+  time = app.time()
+  reading = look.clock(app.performance.ticks_left() else time.ticks)
+  clock = "{if time.is_half_speed { "½ " } else { "" }}{reading}"
+  canvas.write(canvas.columns - clock.char_count() - 1, 0, clock, look.bright)
+}
