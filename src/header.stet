@@ -4,8 +4,12 @@ import ./canvas { Canvas }
 import ./encore
 import ./look { color_of }
 import ./routine { Call, Routine }
+import ./units { ticks_per_second }
 
 const columns_per_call = 8
+
+// The countdown stands out once this little is left.
+const closing_ticks = 10 * ticks_per_second
 
 pub fn draw(edit canvas: Canvas, app: App) {
   canvas.fill(0, 0, canvas.columns, 1, look.panel)
@@ -32,6 +36,12 @@ fn draw_show(edit canvas: Canvas, app: App) {
     call = encore.call_at(app.show, score + ahead)
     draw_call(edit canvas, 23 + ahead * columns_per_call, call, ahead)
   }
+
+  if app.performance.is_spoiled {
+    canvas.write(49, 0, "✗ spoiled by a rest", look.alarm, bold: true)
+  } else {
+    canvas.write(49, 0, "✓ clean so far", look.muted)
+  }
 }
 
 // `ahead` is 0 for the current call, and negative for one that has been answered.
@@ -49,7 +59,14 @@ fn draw_call(edit canvas: Canvas, column: Int, call: Call, ahead: Int) {
 
 fn draw_clock(edit canvas: Canvas, app: App) {
   time = app.time()
-  reading = look.clock(app.performance.ticks_left() else time.ticks)
+  ticks_left = app.performance.ticks_left()
+  reading = look.clock(ticks_left else time.ticks)
   clock = "{if time.is_half_speed { "½ " } else { "" }}{reading}"
-  canvas.write(canvas.columns - clock.char_count() - 1, 0, clock, look.bright)
+  left = canvas.columns - clock.char_count() - 1
+  if ticks_left is some(ticks) and ticks <= closing_ticks {
+    canvas.fill(left - 1, 0, clock.char_count() + 2, 1, look.alarm)
+    canvas.write(left, 0, clock, look.night, bold: true)
+  } else {
+    canvas.write(left, 0, clock, look.bright)
+  }
 }

@@ -10,6 +10,7 @@ pub const faint: Color = :numbered(239)
 pub const muted: Color = :numbered(246)
 pub const bright: Color = :numbered(255)
 pub const gold: Color = :numbered(227)
+pub const alarm: Color = :numbered(203)
 
 pub table color_of(who: Performer) -> Color {
   :fay => :numbered(215)

@@ -25,7 +25,7 @@ const neighbor_columns = [middle - 12, middle + 12]
 const bed_left = middle - 14
 const bed_right = middle + 14
 
-// How long a push's strength or a transfer's size stays on the screen.
+// How long a push's strength, a transfer's size or a window's bonus stays on the screen.
 const caption_ticks = ticks_per_second * 3 / 2
 
 fn column_of(who: Performer) -> Int {
@@ -40,6 +40,8 @@ pub fn draw(edit canvas: Canvas, layout: Layout, app: App) {
     draw_acrobat(edit canvas, layout, app.performance, who)
     draw_status(edit canvas, layout, app, who)
   }
+
+  if app.performance.calls is :show(_) { draw_bonuses(edit canvas, layout, app.performance) }
 }
 
 fn draw_wall(edit canvas: Canvas, layout: Layout) {
@@ -191,6 +193,19 @@ fn draw_acrobat(edit canvas: Canvas, layout: Layout, performance: Performance, w
       look.gold,
       bold: true,
     )
+  }
+}
+
+// Each is beside its own window, on its performer's side, so several can show at once.
+fn draw_bonuses(edit canvas: Canvas, layout: Layout, performance: Performance) {
+  for window in performance.windows {
+    if performance.ticks - window.tick >= caption_ticks { continue }
+    caption = "+{window.bonus} s{if window.is_flying { " flying" } else { "" }}"
+    column = column_of(window.call.who)
+    left = if window.call.who is :fay { column - 2 - caption.size } else { column + 3 }
+    row = layout.row_at(window.call.floor * one_floor)
+    canvas.fill(left - 1, row, caption.size + 2, 1, look.gold)
+    canvas.write(left, row, caption, look.night, bold: true)
   }
 }
 

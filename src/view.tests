@@ -569,6 +569,88 @@ test "a show with no windows ends a minute after the first drop, and Enter start
   expect game.header().starts_with(" Show 2 ") and game.header().ends_with(" 1:00.0")
 }
 
+// Has these performers come to rest in the frame that ends at this time.
+fn Game.rest_at(edit self, seconds: Int, rests: [Call]) {
+  @skip_to(seconds * ticks_per_second - 4)
+  @rest(rests)
+}
+
+test "a flying window adds 8 seconds, and one with the partner resting adds 3" {
+  drops_again = each(false, true)
+  var game = Game.in_show(show_17)
+  game.press("sl")
+  game.rest_at(6, [call(:fay, 2)])
+  expect game.screen().contains("+8 s flying") and game.header().ends_with(" 1:02.0")
+  expect game.header().starts_with(" Show 17  1 window     [Jun 3]  Jun 4   Fay 6")
+
+  game.skip_to(8 * ticks_per_second)
+  expect not game.screen().contains("+8 s")
+  if drops_again { game.press("s") }
+  game.rest_at(10, [call(:jun, 3)])
+  screen = game.screen()
+  if drops_again {
+    expect screen.contains("+8 s flying") and game.header().ends_with(" 1:06.0")
+  } else {
+    expect screen.contains("+3 s") and not screen.contains("flying")
+    expect game.header().ends_with(" 1:01.0")
+  }
+}
+
+test "the header shows that a rest has spoiled the window, until that window scores" {
+  var game = Game.in_show(show_17)
+  game.press("sl")
+  game.skip_to(3 * ticks_per_second)
+  expect game.header().contains("clean so far")
+  game.rest([call(:jun, 1)])
+  expect game.header().contains("spoiled by a rest")
+  game.press("l ")
+  expect game.header().contains("spoiled by a rest")
+
+  game.press(" ")
+  game.rest_at(9, [call(:fay, 2)])
+  expect game.screen().contains("+3 s") and game.header().ends_with(" 0:54.0")
+  expect game.header().contains("[Jun 3]") and game.header().contains("clean so far")
+}
+
+test "windows that score together, or close together, each show what they added" {
+  var game = Game.in_show(show_17)
+  game.press("sl")
+  game.rest_at(6, [call(:fay, 2), call(:jun, 3)])
+  expect game.screen().count("+3 s") == 2 and game.header().ends_with(" 1:00.0")
+  game.press("sl")
+  game.rest_at(7, [call(:jun, 4)])
+  expect game.screen().count("+3 s") == 2 and game.screen().count("+8 s flying") == 1
+}
+
+test "a routine shows nothing of flying, spoiling or added time" {
+  var game = Game.new()
+  game.press("sl")
+  game.rest([call(:fay, 2)])
+  expect not game.screen().contains("+8 s") and not game.header().contains("clean")
+}
+
+test "the countdown stands out in its last ten seconds, and only then" {
+  var game = Game.in_show(show_17)
+  game.press("sl")
+  game.skip_to(50 * ticks_per_second - 4)
+  expect game.locate("0:10.1").1 == look.bright
+  game.wait(frame_time)
+  expect game.locate("0:10.0").1 == look.night
+  game.rest([call(:fay, 2)])
+  expect game.locate("0:18.0").1 == look.bright
+}
+
+test "the longest header fits whole at 80 columns" {
+  var game = Game.in_show(99)
+  game.press(" h ")
+  game.score(100, flying: 100)
+  game.drop_both()
+  game.rest([call(:fay, 1)])
+  expect game.header()
+    == " Show 99  100 windows  [Fay 4]  Jun 5   Jun 7    ✗ spoiled by a rest   ½ 8:11.0"
+  expect game.screen().contains("+0 s flying")
+}
+
 test "R repeats a show with the same calls, and show 1 follows show 99" {
   var game = Game.in_show(99)
   opening = game.header()
