@@ -2,7 +2,8 @@
 import ./acrobat { Strength }
 import ./encore { Show, show_after }
 import ./performance { Performance }
-import ./routine { Routine, Time }
+import ./records { Act, Outcome, Records, has_as_good, keeps_all }
+import ./routine { Routine }
 import ./trampoline { Performer }
 import ./units { one_floor, ticks_per_second }
 
@@ -25,33 +26,26 @@ pub type App {
   pub readonly show: Show = 1,
   pub readonly performance: Performance,
   pub readonly is_half_speed: Bool = false,
-  pub readonly best_times: Map<Routine, Time> = Map(),
+  pub readonly records: Records,
+  // Whether this run has finished, and set a record.
+  pub readonly is_new_record: Bool = false,
   pub readonly last_pushes: Map<Performer, Push> = Map(),
   has_run_at_half_speed: Bool = false,
 }
-  // No best time is ever lost, or replaced by a worse one.
-  claim every method {
-    every routine, was in old @best_times {
-      @best_times.get(routine) is some(now) and is_as_good(now, was)
-    }
-  }
-  claim every method except [advance_frame] { @best_times == old @best_times }
+  // No record is ever lost, or replaced by a worse one.
+  claim every method { keeps_all(old @records, @records) }
+  claim every method except [advance_frame] { @records == old @records }
   // Switching speed neither marks a run nor clears its mark, and no key moves its clock.
-  claim every method except [start, advance_frame] { @time() == (old self).time() }
-
-// At the same speed it's no slower. Otherwise, it's the one at full speed.
-spec fn is_as_good(time: Time, other: Time) -> Bool {
-  if time.is_half_speed == other.is_half_speed {
-    time.ticks <= other.ticks
-  } else {
-    other.is_half_speed
-  }
-}
+  claim every method except [start, advance_frame] { @outcome() == (old self).outcome() }
 
 pub fn App.new() -> App {
-  claim result.best_times.is_empty() and not result.time().is_half_speed
+  claim result.records.best.is_empty() and not result.outcome().is_half_speed
 
-  App { routine: :warm_up, performance: Performance.new(Routine.warm_up.calls()) }
+  App {
+    routine: :warm_up,
+    performance: Performance.new(Routine.warm_up.calls()),
+    records: Records.new(),
+  }
 }
 
 pub fn App.open_menu(edit self) { @screen = :menu }
@@ -77,7 +71,8 @@ pub fn App.start(edit self) {
     none => @performance.calls == :show(@show)
   }
 
-  claim @performance.score == 0 and @performance.ticks == 0 and not @time().is_half_speed
+  claim @performance.score == 0 and @performance.ticks == 0 and not @outcome().is_half_speed
+  claim not @is_new_record
 
   @screen = :playing
   @performance = match @routine {
@@ -87,12 +82,23 @@ pub fn App.start(edit self) {
 
   @last_pushes.clear()
   @has_run_at_half_speed = false
+  @is_new_record = false
 }
 
-pub fn App.time(self) -> Time {
-  claim result.ticks == @performance.ticks
+fn App.act(self) -> Act {
+  if @routine is some(routine) { :routine(routine) } else { :show(@show) }
+}
 
-  Time { ticks: @performance.ticks, is_half_speed: @has_run_at_half_speed }
+pub fn App.outcome(self) -> Outcome {
+  claim result.ticks == @performance.ticks and result.windows == @performance.score
+  claim result.flying == @performance.windows.count(window => window.is_flying)
+
+  Outcome {
+    ticks: @performance.ticks,
+    windows: @performance.score,
+    flying: @performance.flying_count(),
+    is_half_speed: @has_run_at_half_speed,
+  }
 }
 
 pub fn App.pause(edit self) { @screen = :reviewing(none) }
@@ -126,43 +132,50 @@ pub fn App.toggle_rest(edit self, who: Performer) { @performance.toggle_rest(who
 
 pub fn App.advance_frame(edit self) {
   // A run is a half-speed run exactly once its clock has advanced at half speed.
-  claim @time().is_half_speed
-    == ((old self).time().is_half_speed
+  claim @outcome().is_half_speed
+    == ((old self).outcome().is_half_speed
       or (old @is_half_speed) and @performance.ticks != old @performance.ticks)
 
-  // A finish is the routine's best time unless there's one as good. Nothing else sets a time.
-  claim every routine: Routine {
-    was = (old @best_times).get(routine)
-    is_record = routine == old @routine
-      and @performance.is_finished()
-      and not (was is some(best) and is_as_good(best, @time()))
-    @best_times.get(routine) == if is_record { some(@time()) } else { was }
+  // A finish with a window sets the record unless there's one as good. Nothing else sets one.
+  claim if finishes(old @performance, @performance) {
+    @is_new_record == (@performance.score > 0 and not has_as_good(old @records, @act(), @outcome()))
+  } else {
+    @is_new_record == old @is_new_record
   }
 
-  // A half-speed run never sets a full-speed time, and never replaces one.
-  claim if @time().is_half_speed {
-    every routine: Routine {
-      full_speed_ticks(@best_times.get(routine)) == full_speed_ticks((old @best_times).get(routine))
+  claim every act: Act {
+    @records.best.get(act)
+      == if finishes(old @performance, @performance) and @is_new_record and act == @act() {
+        some(@outcome())
+      } else {
+        (old @records).best.get(act)
+      }
+  }
+
+  // A half-speed run never sets a full-speed record, and never replaces one.
+  claim if @outcome().is_half_speed {
+    every act: Act {
+      at_full_speed(@records.best.get(act)) == at_full_speed((old @records).best.get(act))
     }
   }
 
+  if @performance.is_finished() { return }
   ticks_before = @performance.ticks
   ticks = if @is_half_speed { ticks_per_frame / 2 } else { ticks_per_frame }
   for _ in 0..ticks { @performance.tick() }
   if @is_half_speed and @performance.ticks > ticks_before { @has_run_at_half_speed = true }
   if @performance.is_finished() {
-    if @routine is some(routine) {
-      time = @time()
-      edit best = @best_times.get_or_insert(routine, time)
-      if time.beats(best) { best = time }
-    }
-
+    @is_new_record = @performance.score > 0 and @records.credit(@act(), @outcome())
     @screen = :reviewing(none)
   }
 }
 
-spec fn full_speed_ticks(best: Time?) -> Int? {
-  if best is some(time) and not time.is_half_speed { time.ticks } else { none }
+spec fn finishes(was: Performance, now: Performance) -> Bool {
+  not was.is_finished() and now.is_finished()
+}
+
+spec fn at_full_speed(best: Outcome?) -> Outcome? {
+  if best is some(outcome) and not outcome.is_half_speed { outcome } else { none }
 }
 
 // The neighbors cheer a window that scores, and a big steal.

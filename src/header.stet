@@ -58,10 +58,10 @@ fn draw_call(edit canvas: Canvas, column: Int, call: Call, ahead: Int) {
 }
 
 fn draw_clock(edit canvas: Canvas, app: App) {
-  time = app.time()
+  outcome = app.outcome()
   ticks_left = app.performance.ticks_left()
-  reading = look.clock(ticks_left else time.ticks)
-  clock = "{if time.is_half_speed { "½ " } else { "" }}{reading}"
+  reading = look.clock(ticks_left else outcome.ticks)
+  clock = "{if outcome.is_half_speed { "½ " } else { "" }}{reading}"
   left = canvas.columns - clock.char_count() - 1
   if ticks_left is some(ticks) and ticks <= closing_ticks {
     canvas.fill(left - 1, 0, clock.char_count() + 2, 1, look.alarm)

@@ -1,8 +1,9 @@
 // The colors, the layout and the ways of writing numbers that the parts of the screen share.
 import extra/tui { Color }
-import ./routine { Routine, Time }
+import ./records { Outcome }
+import ./routine { Routine }
 import ./trampoline { Performer, Transfer }
-import ./units { one_floor, ticks_per_second }
+import ./units { clock_tenths, one_floor, ticks_per_second }
 
 pub const night: Color = :numbered(233)
 pub const panel: Color = :numbered(235)
@@ -57,17 +58,24 @@ pub fn floors(height: Int) -> Text {
 // A smaller transfer would read as 0.0.
 pub fn is_worth_a_caption(transfer: Transfer) -> Bool { transfer.amount >= one_floor / 10 }
 
-// This rounds up, so a time that reads as par has made par.
 pub fn clock(ticks: Int) -> Text {
-  tenths = (ticks * 10).ceil_div(ticks_per_second)
+  tenths = clock_tenths(ticks)
   "{tenths / 600}:{(tenths / 10 % 60).zero_pad(2)}.{tenths % 10}"
 }
 
 // A finishing time, with the stars that it earns and any mark of half speed.
-pub fn result(routine: Routine, time: Time) -> Text {
-  stars = routine.stars(time.ticks)
-  mark = if time.is_half_speed { " ½" } else { "" }
-  "{clock(time.ticks)} {"★".repeat(stars)}{"☆".repeat(3 - stars)}{mark}"
+pub fn result(routine: Routine, outcome: Outcome) -> Text {
+  stars = routine.stars(outcome.ticks)
+  "{clock(outcome.ticks)} {"★".repeat(stars)}{"☆".repeat(3 - stars)}{speed_mark(outcome)}"
+}
+
+// A show's result, with any mark of half speed.
+pub fn tally(outcome: Outcome) -> Text {
+  "{windows(outcome.windows)}, {outcome.flying} flying{speed_mark(outcome)}"
+}
+
+fn speed_mark(outcome: Outcome) -> Str {
+  if outcome.is_half_speed { " ½" } else { "" }
 }
 
 pub fn windows(count: Int) -> Text { count.with_noun("window", "windows") }

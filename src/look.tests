@@ -1,4 +1,4 @@
-fn at_full_speed(ticks: Int) -> Time { Time { ticks, is_half_speed: false } }
+fn at_full_speed(ticks: Int) -> Outcome { Outcome { ticks, is_half_speed: false } }
 
 test "a time that misses par doesn't read as par" {
   par = Routine.warm_up.par_ticks()

@@ -69,14 +69,18 @@ pub fn draw(edit canvas: Canvas, app: App) {
 
 fn draw_routine(edit canvas: Canvas, left: Int, row: Int, app: App, routine: Routine) {
   draw_row(edit canvas, left, row, routine.title, routine.calls(), routine == app.routine)
-  if app.best_times.get(routine) is some(time) {
-    canvas.write(left + 61, row, look.result(routine, time), look.gold)
+  if app.records.best.get(:routine(routine)) is some(best) {
+    canvas.write(left + 61, row, look.result(routine, best), look.gold)
   }
 }
 
 fn draw_encore(edit canvas: Canvas, left: Int, row: Int, app: App) {
   calls = List.filled_by(3, at => encore.call_at(app.show, at))
   draw_row(edit canvas, left, row, "Encore  show {app.show}", calls, app.routine is none)
+  if app.records.best.get(:show(app.show)) is some(best) {
+    tally = look.tally(best)
+    canvas.write(left + 73 - tally.char_count(), row, tally, look.gold)
+  }
 }
 
 fn draw_row(edit canvas: Canvas, left: Int, row: Int, title: Str, calls: [Call], is_chosen: Bool) {

@@ -122,7 +122,7 @@ pub fn Performance.ticks_left(self) -> Int? {
   (encore.opening_seconds + @windows.sum(window => Int(window.bonus))) * ticks_per_second - @ticks
 }
 
-pub fn Performance.flying_count(self) -> Int { @windows.count(window => window.is_flying) }
+pub fn Performance.flying_count(self) -> Size { @windows.count(window => window.is_flying) }
 
 // The clock starts when somebody first leaves a window.
 pub fn Performance.has_started(self) -> Bool {

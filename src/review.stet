@@ -9,6 +9,9 @@ pub fn draw(edit canvas: Canvas, layout: Layout, app: App) {
   performance = app.performance
   canvas.fill(stage_columns, layout.ground_row, canvas.columns - stage_columns, 1, look.panel)
   canvas.write(stage_columns, layout.ground_row, headline(app), look.gold, bold: true)
+  if app.is_new_record {
+    canvas.write(stage_columns, layout.ground_row - 1, "New record", look.gold, bold: true)
+  }
 
   row = layout.ground_row + 1
   if app.selected_transfer() is some(at) {
@@ -35,14 +38,13 @@ pub fn draw(edit canvas: Canvas, layout: Layout, app: App) {
 
 fn headline(app: App) -> Text {
   performance = app.performance
-  tally = "{look.windows(performance.score)}, {performance.flying_count()} flying"
   match (app.routine, performance.is_finished()) {
     (some(routine), true) =>
-      "Bravo! {look.result(routine, app.time())}   Par is {look.clock(routine.par_ticks())}"
+      "Bravo! {look.result(routine, app.outcome())}   Par is {look.clock(routine.par_ticks())}"
     (some(routine), false) =>
       "Paused, with {performance.score} of {routine.calls().size} windows scored"
-    (none, true) => "Time! {tally}{if app.time().is_half_speed { " ½" } else { "" }}"
-    (none, false) => "Paused, with {tally}"
+    (none, true) => "Time! {look.tally(app.outcome())}"
+    (none, false) => "Paused, with {look.tally(app.outcome())}"
   }
 }
 

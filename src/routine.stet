@@ -4,14 +4,6 @@ import ./units { Floor, ticks_per_second }
 
 pub data Call { who: Performer, floor: Floor }
 
-// A run's time so far, and whether its clock has ever advanced at half speed.
-pub data Time { ticks: Int, is_half_speed: Bool }
-
-// Any full-speed finish is better than any half-speed one.
-pub fn Time.beats(self, other: Time) -> Bool {
-  (@is_half_speed, @ticks) < (other.is_half_speed, other.ticks)
-}
-
 pub table Routine | title: Str        | par_seconds: Int {
   warm_up         | "Warm-up"         | 24
   first_loan      | "First Loan"      | 32

@@ -10,5 +10,9 @@ pub type Floor = Int where 1 <= it <= top_floor
 
 pub const ticks_per_second = 200
 
+// What the clock reads, in tenths of a second. This rounds up, so a time that reads as par has made
+// par, and a countdown that reads 0:00.0 is over.
+pub fn clock_tenths(ticks: Int) -> Int { ticks.ceil_div(ticks_per_second / 10) }
+
 // The speed that a falling acrobat gains in each tick. A fall of two floors takes one second.
 pub const gravity = 100

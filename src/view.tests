@@ -685,6 +685,62 @@ test "a show's countdown pauses and slows, and its transfers can be gone through
   expect game.screen().contains("Time! 0 windows, 0 flying ½")
 }
 
+// Plays the show that has just been started to its end, and says whether that set a record.
+fn Game.finish_show(edit self, windows: Int, flying: Int) -> Bool {
+  @score(windows, flying)
+  @run_out_the_clock()
+  @screen().contains("New record")
+}
+
+// What the menu gives as the chosen show's record. This opens it from a finish or a pause.
+fn Game.show_record(edit self) -> Text {
+  @press(escape)
+  @row("Encore").words().list()[10..].join(" ")
+}
+
+test "a show keeps the most windows and then the most flying, and full speed comes before both" {
+  set_time_limit(120s)
+  var game = Game.in_show(7)
+  game.press(" h ")
+  expect game.finish_show(20, flying: 15)
+  expect game.show_record() == "20 windows, 15 flying ½"
+
+  game.press("h\r")
+  expect game.finish_show(9, flying: 2)
+  expect game.show_record() == "9 windows, 2 flying"
+  for (windows, flying, is_record) in [(9, 3, true), (9, 3, false), (8, 8, false)] {
+    game.press("\r")
+    expect game.finish_show(windows, flying) == is_record
+    expect game.show_record() == "9 windows, 3 flying"
+  }
+
+  game.press("\r")
+  game.score(12, flying: 12)
+  game.press(" r ")
+  expect game.show_record() == "9 windows, 3 flying"
+  game.press(right)
+  expect game.row("Encore").contains("show 8") and game.show_record() == ""
+}
+
+test "a show with no windows sets no record, and one with a window does" {
+  var game = Game.in_show(1)
+  game.press("s")
+  expect not game.finish_show(0, flying: 0) and game.show_record() == ""
+  game.press("\r")
+  expect game.finish_show(1, flying: 0) and game.show_record() == "1 window, 0 flying"
+}
+
+test "a routine's finish says when it's a new record, which a tie isn't" {
+  var game = Game.new()
+  for (time, is_record) in [(20s, true), (20s, false), (21s, false), (19900ms, true)] {
+    game.finish_in(time)
+    expect game.screen().contains("New record") == is_record
+    game.press("r ")
+    expect not game.screen().contains("New record")
+    game.press(" ")
+  }
+}
+
 test "Enter after Top of the Bill starts the chosen show" {
   show = each(1, 3)
   var game = Game.at_menu()
