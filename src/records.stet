@@ -1,4 +1,5 @@
 // The best finish of each routine and each show.
+import bytes { Bytes }
 import ./encore { Show }
 import ./routine { Routine }
 import ./units { clock_tenths, ticks_per_second }
@@ -12,6 +13,8 @@ pub data Outcome { ticks: Int, windows: Size = 0, flying: Size = 0, is_half_spee
 pub type Records { pub readonly best: Map<Act, Outcome> = Map() }
   // No record is ever lost, or replaced by a worse one.
   claim every method { keeps_all(old self, self) }
+
+pub Records is Bytes { is_saved = true }
 
 pub spec fn keeps_all(was: Records, now: Records) -> Bool {
   every act, outcome in was.best { has_as_good(now, act, outcome) }
@@ -56,6 +59,16 @@ pub fn Records.credit(edit self, act: Act, outcome: Outcome) -> Bool {
   if not @is_beaten_by(act, outcome) { return false }
   @best[act] = outcome
   true
+}
+
+// Takes in the other's records, the better one winning.
+pub fn Records.merge(edit self, other: Records) {
+  claim keeps_all(other, self)
+  claim every act, outcome in @best {
+    (old @best).get(act) == outcome or other.best.get(act) == outcome
+  }
+
+  for act, outcome in other.best { _ = @credit(act, outcome) }
 }
 
 // Lower is better. Any full-speed finish is better than any half-speed one.
