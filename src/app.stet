@@ -2,6 +2,7 @@
 import ./acrobat { Strength }
 import ./encore { Show, show_after }
 import ./performance { Performance }
+import ./record_file
 import ./records { Act, Outcome, Records, has_as_good, keeps_all }
 import ./routine { Routine }
 import ./trampoline { Performer }
@@ -29,23 +30,49 @@ pub type App {
   pub readonly records: Records,
   // Whether this run has finished, and set a record.
   pub readonly is_new_record: Bool = false,
+  // This is false if the last try at reading or saving the records failed.
+  pub readonly is_saving_records: Bool = true,
+  // This is none if there's nowhere to keep them.
+  records_file: Path?,
   pub readonly last_pushes: Map<Performer, Push> = Map(),
   has_run_at_half_speed: Bool = false,
 }
   // No record is ever lost, or replaced by a worse one.
   claim every method { keeps_all(old @records, @records) }
-  claim every method except [advance_frame] { @records == old @records }
+  claim every method except [advance_frame, load_records, save_records] { @records == old @records }
   // Switching speed neither marks a run nor clears its mark, and no key moves its clock.
   claim every method except [start, advance_frame] { @outcome() == (old self).outcome() }
 
-pub fn App.new() -> App {
+pub fn App.new(take records_file: Path?) -> App {
   claim result.records.best.is_empty() and not result.outcome().is_half_speed
 
   App {
     routine: :warm_up,
     performance: Performance.new(Routine.warm_up.calls()),
     records: Records.new(),
+    records_file,
   }
+}
+
+pub fn App.load_records(edit self) {
+  @is_saving_records = false
+  file = @records_file else return
+  saved = record_file.load(file) catch _ { return }
+  @records.merge(saved)
+  @is_saving_records = true
+}
+
+// Saves the record that a finish has set, along with any that couldn't be saved before.
+pub fn App.save_records(edit self) {
+  if @is_saving_records and not @is_new_record { return }
+  @is_saving_records = false
+  file = @records_file else return
+  saved = record_file.save(file, @records) catch _ { return }
+
+  // Another copy of the game may have done as well since this one last looked.
+  @is_new_record = @is_new_record and saved.is_beaten_by(@act(), @outcome())
+  @records.merge(saved)
+  @is_saving_records = true
 }
 
 pub fn App.open_menu(edit self) { @screen = :menu }

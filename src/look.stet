@@ -23,6 +23,8 @@ pub table shade_of(who: Performer) -> Color {
   :jun => :numbered(30)
 }
 
+pub const unsaved_warning = "Records aren't being saved"
+
 pub const min_columns = 80
 pub const min_rows = 24
 

@@ -2,13 +2,18 @@
 import cli
 import io
 import screen_io { ScreenIo }
+import settings
 import terminal
 import extra/term_ui as ui
 import ./app { App }
 import ./view
 
 // Time two acrobats' landings so that one steals the other's bounce.
-data Options is cli.Cli {}
+data Options {
+  records: cli.File?,  // keep the records here, and not in .borrowed-bounce in the home folder
+}
+
+Options is cli.Cli { records as "--records FILE" }
 
 // How long the program has to finish after a signal such as SIGTERM.
 const time_to_stop = 5s
@@ -28,9 +33,16 @@ fn run_on_screen(edit app: App) -> ui.Ending {
   ending
 }
 
-fn main() -> u8 {
-  _ = cli.read<Options>("borrowed-bounce") catch e { return cli.report(e) }
-  var app = App.new()
+// Returns none if there's no home folder to keep them in.
+fn records_file(options: Options) -> Path? {
+  if options.records is some(file) { return file.path() }
+  settings.path("HOME/.borrowed-bounce") catch _ { none }
+}
+
+pub fn main() -> u8 {
+  options = cli.read<Options>("borrowed-bounce") catch e { return cli.report(e) }
+  var app = App.new(records_file(options))
+  app.load_records()
   ending = run_on_screen(edit app) catch e {
     return io.report(1, "borrowed-bounce: can't use the terminal: {e}")
   }

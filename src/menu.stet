@@ -65,6 +65,9 @@ pub fn draw(edit canvas: Canvas, app: App) {
   }
 
   draw_encore(edit canvas, left, top + 15 + Routine.all.size, app)
+  if not app.is_saving_records {
+    canvas.write(left + 2, top + 22, look.unsaved_warning, look.alarm)
+  }
 }
 
 fn draw_routine(edit canvas: Canvas, left: Int, row: Int, app: App, routine: Routine) {

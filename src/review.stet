@@ -13,6 +13,11 @@ pub fn draw(edit canvas: Canvas, layout: Layout, app: App) {
     canvas.write(stage_columns, layout.ground_row - 1, "New record", look.gold, bold: true)
   }
 
+  if performance.is_finished() and not app.is_saving_records {
+    left = canvas.columns - look.unsaved_warning.size - 1
+    canvas.write(left, layout.ground_row - 1, look.unsaved_warning, look.alarm)
+  }
+
   row = layout.ground_row + 1
   if app.selected_transfer() is some(at) {
     loan = performance.loans[at]

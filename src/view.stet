@@ -68,7 +68,10 @@ fn handle_play(edit app: App) {
   }
 
   if ui.is_pressed(:char(' ')) or ui.is_pressed(:escape) { app.pause() }
-  if ui.every("frame", frame_time) { app.advance_frame() }
+  if ui.every("frame", frame_time) {
+    app.advance_frame()
+    if app.performance.is_finished() { app.save_records() }
+  }
 }
 
 fn handle_review(edit app: App) {

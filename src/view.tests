@@ -1,4 +1,5 @@
 // A Session runs the view with no terminal.
+import system { FakeDisk }
 import extra/tui { Color, Frame }
 import ./cells { cells_of, text_of }
 import ./app { stage_rests }
@@ -7,6 +8,8 @@ import ./performance { call }
 import ./routine { Call, Routine }
 import ./trampoline { is_at_bottom }
 import ./units { ticks_per_second }
+
+with Fs, Disk, FileInfo, FileControl = FakeDisk.new()
 
 const up = "\x1b[A"
 const down = "\x1b[B"
@@ -17,7 +20,8 @@ const escape = "\x1b"
 type Game { app: App, session: ui.Session }
 
 fn Game.at_menu(size: (Int, Int) = (80, 24)) -> Game {
-  var game = Game { app: App.new(), session: ui.Session.new(size) }
+  var game = Game { app: App.new("records"), session: ui.Session.new(size) }
+  game.app.load_records()
   _ = game.screen()
   game
 }
@@ -373,6 +377,7 @@ fn Game.finish_in(edit self, time: Duration) {
   resume_at = @app.performance.ticks + spare
   while @app.performance.ticks < resume_at { @app.advance_frame() }
   @app.play_to_the_end()
+  @app.save_records()
 }
 
 fn Game.header(edit self) -> Text { @screen().lines()[0].trim_end() }
@@ -718,14 +723,19 @@ test "a show keeps the most windows and then the most flying, and full speed com
   game.score(12, flying: 12)
   game.press(" r ")
   expect game.show_record() == "9 windows, 3 flying"
-  game.press(right)
-  expect game.row("Encore").contains("show 8") and game.show_record() == ""
+
+  var next_game = Game.at_menu()
+  next_game.press(up + right.repeat(6))
+  expect next_game.show_record() == "9 windows, 3 flying"
+  next_game.press(right)
+  expect next_game.row("Encore").contains("show 8") and next_game.show_record() == ""
 }
 
 test "a show with no windows sets no record, and one with a window does" {
   var game = Game.in_show(1)
   game.press("s")
   expect not game.finish_show(0, flying: 0) and game.show_record() == ""
+  expect Fs.files.is_empty()
   game.press("\r")
   expect game.finish_show(1, flying: 0) and game.show_record() == "1 window, 0 flying"
 }
@@ -739,6 +749,67 @@ test "a routine's finish says when it's a new record, which a tie isn't" {
     expect not game.screen().contains("New record")
     game.press(" ")
   }
+}
+
+const warning = "Records aren't being saved"
+
+test "two copies that share a file keep each other's records, the better one winning" {
+  var first = Game.new(), second = Game.new()
+  first.finish_in(18s)
+  expect first.screen().contains("New record") and not first.screen().contains(warning)
+  second.finish_in(25s)
+  expect not second.screen().contains("New record")
+
+  second.press("h\r")
+  second.score(2, flying: 2)
+  second.drop_both()
+  second.rest_at(30, [call(:jun, 5)])
+  expect second.screen().contains("New record")
+  second.press(escape)
+
+  var third = Game.at_menu()
+  expect third.best_shown() == "0:18.0 ★★★" and second.best_shown() == "0:18.0 ★★★"
+  expect third.row("First Loan").ends_with("0:30.0 ★★★ ½") and not third.screen().contains(warning)
+}
+
+test "with a file that's something else's or cut short, the game plays on, says so and leaves it" {
+  var earlier = Game.new()
+  earlier.finish_in(18s)
+  whole = copy Fs.files["records"]
+  contents: List<u8> = if each(true, false) {
+    "shopping list".bytes
+  } else {
+    whole[..whole.size / 2]
+  }
+
+  Fs.files["records"] = contents
+
+  var game = Game.at_menu()
+  expect game.screen().contains(warning) and game.best_shown() == ""
+  game.press("\r")
+  game.finish_in(20s)
+  expect game.screen().contains(warning) and game.screen().contains("New record")
+  game.press(escape)
+  expect game.screen().contains(warning) and game.best_shown() == "0:20.0 ★★★"
+  expect Fs.files["records"] == contents
+}
+
+test "a file that can't be read isn't taken for a missing one" {
+  Fs.files["records"] = "private".bytes
+  Fs.denied = ["records"]
+  expect Game.at_menu().screen().contains(warning)
+}
+
+test "a record that couldn't be saved is kept, and the next finish saves it" {
+  var game = Game.in_show(1)
+  Fs.free_bytes = 0
+  expect game.finish_show(2, flying: 1) and game.screen().contains(warning)
+  expect game.show_record() == "2 windows, 1 flying" and game.screen().contains(warning)
+
+  Fs.free_bytes = 1_000_000
+  game.press("\r")
+  expect not game.finish_show(1, flying: 0) and not game.screen().contains(warning)
+  expect Game.at_menu().row("Encore").ends_with("2 windows, 1 flying")
 }
 
 test "Enter after Top of the Bill starts the chosen show" {

@@ -2,6 +2,7 @@
 //
 // Keep this to starting, a key or two and quitting. Test whole screens with a ui.Session.
 import exec
+import io
 import net
 import settings
 import tasks
@@ -23,12 +24,16 @@ fn main() {
     rows: 24,
     columns: 80,
     input_permit: exec.any_input(),
+    // This keeps it away from the real records.
+    settings: [exec.EnvVar { name: "HOME", value: "." }],
   }
 
+  io.save(".borrowed-bounce", "shopping list")
   :started(child) = exec.start(program, options) else panic("it didn't start")
   terminal = Exec.stream(child, :input) else panic("it has no terminal")
   var screen = tui.Pane.new(80, 24, 0)
   wait_for(terminal, edit screen, "Enter start")
+  wait_for(terminal, edit screen, "Records aren't being saved")
   terminal.add("\r".bytes)
   wait_for(terminal, edit screen, "Fay at window 1")
   terminal.add("s".bytes)
