@@ -20,6 +20,7 @@ pub data NotRecords {}
 pub fn load(file: Path) -> Records {
   claim never uses files except [files.read]
 
+  refuse_special(file)
   contents = io.read(file, max_file_bytes) catch io.Error { reason: :missing, .. } {
     return Records.new()
   }
@@ -29,8 +30,9 @@ pub fn load(file: Path) -> Records {
 
 // Adds these records to the file's, all at once, and returns those that it had before.
 pub fn save(file: Path, own: Records) -> Records {
-  claim never uses files except [io.update]
+  claim never uses files except [files.read, io.update]
 
+  refuse_special(file)
   var saved = Records.new()
   io.update(file, max_file_bytes, time_to_wait, contents => {
     saved = if contents is some(found) {
@@ -43,6 +45,11 @@ pub fn save(file: Path, own: Records) -> Records {
   })
 
   saved
+}
+
+// Reading a named pipe would wait for good.
+fn refuse_special(file: Path) {
+  if io.stat(file) is some(stat) and stat.kind is not :file { fail NotRecords {} }
 }
 
 fn encode_merged(take saved: Records, own: Records) -> List<u8> {

@@ -2,7 +2,6 @@
 //
 // Keep this to starting, a key or two and quitting. Test whole screens with a ui.Session.
 import exec
-import io
 import net
 import settings
 import tasks
@@ -28,7 +27,8 @@ fn main() {
     settings: [exec.EnvVar { name: "HOME", value: "." }],
   }
 
-  io.save(".borrowed-bounce", "shopping list")
+  // A named pipe in place of the records once kept the game from starting.
+  _ = exec.run("mkfifo .borrowed-bounce")
   :started(child) = exec.start(program, options) else panic("it didn't start")
   terminal = Exec.stream(child, :input) else panic("it has no terminal")
   var screen = tui.Pane.new(80, 24, 0)
