@@ -64,6 +64,9 @@ pub fn App.load_records(edit self) {
 
 // Saves the record that a finish has set, along with any that couldn't be saved before.
 pub fn App.save_records(edit self) {
+  // The player is warned unless a new record has been saved.
+  claim if (old @is_new_record) and @is_saving_records { record_file.save returned _ }
+
   if @is_saving_records and not @is_new_record { return }
   @is_saving_records = false
   file = @records_file else return

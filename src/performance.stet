@@ -21,6 +21,11 @@ pub data Loan { transfer: Transfer, tick: Int, bounce: Int }
 pub type Calls = listed(List<Call>) | show(Show)
 
 pub fn Calls.get(self, at: Size) -> Call? {
+  claim match self {
+    :listed(calls) => result == calls.get(at)
+    :show(show) => result == encore.call_at(show, at)
+  }
+
   match self {
     :listed(calls) => calls.get(at)
     :show(show) => encore.call_at(show, at)
@@ -107,6 +112,12 @@ pub fn Performance.call(self) -> Call? {
 }
 
 pub fn Performance.is_finished(self) -> Bool {
+  // A routine can't be failed, and a show neither ends early nor runs on.
+  claim result == match @calls {
+    :listed(calls) => @score == calls.size
+    :show(_) => @ticks == ticks_earned(@windows)
+  }
+
   if @calls is :listed(calls) { @score == calls.size } else { @ticks_left() == 0 }
 }
 
