@@ -4,7 +4,7 @@ A terminal game for two hands. Fay and Jun share a trampoline at the foot of a w
 of windows. Alone, neither gets past the fourth. But land while your partner is still sinking into
 the bed, and you can leave with their bounce, though landing too soon can give bounce away. Each of
 the five routines calls for windows in order, and you score one by resting in it with the performer
-that it names.
+that it names. After those comes the Encore, with 99 shows against the clock.
 
     stet build
     tmp/main
@@ -42,6 +42,34 @@ at another time, a landing on it can still lose.
 Above the lanes, the chart traces both heights. Each transfer has a ▲ in the color of whoever gained,
 and one of a tenth of a floor or more has a bar for the height that was borrowed.
 
+## The Encore
+
+On the menu's last row, ← and → choose a show from 1 to 99. Its calls never run out, and they're the
+same every time. Each set of six has floors 2 to 7 once each.
+
+The clock counts down from 1:00.0, starting at the first drop. Each window adds 3 seconds, or 8 if
+it's *flying*: your partner isn't resting when it scores, and nobody has come to rest without scoring
+since the window before. The header says "spoiled by a rest" once somebody has. If both come to rest at
+one instant, neither window is flying. After every twelve windows, both amounts shrink by a second,
+down to nothing.
+
+The show ends at 0:00.0. Enter then starts the next one, and R repeats it. The suggestions are the same
+as in a routine, and they park one acrobat at a time, so you'll do better by keeping both going.
+
+## Records
+
+Each routine keeps its best time, and each show its best result: most windows, then most flying. A
+show counts only if it reaches 0:00.0 with at least one window. A result at half speed has a ½, and
+ranks below any at full speed. A finish that sets a record says "New record", and is saved at once. A
+tie sets none.
+
+The records are in .borrowed-bounce in your home folder, or wherever `tmp/main --records FILE` says.
+Several copies of the game can share a file, and the better record wins.
+
+If the file is unreadable, damaged or something else's, it's left untouched. Then, or if saving fails,
+the menu and the finish screen say "Records aren't being saved", and new records last only until you
+quit. To start afresh, move the file away.
+
 ## What's proved
 
 - **There's no free height.** Only a push adds to the energy of the acrobats and the bed, by 25% to
@@ -67,8 +95,17 @@ and one of a tenth of a floor or more has a bar for the height that was borrowed
   for the transfers in a stretch of time finds them all.
 - **A run counts as half speed exactly when its clock has advanced at half speed,** and only a new run
   clears that.
-- **A routine's best time is the fastest full-speed finish that was credited to it,** or the fastest
-  half-speed one if there's none. A half-speed run never sets a full-speed time, or replaces one.
+- **A show's calls depend on its number alone.** Each set of six has floors 2 to 7, the first call is
+  floor 4 or lower, no floor comes twice running, and no performer three times.
+- **In a show, time comes only from a window that scores,** once, and by exactly its amount. The show
+  ends exactly when that time has run out, and nothing scores afterward.
+- **A window is flying exactly when the partner isn't resting and no rest has spoiled it.** A rest
+  spoils it unless a window scores at that instant, and only a score clears that.
+- **A finish with a window sets the record exactly when there's none as good.** Times are compared as
+  the clock reads them. No record is lost or replaced by a worse one while the game runs, and a
+  half-speed run never sets a full-speed record, or replaces one.
+- **The bytes that a save makes read back with every record that it was given,** from the file and from
+  this game, or a better one. Reading the file and getting those bytes onto the disk are only tested.
 
 The proofs take the bed's formula as given. They're about the game's state, and stop short of the keys
 and the timer that drive it, and the screen that shows it. Overflow and indexes are checked at run
@@ -90,6 +127,14 @@ time.
   for, end on the ▓.
 - That the chart draws its history truly. Its lines, bars, labels and marks are read back against its
   scale, with their colors and at several sizes.
-- That a finish is credited to the routine that was played, and the stars that it earns.
+- That a finish is credited to the routine or the show that was played, and the stars that it earns.
+- That no two shows share their first twelve calls, which is tried for all 99, and that their sets are
+  freshly shuffled. The suggestions answer the first eight calls of a sample of shows.
+- That the records outlast a kill, a full disk and a power cut at each step of a save, and that copies
+  which save at the same time keep each other's.
+- That a foreign or damaged file is left untouched. A sample file is cut at every length, and changed in
+  every bit.
+- That the screen shows the countdown, each window's added time, a spoiled window, "New record" and the
+  warning. These tests mostly place the acrobats at their windows, to get exact times.
 - That the header, the finish screen and the menu show ½ for just the half-speed runs.
 - The keys, the pause screen's totals and the rest of the drawing.
