@@ -1,11 +1,13 @@
 # Notes
 
 ## Open questions about the spec
-1. Should a rest spoil the window when both come to rest at one instant and neither scores? The ticket
-   says that such an instant "doesn't spoil the next", but speaks there of windows that score. For now
-   it spoils, like any rest that doesn't score. If either of them scores, it spoils nothing.
-2. Is it a tie when a routine's time reads the same as its record, but is a few hundredths faster? For
-   now it is, so "New record" never appears beside the time that the menu already had.
+1. Should a late press catch a window that the flight never got up to, as at 1.85 after a peak of 1.9?
+   The ticket's words say so, but that's free height, and from a solo peak of 4.8 it would give the
+   fifth floor without borrowing. Rules 1 and 2 outrank it. So for now the peak has to have got to the
+   sill, and otherwise the press reaches for the window below.
+2. Is a late catch at one instant with the partner's rest, if the clock hasn't moved between them? For
+   now it is, so the order of two keys within a frame makes no difference. A window that has just
+   scored as flying then becomes a plain one, and adds the plain amount.
 
 ## Rules that must always hold
 1. There's no free height. It comes only from a push or from my partner, who loses exactly what I gain.
@@ -29,6 +31,8 @@
     scores after the end.
 11. A show's calls are the same however and whenever I play it.
 12. A saved record is never lost or replaced by a worse one.
+13. Nobody catches a window late on the way up, or from more than a quarter of a floor below it.
+14. When a hint says to press now for a window, a press at that instant gets that window.
 
 ## Other rules
 - Both acrobats start in the first floor's window, and the clock starts at the first drop.
@@ -55,6 +59,9 @@
 - A wall step that comes late in a flight holds the acrobat just above the bed until it has run out.
 - Resting gives up any bounce above the sill. Both acrobats may rest on one floor.
 - Pressing rest again in the air calls the reach off, and so does landing.
+- Feet that are exactly level with a sill on the way down catch it at once, like those just below it.
+- A hint says to press now for as long as a late catch would still get the window. It asks for a rest
+  in any window only while a press would get one, and otherwise for a push.
 - In a routine, resting in a window that isn't called costs nothing but time. A routine can't be failed.
 - If both come to rest at the same instant, the one who's called counts as first. The call makes no
   difference to how they move.
@@ -68,7 +75,9 @@
   performers, so neither is called three times running. No two shows share their first twelve calls.
 - The countdown rounds up too, so it reads 0:00.0 only once the show is over. A window that scores at
   that very instant counts, and any time that it adds keeps the show going.
-- If both come to rest at one instant, no window that scores then is flying.
+- If both come to rest at one instant, no window that scores then is flying. That instant spoils the
+  window if neither scores, and spoils nothing if either does.
+- A routine's time that reads the same as its record is a tie, even if it's a few hundredths faster.
 - What a window added shows beside it for a second and a half, even if that's "+0 s".
 - Enter after Top of the Bill starts the chosen show, and Enter after show 99 starts show 1.
 - The records file is read at the start, and again whenever a record is saved. A finish that another
