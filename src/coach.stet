@@ -71,11 +71,7 @@ fn advise(trampoline: Trampoline, call: Call) -> Advice {
 
     if is_good_steal(forecast, call.who) { return :steal }
     higher = if star.bounce >= helper.bounce { call.who } else { call.who.partner() }
-    return if trampoline.acrobat(higher).window_in_reach() is none {
-      :push(higher)
-    } else {
-      :park(higher)
-    }
+    return park_or_push(trampoline, higher)
   }
 
   // A steal is worth most when both come down from as high as they can get alone.
@@ -86,12 +82,17 @@ fn advise(trampoline: Trampoline, call: Call) -> Advice {
 
   active = Performer.all.first_where(who => not trampoline.acrobat(who).is_resting())
   match active {
-    some(who) if not low.is_empty() => :park(who)
+    some(who) if not low.is_empty() => park_or_push(trampoline, who)
     some(who) => :time_drop(who.partner())
     none => :drop(
       low.first() else if star.height > helper.height { call.who } else { call.who.partner() }
     )
   }
+}
+
+// Whoever has no window left on this flight has to bounce once more.
+fn park_or_push(trampoline: Trampoline, who: Performer) -> Advice {
+  if trampoline.acrobat(who).window_in_reach() is none { :push(who) } else { :park(who) }
 }
 
 fn build_up(trampoline: Trampoline, who: Performer) -> Advice {

@@ -30,9 +30,21 @@ fn Player.rest(edit self, who: Performer) {
   @performance.toggle_rest(who)
 }
 
+// If these words say to press now for a window, this presses, and sees where the acrobat ends up.
+fn expect_press_gets_window(take trampoline: Trampoline, words: Str) {
+  who = Performer.all.first_where(who => words.starts_with("Press {keys_of(who).rest} now"))
+    else return
+  trampoline.toggle_rest(who)
+  while trampoline.acrobat(who).pose is :in_air(_) { _ = trampoline.move(who) }
+  expect trampoline.acrobat(who).pose is :resting(floor)
+    and ["any window", "window {floor}"].any(goal => words.ends_with("{who.title} in {goal}."))
+}
+
 fn Player.follow(edit self, call: Call) {
   trampoline = @performance.trampoline
-  expect hint(trampoline, call).char_count() < 80
+  words = hint(trampoline, call)
+  expect words.char_count() < 80
+  expect_press_gets_window(trampoline, words)
   match advise(trampoline, call) {
     :drop(who) | :park(who) => @rest(who)
     :catch_window => if trampoline.acrobat(call.who).window_in_reach() == call.floor {
@@ -219,5 +231,16 @@ test "at every lag, the steps that are hinted end on the ▓, and a steal that's
     }
 
     if advise(stepped, call) is :steal { expect gain(stepped, call.who, Performer.all) > 0 }
+  }
+}
+
+test "at every tick of a fall and a landing, a press gets the window that the hint says it will" {
+  set_time_limit(120s)
+  call = Call { who: each(Performer.all), floor: each(1, 2, 4, 7) }
+  peak = each(9, 19, 20, 43, 48, 73, 81) * one_floor / 10
+  var trampoline = trampoline_with(:fay, about_to_fall(peak), in_window(1))
+  for _ in 0..3 * ticks_per_second {
+    expect_press_gets_window(trampoline, hint(trampoline, call))
+    _ = trampoline.move(:fay)
   }
 }
