@@ -42,6 +42,8 @@ pub type Performance {
   pub readonly windows: List<Window> = [],
   // Whether somebody has come to rest without scoring since the last window, or since the start.
   pub readonly is_spoiled: Bool = false,
+  // A rest at this very tick that hasn't scored. It still can, if the partner's does first.
+  unscored_rest: Call? = none,
   pub readonly trampoline: Trampoline,
   pub readonly ticks: Int = 0,
   // Sample n was taken at tick n * `ticks_per_sample`.
@@ -70,9 +72,9 @@ pub type Performance {
       <= old @trampoline.fay.bounce + old @trampoline.jun.bounce
   }
   // Pressing a key never scores by itself, and nothing changes the calls.
-  claim every method except [tick, judge] { @score == old @score }
+  claim every method except [tick, judge, add_window] { @score == old @score }
   claim every method { @calls == old @calls }
-  claim every method except [tick] { @is_spoiled == old @is_spoiled }
+  claim every method except [tick, judge, add_window] { @is_spoiled == old @is_spoiled }
 
 // What the nth window of a show adds.
 spec fn seconds_due(nth: Int, is_flying: Bool) -> Int {
@@ -191,26 +193,19 @@ pub fn Performance.tick(edit self) {
       and @ticks == old @ticks + if (old self).has_started() { 1 } else { 0 }
   }
 
-  if not @has_started() { return }
-  called = @call() else return
+  if not @has_started() or @is_finished() { return }
   if @ticks % ticks_per_sample == 0 {
     @samples.push(Heights { fay: @trampoline.fay.height, jun: @trampoline.jun.height })
   }
 
   @ticks += 1
+  @unscored_rest = none
 
   // Who moves first affects a steal, so this is always the forecast's order.
   was = @trampoline
   for who in Performer.all { @move(who) }
-
-  // If both come to rest in one tick, the one who's called counts as the earlier.
-  score = @score
-  @judge(called.who, was)
-  @judge(called.who.partner(), was)
-  if @score > score {
-    @is_spoiled = false
-  } else if Performer.all.any(who => @arrival(who, was) is not none) {
-    @is_spoiled = true
+  for who in Performer.all {
+    if @arrival(who, was) is some(rest) { @judge(rest) }
   }
 }
 
@@ -229,14 +224,27 @@ fn Performance.move(edit self, who: Performer) {
   }
 }
 
-// Scores the called window, if this performer has just come to rest in it.
-fn Performance.judge(edit self, who: Performer, was: Trampoline) {
+// Scores a rest that has just happened, or has it spoil the window. If both come to rest in one
+// tick, the one who's called counts as the earlier, whichever is judged first.
+fn Performance.judge(edit self, rest: Call) {
+  has_partner_scored = @windows.last() is some(window) and window.tick == @ticks
+
   // This can't ask `call`, which is already none at a show's last instant.
-  if @arrival(who, was) is some(call) and @calls.get(@score) == call {
-    is_flying = not @is_spoiled and not @trampoline.acrobat(who.partner()).is_resting()
-    @windows.push(Window { call, tick: @ticks, is_flying, bonus: encore.bonus(@score, is_flying) })
-    @score += 1
+  if @calls.get(@score) == rest {
+    @add_window(rest, not @is_spoiled and not @trampoline.acrobat(rest.who.partner()).is_resting())
+    if @unscored_rest.take() is some(partners) and @calls.get(@score) == partners {
+      @add_window(partners, is_flying: false)
+    }
+  } else if not has_partner_scored {
+    @is_spoiled = true
+    @unscored_rest = rest
   }
+}
+
+fn Performance.add_window(edit self, call: Call, is_flying: Bool) {
+  @windows.push(Window { call, tick: @ticks, is_flying, bonus: encore.bonus(@score, is_flying) })
+  @score += 1
+  @is_spoiled = false
 }
 
 // The call that this performer would answer, if they have just come to rest.
