@@ -21,12 +21,17 @@ pub const steps_per_flight = 3
 // A wall step runs the flight at half speed for this long, so the landing comes 0.2 seconds later.
 const step_ticks = ticks_per_second * 2 / 5
 
+// A rest that's pressed this far below a sill, on the way down, still catches that window.
+const late_margin = one_floor / 4
+
 pub data Flight {
   steps_left: Size = steps_per_flight,
   // How much longer the acrobat's feet are on the wall.
   wall_ticks: Size = 0,
   // Whether they'll catch the next sill that they come down past.
   is_reaching: Bool = false,
+  // The window that they dropped out of, or none if they took off from the bed.
+  dropped_from: Floor? = none,
 }
 
 pub type Pose = in_air(Flight) | on_bed(has_pushed: Bool) | resting(Floor)
@@ -99,11 +104,25 @@ pub fn Acrobat.depth(self) -> Int {
 
 pub fn Acrobat.is_resting(self) -> Bool { @pose is :resting(_) }
 
-// The window in which an acrobat in the air would come to rest, by reaching from now on.
+// The window that a press would catch at once, because its sill has only just gone by.
+fn Acrobat.late_catch(self) -> Floor? {
+  :in_air(flight) = @pose else return none
+  if @is_rising or flight.is_reaching { return none }
+  floor = try Floor.of(@height.ceil_div(one_floor))
+  sill = floor * one_floor
+
+  // A sill above the flight's peak would be free height.
+  if sill - @height > late_margin or sill > @bounce or flight.dropped_from == floor { return none }
+  floor
+}
+
+// The window in which an acrobat in the air would come to rest, by the reach that's under way or
+// else by a press now.
 pub fn Acrobat.window_in_reach(self) -> Floor? {
   claim (result else 0) == if @pose is :in_air(_) { floor_due(self) } else { 0 }
 
   if @pose is not :in_air(_) { return none }
+  if @late_catch() is some(floor) { return floor }
 
   // The peak only has to get to a sill, but whoever is falling has left the one that's level.
   highest = if @is_rising { @bounce } else { @height - 1 }
@@ -140,13 +159,19 @@ pub fn Acrobat.step_on_wall(edit self) -> Bool {
   true
 }
 
-// Drops out of a window. In the air, starts or stops reaching for one.
+// Drops out of a window. In the air, catches one late, or else starts or stops reaching for one.
 pub fn Acrobat.toggle_rest(edit self) {
+  if @late_catch() is some(floor) { return @come_to_rest(floor) }
   match @pose {
-    :resting(_) => @pose = :in_air(Flight {})
+    :resting(floor) => @pose = :in_air(Flight { dropped_from: floor })
     :in_air(flight) => @pose = :in_air(Flight { ..flight, is_reaching: not flight.is_reaching })
     :on_bed(_) => {}
   }
+}
+
+fn Acrobat.come_to_rest(edit self, floor: Floor) {
+  sill = floor * one_floor
+  self = Acrobat { ..self, pose: :resting(floor), height: sill, motion: 0, bounce: sill }
 }
 
 // Moves one tick through the air, which may end in a window or on the bed.
@@ -176,8 +201,7 @@ pub fn Acrobat.fly(edit self) {
       and not @is_rising
       and window is some(floor)
       and @height + rise <= floor * one_floor {
-    sill = floor * one_floor
-    self = Acrobat { ..self, pose: :resting(floor), height: sill, motion: 0, bounce: sill }
+    @come_to_rest(floor)
   } else if @height + rise > 0 {
     @height += rise
     @motion -= rise

@@ -158,7 +158,11 @@ pub fn App.push(edit self, who: Performer) {
 
 pub fn App.step_on_wall(edit self, who: Performer) { _ = @performance.step_on_wall(who) }
 
-pub fn App.toggle_rest(edit self, who: Performer) { @performance.toggle_rest(who) }
+pub fn App.toggle_rest(edit self, who: Performer) {
+  if @performance.is_finished() { return }
+  @performance.toggle_rest(who)
+  if @performance.is_finished() { @finish() }
+}
 
 pub fn App.advance_frame(edit self) {
   // A run is a half-speed run exactly once its clock has advanced at half speed.
@@ -194,10 +198,12 @@ pub fn App.advance_frame(edit self) {
   ticks = if @is_half_speed { ticks_per_frame / 2 } else { ticks_per_frame }
   for _ in 0..ticks { @performance.tick() }
   if @is_half_speed and @performance.ticks > ticks_before { @has_run_at_half_speed = true }
-  if @performance.is_finished() {
-    @is_new_record = @performance.score > 0 and @records.credit(@act(), @outcome())
-    @screen = :reviewing(none)
-  }
+  if @performance.is_finished() { @finish() }
+}
+
+fn App.finish(edit self) {
+  @is_new_record = @performance.score > 0 and @records.credit(@act(), @outcome())
+  @screen = :reviewing(none)
 }
 
 spec fn finishes(was: Performance, now: Performance) -> Bool {

@@ -146,7 +146,13 @@ pub fn Performance.push(edit self, who: Performer) -> Strength? { @trampoline.pu
 
 pub fn Performance.step_on_wall(edit self, who: Performer) -> Bool { @trampoline.step_on_wall(who) }
 
-pub fn Performance.toggle_rest(edit self, who: Performer) { @trampoline.toggle_rest(who) }
+// A late catch is judged at once, so this can finish a routine.
+pub fn Performance.toggle_rest(edit self, who: Performer) {
+  if @is_finished() { return }
+  was = @trampoline
+  @trampoline.toggle_rest(who)
+  if @arrival(who, was) is some(rest) { @judge(rest) }
+}
 
 pub fn Performance.tick(edit self) {
   // Whatever is scored was next to be called, and has its named performer newly sitting in it.

@@ -1,4 +1,4 @@
-import ./acrobat { about_to_fall, about_to_rest }
+import ./acrobat { Acrobat, about_to_fall, about_to_rest }
 import ./trampoline { trampoline_with }
 import ./units { Floor, one_floor }
 
@@ -13,7 +13,7 @@ fn Performance.climb(edit self, who: Performer, floor: Floor) {
     if acrobat.pose is :in_air(flight)
         and not flight.is_reaching
         and not acrobat.is_rising
-        and floor * one_floor < acrobat.height < (floor + 1) * one_floor {
+        and floor * one_floor < acrobat.height < (floor + 1) * one_floor - one_floor / 4 {
       @toggle_rest(who)
     }
 
@@ -74,6 +74,12 @@ pub fn stage_rests(edit performance: Performance, rests: [Call]) {
   }) else panic("there are two performers")
 
   performance.trampoline = trampoline_with(:fay, fay, jun)
+}
+
+// Puts a performer in the air. The partner may not be on the bed.
+pub fn place(edit performance: Performance, who: Performer, acrobat: Acrobat) {
+  partner = performance.trampoline.acrobat(who.partner())
+  performance.trampoline = trampoline_with(who, acrobat, partner)
 }
 
 fn Performance.rest(edit self, rests: [Call]) {

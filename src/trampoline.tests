@@ -215,7 +215,8 @@ test "a flight whose peak is just at a sill catches that window" {
 test "reaching on the way down catches the next window, or none below the first floor" {
   var trampoline = at_takeoff()
   floor = each(0..=3)
-  _ = trampoline.move_until(:fay, now => not now.is_rising and now.height < (floor + 1) * one_floor)
+  too_late = (floor + 1) * one_floor - one_floor / 4
+  _ = trampoline.move_until(:fay, now => not now.is_rising and now.height < too_late)
   trampoline.toggle_rest(:fay)
   _ = trampoline.move_until(:fay, now => now.pose is not :in_air(_))
   expect trampoline.fay.pose == if floor == 0 { :on_bed(false) } else { :resting(floor) }

@@ -68,10 +68,10 @@ fn handle_play(edit app: App) {
   }
 
   if ui.is_pressed(:char(' ')) or ui.is_pressed(:escape) { app.pause() }
-  if ui.every("frame", frame_time) {
-    app.advance_frame()
-    if app.performance.is_finished() { app.save_records() }
-  }
+  if ui.every("frame", frame_time) { app.advance_frame() }
+
+  // A frame or a late catch may have ended the run. Play is then over, so this saves only once.
+  if app.performance.is_finished() { app.save_records() }
 }
 
 fn handle_review(edit app: App) {

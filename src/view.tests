@@ -2,7 +2,8 @@
 import system { FakeDisk }
 import extra/tui { Color, Frame }
 import ./cells { cells_of, text_of }
-import ./app { stage_rests }
+import ./acrobat { falling_at }
+import ./app { place, stage_rests }
 import ./encore { Show }
 import ./performance { call }
 import ./routine { Call, Routine }
@@ -820,6 +821,45 @@ test "Enter after Top of the Bill starts the chosen show" {
   expect game.screen().contains("Bravo!") and game.screen().contains("Enter show {show} ")
   game.press("\r")
   expect game.header().starts_with(" Show {show} ")
+}
+
+test "a late press rests in the window at once and scores, and the next drop is from its sill" {
+  var game = Game.new(each((80, 24), (120, 42)))
+  place(edit game.app, :fay, falling_at(185, peak: 310))
+  game.press("s")
+  expect game.screen().contains("✓Fay 2  [Jun 3]") and game.screen().contains("Fay at window 2")
+  game.press("s")
+  expect game.screen().contains("Fay peak 2.0") and game.app.performance.score == 1
+}
+
+test "in a show, a late catch is flying if it scores, and spoils the window if it doesn't" {
+  var game = Game.in_show(show_17)
+  game.press("sl")
+  game.skip_to(6 * ticks_per_second)
+  stage_rests(edit game.app, [])
+  for who in Performer.all { place(edit game.app, who, falling_at(190, peak: 220)) }
+  if each(true, false) {
+    game.press("s")
+    expect game.screen().contains("+8 s flying") and game.header().ends_with(" 1:02.0")
+  } else {
+    game.press("l")
+    expect game.screen().contains("Jun at window 2") and game.app.performance.score == 0
+    expect game.header().contains("spoiled by a rest") and game.header().ends_with(" 0:54.0")
+  }
+}
+
+test "a late catch of the last window finishes the routine, and its record is saved at once" {
+  is_half_speed = each(false, true)
+  var game = Game.new()
+  if is_half_speed { game.press(" h ") }
+  game.score(2, flying: 2)
+  game.skip_to(20 * ticks_per_second)
+  place(edit game.app, :fay, falling_at(390, peak: 420))
+  game.press("s")
+  result = result_text(20 * ticks_per_second, is_half_speed)
+  expect Game.at_menu().best_shown() == result
+  game.wait(100ms)
+  expect game.screen().contains("Bravo! {result}") and game.screen().contains("New record")
 }
 
 type Choices = List<u8> where it.size <= 25
