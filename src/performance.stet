@@ -234,10 +234,12 @@ fn Performance.move(edit self, who: Performer) {
 // tick, the one who's called counts as the earlier, whichever is judged first.
 fn Performance.judge(edit self, rest: Call) {
   has_partner_scored = @windows.last() is some(window) and window.tick == @ticks
+  if has_partner_scored { @ground_last_window() }
 
   // This can't ask `call`, which is already none at a show's last instant.
   if @calls.get(@score) == rest {
-    @add_window(rest, not @is_spoiled and not @trampoline.acrobat(rest.who.partner()).is_resting())
+    is_partner_resting = @trampoline.acrobat(rest.who.partner()).is_resting()
+    @add_window(rest, is_flying: not (@is_spoiled or is_partner_resting or has_partner_scored))
     if @unscored_rest.take() is some(partners) and @calls.get(@score) == partners {
       @add_window(partners, is_flying: false)
     }
@@ -251,6 +253,12 @@ fn Performance.add_window(edit self, call: Call, is_flying: Bool) {
   @windows.push(Window { call, tick: @ticks, is_flying, bonus: encore.bonus(@score, is_flying) })
   @score += 1
   @is_spoiled = false
+}
+
+// A window isn't flying after all if the partner catches one late, before the clock has moved.
+fn Performance.ground_last_window(edit self) {
+  window = @windows.pop() else panic("no window has scored")
+  @windows.push(Window { ..window, is_flying: false, bonus: encore.bonus(@windows.size, false) })
 }
 
 // The call that this performer would answer, if they have just come to rest.

@@ -1,4 +1,4 @@
-import ./acrobat { Acrobat, about_to_fall, about_to_rest }
+import ./acrobat { Acrobat, about_to_fall, about_to_rest, falling_at }
 import ./trampoline { trampoline_with }
 import ./units { Floor, one_floor }
 
@@ -130,6 +130,50 @@ test "when both come to rest at one instant, no window is flying and the next is
   performance.drop_both()
   performance.rest([performance.call() else panic("a call is left")])
   expect performance.flying() == if jun_floor == 3 { [false, false, true] } else { [false, true] }
+}
+
+fn Performance.catch_late(edit self, rest: Call) {
+  place(edit self, rest.who, falling_at(rest.floor * 100 - 10, peak: rest.floor * 100 + 20))
+  @toggle_rest(rest.who)
+}
+
+test "a late catch at the instant of the partner's rest counts as two reaches do, in either order" {
+  rests = [call(:fay, each(1, 2)), call(:jun, each(1, 3))]
+  first = each(0, 1)
+  var reached = Performance.of_show(show_17)
+  reached.drop_both()
+  if each(false, true) {
+    reached.rest([call(:jun, 1)])
+    reached.drop_both()
+  }
+
+  var caught = copy reached
+  reached.rest(rests)
+  if each(false, true) {
+    caught.rest([rests[first]])
+  } else {
+    caught.tick()
+    caught.catch_late(rests[first])
+  }
+
+  // It's still one instant if the first has already dropped out again.
+  if each(false, true) { caught.drop_both() }
+  caught.catch_late(rests[1 - first])
+  expect caught.windows == reached.windows and caught.is_spoiled == reached.is_spoiled
+  expect caught.ticks_left() == reached.ticks_left()
+}
+
+test "a late catch a tick after the partner's rest is judged by itself" {
+  var performance = Performance.of_show(show_17)
+  performance.drop_both()
+  (first, second, flying) = each(
+    (call(:fay, 2), call(:jun, 3), copy [true, false][..]),
+    (call(:jun, 3), call(:fay, 2), copy [false][..]),
+  )
+  performance.catch_late(first)
+  performance.tick()
+  performance.catch_late(second)
+  expect performance.flying() == flying and not performance.is_spoiled
 }
 
 test "a transfer goes into the history" {
@@ -379,4 +423,25 @@ test "a window that adds nothing still counts at the last instant, and the show 
   performance.answer(true)
   expect performance.score == 97 and performance.is_finished()
   expect performance.ticks == (60 + 12 * 36) * ticks_per_second
+}
+
+test "a late catch scores until a show's end, and not after it" {
+  is_over = each(false, true)
+  var performance = Performance.of_show(show_17)
+  performance.toggle_rest(:fay)
+  performance.run_to(60 * ticks_per_second - if is_over { 0 } else { 1 })
+  performance.catch_late(call(:fay, 2))
+  expect (performance.score, performance.ticks_left())
+    == if is_over { (0, some(0)) } else { (1, some(3 * ticks_per_second + 1)) }
+}
+
+test "a show ends at its last instant if the partner's late catch leaves that window adding nothing" {
+  var performance = Performance.of_show(show_17)
+  for _ in 0..36 { performance.answer(true) }
+  performance.run_to(performance.end_tick() - 1)
+  partner = (performance.call() else panic("the show is over")).who.partner()
+  performance.answer(true)
+  expect performance.ticks_left() == 5 * ticks_per_second
+  performance.catch_late(call(partner, 1))
+  expect performance.score == 37 and performance.is_finished()
 }

@@ -848,6 +848,17 @@ test "in a show, a late catch is flying if it scores, and spoils the window if i
   }
 }
 
+test "both rest keys in one frame score both windows, and neither is flying" {
+  var game = Game.in_show(show_17)
+  game.press("sl")
+  game.skip_to(6 * ticks_per_second)
+  stage_rests(edit game.app, [])
+  place(edit game.app, :fay, falling_at(190, peak: 220))
+  place(edit game.app, :jun, falling_at(290, peak: 320))
+  game.press(each("sl", "ls"))
+  expect game.screen().count("+3 s") == 2 and game.header().ends_with(" 1:00.0")
+}
+
 test "a late catch of the last window finishes the routine, and its record is saved at once" {
   is_half_speed = each(false, true)
   var game = Game.new()
