@@ -13,7 +13,7 @@ const solo_floor = solo_limit / one_floor
 type Advice =
   | drop(Performer)
   | push(Performer)
-  // The called window is below the flight's peak.
+  // The called window is still to come on this flight, or can be caught late.
   | catch_window
   // Rest in any window, to keep the height for later or to clear the bed.
   | park(Performer)
@@ -34,7 +34,7 @@ pub fn hint(trampoline: Trampoline, call: Call) -> Text {
     :drop(who) => "Press {keys_of(who).rest} to drop {who.title} onto the bed."
     :push(who) => "Build up {who.title}'s bounce: press {keys_of(who).push} as ● meets the line."
     :catch_window if trampoline.acrobat(call.who).window_in_reach() != call.floor =>
-      "Press {keys_of(call.who).rest} when {star} has fallen past window {call.floor + 1}."
+      "Press {keys_of(call.who).rest} when {star} has fallen clear of window {call.floor + 1}."
     :catch_window => reach_hint(trampoline, call.who, "window {call.floor}")
     :park(who) => reach_hint(trampoline, who, "any window")
     :time_drop(who) if who == call.who =>

@@ -1,5 +1,5 @@
 import random
-import ./acrobat { about_to_fall, in_window }
+import ./acrobat { about_to_fall, falling_at, in_window }
 import ./encore { Show, call_at }
 import ./lanes { Lanes, falling, gain }
 import ./performance { Performance }
@@ -243,4 +243,25 @@ test "at every tick of a fall and a landing, a press gets the window that the hi
     expect_press_gets_window(trampoline, hint(trampoline, call))
     _ = trampoline.move(:fay)
   }
+}
+
+fn hint_for_fay_2(height: Int, peak: Int) -> Text {
+  hint(trampoline_with(:fay, falling_at(height, peak), in_window(1)), Call { who: :fay, floor: 2 })
+}
+
+const press_now = "Press S now to rest Fay in window 2."
+
+test "the hint waits until the window above can't be caught, and then lasts through a late catch" {
+  expect hint_for_fay_2(each(310, 290, 275), peak: 430)
+    == "Press S when Fay has fallen clear of window 3."
+  expect hint_for_fay_2(each(274, 270, 200, 175), peak: 430) == press_now
+  expect hint_for_fay_2(174, peak: 430).starts_with("Build up Fay's bounce")
+}
+
+test "the hint doesn't wait for a window that was just left, or that's above the peak" {
+  expect hint_for_fay_2(290, peak: 295) == press_now
+  var trampoline = trampoline_with(:fay, in_window(3), in_window(1))
+  trampoline.toggle_rest(:fay)
+  for _ in 0..each(0, 40) { _ = trampoline.move(:fay) }
+  expect hint(trampoline, Call { who: :fay, floor: 2 }) == press_now
 }

@@ -832,6 +832,14 @@ test "a late press rests in the window at once and scores, and the next drop is 
   expect game.screen().contains("Fay peak 2.0") and game.app.performance.score == 1
 }
 
+test "while the hint says to wait, a press catches the window above" {
+  var game = Game.new()
+  place(edit game.app, :fay, falling_at(290, peak: 430))
+  expect game.screen().contains("Press S when Fay has fallen clear of window 3.")
+  game.press("s")
+  expect game.screen().contains("Fay at window 3") and game.screen().contains("[Fay 2]")
+}
+
 test "in a show, a late catch is flying if it scores, and spoils the window if it doesn't" {
   var game = Game.in_show(show_17)
   game.press("sl")
