@@ -92,6 +92,19 @@ spec fn floor_due(acrobat: Acrobat) -> Int {
   min(highest / one_floor, top_floor)
 }
 
+// The window whose sill a falling acrobat is below by a quarter of a floor or less, if they can
+// still catch it, or else 0. They have to have come down past it, and not dropped out of it.
+pub spec fn floor_just_passed(acrobat: Acrobat) -> Int {
+  :in_air(flight) = acrobat.pose else return 0
+  floor = (acrobat.height + one_floor / 4) / one_floor
+  is_catchable = not acrobat.is_rising
+    and not flight.is_reaching
+    and floor <= top_floor
+    and acrobat.height <= floor * one_floor <= acrobat.bounce
+    and floor != (flight.dropped_from else 0)
+  if is_catchable { floor } else { 0 }
+}
+
 pub fn Acrobat.new() -> Acrobat {
   Acrobat { pose: :resting(1), height: one_floor, bounce: one_floor }
 }
@@ -119,7 +132,11 @@ fn Acrobat.late_catch(self) -> Floor? {
 // The window in which an acrobat in the air would come to rest, by the reach that's under way or
 // else by a press now.
 pub fn Acrobat.window_in_reach(self) -> Floor? {
-  claim (result else 0) == if @pose is :in_air(_) { floor_due(self) } else { 0 }
+  claim (result else 0) == match @pose {
+    :in_air(_) if floor_just_passed(self) > 0 => floor_just_passed(self)
+    :in_air(_) => floor_due(self)
+    else => 0
+  }
 
   if @pose is not :in_air(_) { return none }
   if @late_catch() is some(floor) { return floor }
@@ -170,6 +187,8 @@ pub fn Acrobat.toggle_rest(edit self) {
 }
 
 fn Acrobat.come_to_rest(edit self, floor: Floor) {
+  proved require @pose is :in_air(_) and floor * one_floor <= @bounce
+
   sill = floor * one_floor
   self = Acrobat { ..self, pose: :resting(floor), height: sill, motion: 0, bounce: sill }
 }

@@ -39,9 +39,13 @@ pub type App {
 }
   // No record is ever lost, or replaced by a worse one.
   claim every method { keeps_all(old @records, @records) }
-  claim every method except [advance_frame, load_records, save_records] { @records == old @records }
+  claim every method except [toggle_rest, advance_frame, finish, load_records, save_records] {
+    @records == old @records
+  }
   // Switching speed neither marks a run nor clears its mark, and no key moves its clock.
-  claim every method except [start, advance_frame] { @outcome() == (old self).outcome() }
+  claim every method except [start, toggle_rest, advance_frame] {
+    @outcome() == (old self).outcome()
+  }
 
 pub fn App.new(take records_file: Path?) -> App {
   claim result.records.best.is_empty() and not result.outcome().is_half_speed
@@ -159,6 +163,12 @@ pub fn App.push(edit self, who: Performer) {
 pub fn App.step_on_wall(edit self, who: Performer) { _ = @performance.step_on_wall(who) }
 
 pub fn App.toggle_rest(edit self, who: Performer) {
+  // A late catch can score, but it neither moves the clock nor changes the mark of half speed.
+  claim @outcome().ticks == (old self).outcome().ticks
+  claim @outcome().is_half_speed == (old self).outcome().is_half_speed
+  claim credits_only_a_finish(old self, self)
+  claim keeps_full_speed_records(old self, self)
+
   if @performance.is_finished() { return }
   @performance.toggle_rest(who)
   if @performance.is_finished() { @finish() }
@@ -170,28 +180,8 @@ pub fn App.advance_frame(edit self) {
     == ((old self).outcome().is_half_speed
       or (old @is_half_speed) and @performance.ticks != old @performance.ticks)
 
-  // A finish with a window sets the record unless there's one as good. Nothing else sets one.
-  claim if finishes(old @performance, @performance) {
-    @is_new_record == (@performance.score > 0 and not has_as_good(old @records, @act(), @outcome()))
-  } else {
-    @is_new_record == old @is_new_record
-  }
-
-  claim every act: Act {
-    @records.best.get(act)
-      == if finishes(old @performance, @performance) and @is_new_record and act == @act() {
-        some(@outcome())
-      } else {
-        (old @records).best.get(act)
-      }
-  }
-
-  // A half-speed run never sets a full-speed record, and never replaces one.
-  claim if @outcome().is_half_speed {
-    every act: Act {
-      at_full_speed(@records.best.get(act)) == at_full_speed((old @records).best.get(act))
-    }
-  }
+  claim credits_only_a_finish(old self, self)
+  claim keeps_full_speed_records(old self, self)
 
   if @performance.is_finished() { return }
   ticks_before = @performance.ticks
@@ -204,6 +194,27 @@ pub fn App.advance_frame(edit self) {
 fn App.finish(edit self) {
   @is_new_record = @performance.score > 0 and @records.credit(@act(), @outcome())
   @screen = :reviewing(none)
+}
+
+// A finish with a window sets the record unless there's one as good. Nothing else sets one.
+spec fn credits_only_a_finish(was: App, now: App) -> Bool {
+  is_finish = finishes(was.performance, now.performance)
+  is_record = now.performance.score > 0 and not has_as_good(was.records, now.act(), now.outcome())
+  now.is_new_record == (if is_finish { is_record } else { was.is_new_record }) and every act: Act {
+    now.records.best.get(act)
+      == if is_finish and is_record and act == now.act() {
+        some(now.outcome())
+      } else {
+        was.records.best.get(act)
+      }
+  }
+}
+
+// A half-speed run never sets a full-speed record, and never replaces one.
+spec fn keeps_full_speed_records(was: App, now: App) -> Bool {
+  not now.outcome().is_half_speed or every act: Act {
+    at_full_speed(now.records.best.get(act)) == at_full_speed(was.records.best.get(act))
+  }
 }
 
 spec fn finishes(was: Performance, now: Performance) -> Bool {

@@ -56,6 +56,9 @@ fn reach_hint(trampoline: Trampoline, who: Performer, goal: Str) -> Text {
 }
 
 fn advise(trampoline: Trampoline, call: Call) -> Advice {
+  // A rest in any window is suggested only while there's one to be had.
+  claim if result is :park(who) { trampoline.acrobat(who).window_in_reach() is not none }
+
   star = trampoline.acrobat(call.who)
   helper = trampoline.acrobat(call.who.partner())
   if star.window_in_reach() is some(floor) and floor >= call.floor { return :catch_window }

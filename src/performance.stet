@@ -55,6 +55,13 @@ pub type Performance {
   // earned.
   claim every at, window in @windows { window.bonus == seconds_due(at + 1, window.is_flying) }
   claim if @calls is :show(_) { @ticks <= ticks_earned(@windows) }
+  // A window comes in time without the help of its own bonus.
+  claim if @calls is :show(_) and @windows.last() is some(window) {
+    window.tick <= ticks_earned(@windows) - window.bonus * ticks_per_second
+  }
+  claim every window in @windows { window.tick <= @ticks }
+  // An instant at which a window scores spoils nothing, and any other with a rest does.
+  claim if @is_spoiled { not has_just_scored(@windows, @ticks) } else { @unscored_rest is none }
   // The history accounts for all that each of them has borrowed.
   claim lent_to(:fay, @loans) == @trampoline.fay.borrowed
   claim lent_to(:jun, @loans) == @trampoline.jun.borrowed
@@ -65,16 +72,33 @@ pub type Performance {
   claim every method {
     (old @samples).is_prefix_of(@samples) and (old @loans).is_prefix_of(@loans)
   }
-  claim every method { (old @windows).is_prefix_of(@windows) }
+  claim every method except [toggle_rest, judge, ground_last_window] {
+    (old @windows).is_prefix_of(@windows)
+  }
+  // A window stays as it scored, except that it can stop being flying before the clock has moved.
+  claim every method {
+    (old @windows).size <= @windows.size and every at, was in old @windows {
+      @windows[at] == was
+        or was.tick == @ticks
+          and @windows[at].tick == was.tick
+          and @windows[at].call == was.call
+          and not @windows[at].is_flying
+    }
+  }
   // Time passing never pushes for the player.
   claim every method except [push] {
     @trampoline.fay.bounce + @trampoline.jun.bounce
       <= old @trampoline.fay.bounce + old @trampoline.jun.bounce
   }
-  // Pressing a key never scores by itself, and nothing changes the calls.
-  claim every method except [tick, judge, add_window] { @score == old @score }
+  // A push or a wall step never scores or spoils a window, and nothing changes the calls.
+  claim every method except [tick, toggle_rest, judge, add_window] {
+    @score == old @score and @is_spoiled == old @is_spoiled and @unscored_rest == old @unscored_rest
+  }
   claim every method { @calls == old @calls }
-  claim every method except [tick, judge, add_window] { @is_spoiled == old @is_spoiled }
+
+spec fn has_just_scored(windows: [Window], now: Int) -> Bool {
+  windows.last() is some(window) and window.tick == now
+}
 
 // What the nth window of a show adds.
 spec fn seconds_due(nth: Int, is_flying: Bool) -> Int {
@@ -148,6 +172,54 @@ pub fn Performance.step_on_wall(edit self, who: Performer) -> Bool { @trampoline
 
 // A late catch is judged at once, so this can finish a routine.
 pub fn Performance.toggle_rest(edit self, who: Performer) {
+  claim @ticks == old @ticks
+  claim if (old self).is_finished() { identical(self, old self) }
+
+  // Only a press that catches a window changes the score.
+  claim if not comes_to_rest(who, old @trampoline, @trampoline) {
+    @windows == old @windows
+      and @is_spoiled == old @is_spoiled
+      and @unscored_rest == old @unscored_rest
+  }
+
+  // The catch scores exactly if it's called. A rest of that same instant then does if it's next.
+  claim if @calls.get(old @score) is some(next) and arrives(next, old @trampoline, @trampoline) {
+    is_followed = (old @unscored_rest) is some(rest) and @calls.get(old @score + 1) == rest
+    @score == old @score + if is_followed { 2 } else { 1 }
+  } else {
+    @score == old @score
+  }
+
+  claim every at in old @score..@score {
+    @calls.get(at) == @windows[at].call and @windows[at].tick == @ticks
+  }
+
+  // It's flying exactly if the partner isn't resting, hasn't just scored, and no rest has spoiled
+  // it.
+  claim every window in @windows[old @score..] {
+    window.is_flying
+      == (not old @is_spoiled
+        and not @trampoline.acrobat(who.partner()).is_resting()
+        and not has_just_scored(old @windows, @ticks))
+  }
+
+  // It spoils the window unless one scores at that instant, and then that one can't be flying.
+  claim if comes_to_rest(who, old @trampoline, @trampoline) {
+    if has_just_scored(old @windows, @ticks) {
+      not @is_spoiled and not @windows[old @score - 1].is_flying
+    } else {
+      @is_spoiled == (@score == old @score) and (old @windows).is_prefix_of(@windows)
+    }
+  }
+
+  claim if comes_to_rest(who, old @trampoline, @trampoline) {
+    if @unscored_rest is some(rest) {
+      arrives(rest, old @trampoline, @trampoline)
+    } else {
+      not @is_spoiled
+    }
+  }
+
   if @is_finished() { return }
   was = @trampoline
   @trampoline.toggle_rest(who)
@@ -184,6 +256,16 @@ pub fn Performance.tick(edit self) {
       and (old @is_spoiled
         or not (old @trampoline.fay).is_resting() and @trampoline.fay.is_resting()
         or not (old @trampoline.jun).is_resting() and @trampoline.jun.is_resting()))
+
+  // A rest that hasn't scored is remembered for the rest of its instant, and no longer.
+  claim if @ticks > old @ticks {
+    match @unscored_rest {
+      some(rest) => arrives(rest, old @trampoline, @trampoline) and @score == old @score
+      none => @score > old @score
+        or not (comes_to_rest(:fay, old @trampoline, @trampoline)
+          or comes_to_rest(:jun, old @trampoline, @trampoline))
+    }
+  }
 
   // A new sample has each acrobat's own height.
   claim every at in (old @samples).size..@samples.size {
@@ -238,9 +320,10 @@ fn Performance.judge(edit self, rest: Call) {
 
   // This can't ask `call`, which is already none at a show's last instant.
   if @calls.get(@score) == rest {
+    earlier = @unscored_rest.take()
     is_partner_resting = @trampoline.acrobat(rest.who.partner()).is_resting()
     @add_window(rest, is_flying: not (@is_spoiled or is_partner_resting or has_partner_scored))
-    if @unscored_rest.take() is some(partners) and @calls.get(@score) == partners {
+    if earlier is some(partners) and @calls.get(@score) == partners {
       @add_window(partners, is_flying: false)
     }
   } else if not has_partner_scored {
@@ -250,6 +333,8 @@ fn Performance.judge(edit self, rest: Call) {
 }
 
 fn Performance.add_window(edit self, call: Call, is_flying: Bool) {
+  proved require @calls.get(@score) == call and @unscored_rest is none
+
   @windows.push(Window { call, tick: @ticks, is_flying, bonus: encore.bonus(@score, is_flying) })
   @score += 1
   @is_spoiled = false
@@ -257,6 +342,8 @@ fn Performance.add_window(edit self, call: Call, is_flying: Bool) {
 
 // A window isn't flying after all if the partner catches one late, before the clock has moved.
 fn Performance.ground_last_window(edit self) {
+  proved require has_just_scored(@windows, @ticks)
+
   window = @windows.pop() else panic("no window has scored")
   @windows.push(Window { ..window, is_flying: false, bonus: encore.bonus(@windows.size, false) })
 }
@@ -279,6 +366,10 @@ spec fn keeps_moving(was: Trampoline, now: Trampoline) -> Bool {
   } else {
     (fay_moves or was.fay.pose is :resting(_)) and (jun_moves or was.jun.pose is :resting(_))
   }
+}
+
+spec fn comes_to_rest(who: Performer, was: Trampoline, now: Trampoline) -> Bool {
+  not was.acrobat(who).is_resting() and now.acrobat(who).is_resting()
 }
 
 spec fn arrives(call: Call, was: Trampoline, now: Trampoline) -> Bool {

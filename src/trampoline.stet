@@ -1,5 +1,5 @@
 // The two acrobats on their shared bed.
-import ./acrobat { Acrobat, Strength, full_push, makes_headway }
+import ./acrobat { Acrobat, Strength, floor_just_passed, full_push, makes_headway }
 import ./bed
 import ./units { one_floor }
 
@@ -42,6 +42,12 @@ pub type Trampoline { pub readonly fay: Acrobat, pub readonly jun: Acrobat }
   claim every method {
     has_three_steps(old @fay, @fay) and has_three_steps(old @jun, @jun)
   }
+  claim every method {
+    remembers_drop(old @fay, @fay) and remembers_drop(old @jun, @jun)
+  }
+  claim every method {
+    rests_fairly(old @fay, @fay) and rests_fairly(old @jun, @jun)
+  }
   // Only its own key uses up a push or a wall step, or changes a reach or a rest.
   claim every method except [push] { keeps_push(old @fay, @fay) and keeps_push(old @jun, @jun) }
   claim every method except [step_on_wall] {
@@ -78,6 +84,25 @@ spec fn has_three_steps(was: Acrobat, now: Acrobat) -> Bool {
     (_, :in_air(flight)) => flight.steps_left == 3 and not flight.is_reaching
     else => true
   }
+}
+
+// The window that an acrobat dropped out of is known for that whole fall, and for no other.
+spec fn remembers_drop(was: Acrobat, now: Acrobat) -> Bool {
+  :in_air(flight) = now.pose else return true
+  match was.pose {
+    :resting(floor) => flight.dropped_from == floor
+    :in_air(before) => flight.dropped_from == before.dropped_from
+    :on_bed(_) => flight.dropped_from is none
+  }
+}
+
+// No rest is above the flight's peak. One without a reach comes only on the way down, and from no
+// more than a quarter of a floor below the sill.
+spec fn rests_fairly(was: Acrobat, now: Acrobat) -> Bool {
+  (:in_air(flight), :resting(_)) = (was.pose, now.pose) else return true
+  now.height <= was.bounce
+    and (flight.is_reaching
+      or not was.is_rising and 0 <= 4 * (now.height - was.height) <= one_floor)
 }
 
 spec fn keeps_push(was: Acrobat, now: Acrobat) -> Bool {
@@ -181,12 +206,21 @@ spec fn steps_left(acrobat: Acrobat) -> Int {
 }
 
 pub fn Trampoline.toggle_rest(edit self, who: Performer) {
-  claim @fay.bounce == old @fay.bounce and @jun.bounce == old @jun.bounce
+  claim @acrobat(who).bounce == (old self).acrobat(who).bounce or @acrobat(who).is_resting()
   claim @acrobat(who.partner()) == (old self).acrobat(who.partner())
   claim match (old self).acrobat(who).pose {
     :resting(_) => @acrobat(who).pose is :in_air(_)
+    :in_air(_) if floor_just_passed((old self).acrobat(who)) > 0 =>
+      @acrobat(who).pose is :resting(floor) and floor == floor_just_passed((old self).acrobat(who))
     :in_air(was) => @acrobat(who).pose is :in_air(now) and now.is_reaching != was.is_reaching
     :on_bed(_) => self == old self
+  }
+
+  // A first press catches the window that's in reach, or starts a reach for that same one.
+  claim if (old self).acrobat(who).pose is :in_air(was)
+      and not was.is_reaching
+      and (old self).acrobat(who).window_in_reach() is some(floor) {
+    @acrobat(who).pose == :resting(floor) or @acrobat(who).window_in_reach() == floor
   }
 
   if who is :fay { @fay.toggle_rest() } else { @jun.toggle_rest() }
