@@ -22,6 +22,12 @@ It needs a terminal of at least 80 by 24 with Unicode, and looks best with 33 ro
 Space pauses and Q quits. During a pause, ← and → go through the transfers, H plays at half speed,
 R restarts and Esc opens the menu. A line near the bottom always suggests a next move.
 
+A rest that's just late still counts. Press it while an acrobat is falling, with their feet no more than
+a quarter of a floor below a sill, and they catch that window at once, even during a wall step. It
+scores, is flying or spoils like any other rest. You can't catch a window that the flight's peak never
+got to, or the one that you dropped out of on that same fall. There the press reaches for the window
+below. So to pass a window by, wait until you've fallen clear of it.
+
 Half speed is for practice. Once a run's clock has advanced at half speed, it has a ½ before the clock
 and after its stars. The menu shows each routine's fastest full-speed finish, and the fastest
 half-speed one only where there's none.
@@ -82,7 +88,12 @@ quit. To start afresh, move the file away.
 - **A push works exactly when that acrobat is on the bed and hasn't pushed since landing.**
 - **A flight allows exactly three wall steps,** and none adds any bounce.
 - **A reach catches the next window on the way down,** even one that the peak only just gets to.
-  Nobody comes to rest without a reach.
+  Nobody comes to rest without a reach or a late catch.
+- **A press catches a window late exactly when the acrobat is falling, isn't reaching, and is a quarter
+  of a floor or less below its sill,** unless they dropped out of it on that fall or peaked below it.
+  No rest is ever above the flight's peak.
+- **A first press gets the window that the hints go by,** and they suggest a rest in any window only
+  while there's one to be had. Putting that into words is only tested.
 - **Nothing is taken away unasked.** Only an acrobat's own key uses up their push or a wall step, or
   drops them from a window. A reach lasts until they call it off or come down. Bounce is lost only to
   a landing, a rest or the partner.
@@ -100,7 +111,9 @@ quit. To start afresh, move the file away.
 - **In a show, time comes only from a window that scores,** once, and by exactly its amount. The show
   ends exactly when that time has run out, and nothing scores afterward.
 - **A window is flying exactly when the partner isn't resting and no rest has spoiled it.** A rest
-  spoils it unless a window scores at that instant, and only a score clears that.
+  spoils it unless a window scores at that instant, and only a score clears that. The exception is
+  when both come to rest before the clock has moved. Then neither is flying, even if one had already
+  scored that way, and each window adds the plain amount.
 - **A finish with a window sets the record exactly when there's none as good.** Times are compared as
   the clock reads them. No record is lost or replaced by a worse one while the game runs, and a
   half-speed run never sets a full-speed record, or replaces one.
@@ -125,6 +138,10 @@ time.
 - That the suggestions finish every routine, whatever was pressed before and even with sloppy
   timing, and that every par can be made. A drop that they time, or the wall steps that they ask
   for, end on the ▓.
+- That a press gets the window that a hint says to press now for. The hints' words are tried throughout
+  those routines, and at every tick of a sample of falls.
+- That the order of two rests at one instant makes no difference, and that a late catch which finishes
+  a routine brings the finish screen and saves its record.
 - That the chart draws its history truly. Its lines, bars, labels and marks are read back against its
   scale, with their colors and at several sizes.
 - That a finish is credited to the routine or the show that was played, and the stars that it earns.
