@@ -78,6 +78,9 @@ quit. To start afresh, move the file away.
 
 ## What's proved
 
+An acrobat's *bounce* is their share of the energy, which in the air is the height of their peak.
+Pressing rest in the air starts a *reach*, unless it catches a window late.
+
 - **There's no free height.** Only a push adds to the energy of the acrobats and the bed, by 25% to
   100% of 1.45 floors. Otherwise an acrobat's bounce grows only by a transfer, which needs both of
   them on the bed and costs the partner exactly the same.
@@ -92,15 +95,16 @@ quit. To start afresh, move the file away.
 - **A press catches a window late exactly when the acrobat is falling, isn't reaching, and is a quarter
   of a floor or less below its sill,** unless they dropped out of it on that fall or peaked below it.
   No rest is ever above the flight's peak.
-- **A first press gets the window that the hints go by,** and they suggest a rest in any window only
-  while there's one to be had. Putting that into words is only tested.
+- **Pressing rest once gets the window that's within reach,** and the hints suggest "any window" only
+  while there is one. That a hint names the right window, at the right moment, is only tested. Nothing
+  is proved about a steal that a hint announces.
 - **Nothing is taken away unasked.** Only an acrobat's own key uses up their push or a wall step, or
   drops them from a window. A reach lasts until they call it off or come down. Bounce is lost only to
   a landing, a rest or the partner.
 - **A window scores exactly when it's the next one called and its named performer comes to rest in
   it.** One arrival never scores twice.
 - **Nobody stalls in the air or alone on the bed, and two on the bed never both stall.** One can be
-  held up only while the other is more than half as deep again.
+  held up only while the other is more than one and a half times as deep in the bed.
 - **The chart's history is true.** Each sample has each acrobat's own height, and none is missed. Each
   transfer is there once, with who gained, when and how much. Nothing is changed later, and the search
   for the transfers in a stretch of time finds them all.
@@ -111,14 +115,14 @@ quit. To start afresh, move the file away.
 - **In a show, time comes only from a window that scores,** once, and by exactly its amount. The show
   ends exactly when that time has run out, and nothing scores afterward.
 - **A window is flying exactly when the partner isn't resting and no rest has spoiled it.** A rest
-  spoils it unless a window scores at that instant, and only a score clears that. The exception is
-  when both come to rest before the clock has moved. Then neither is flying, even if one had already
-  scored that way, and each window adds the plain amount.
-- **A finish with a window sets the record exactly when there's none as good.** Times are compared as
-  the clock reads them. No record is lost or replaced by a worse one while the game runs, and a
-  half-speed run never sets a full-speed record, or replaces one.
-- **The bytes that a save makes read back with every record that it was given,** from the file and from
-  this game, or a better one. Reading the file and getting those bytes onto the disk are only tested.
+  spoils it unless a window scores at that instant, and it stays spoiled until it scores. But if both
+  come to rest at one instant, neither window is flying. One that has just scored as flying then adds
+  only the smaller amount.
+- **A finish sets the record exactly when it has scored a window, and the game knows of none as good.**
+  Times are compared as the clock reads them. The running game never forgets a record or replaces it
+  with a worse one. A half-speed run never sets a full-speed record, or replaces one.
+- **A save merges the file's records with the game's, and loses none** except to one that's as good or
+  better. Reading and writing the file, and saving as soon as a run ends, are only tested.
 
 The proofs take the bed's formula as given. They're about the game's state, and stop short of the keys
 and the timer that drive it, and the screen that shows it. Overflow and indexes are checked at run
