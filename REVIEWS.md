@@ -8,8 +8,8 @@
      as Fay's ● meets the line, at about 1.1 seconds. Press L at 3.3, and F at Fay's next ●, at about
      3.8. From 4.0 the hint is "Here comes the steal: push J, then F.", under "Coming up: Fay steals
      about 0.7". Press J as Jun's ● meets the line, at 4.4, and then F at Fay's, at 6.9.
-   - Right answer: Fay gains, or else the hint doesn't ask for those pushes. A hint is there to be
-     followed, and NOTES.md announces a steal only if it's coming.
+   - Right answer: Fay gains, or else the hint doesn't ask for those pushes. The hint promises her a
+     steal for two named pushes, and the first of them is what makes her lose.
    - What it did: as soon as J is pressed, the lanes say "Coming up: Jun steals about 1.5". The pause
      screen then has "at 0:07.2: Jun took 1.50 floors from Fay." Ignoring the hint, and pressing
      neither key, gives "at 0:07.1: Fay took 0.71 floors from Jun."
