@@ -43,3 +43,43 @@
   second. It waited while the terminal was too small. A hang-up ended the game, and 4,000 random keys
   with resizes didn't.
 - **Not tried:** a file that the player has no permission to read or write.
+
+## 2027-01-09, at 1f2f920
+
+This one looked where the review above didn't. It found no new bug. The code hasn't changed, so that
+review's bug and questions still stand.
+
+### For the owner to decide
+1. **A push that's a frame or two early can turn a steal round, and still reads "push 100%".** In the built
+   program, start Warm-up, press S, and press L as soon as Jun's ▽ is in line with Fay's ▓. The lanes say
+   "Coming up: Jun steals about 0.5". Push J at Jun's ●. If F comes as Fay's ● meets the line, Jun takes
+   0.58 floors. If it comes about 0.04 seconds sooner, with the ● in the cell beside the line, Fay takes
+   0.20 from Jun. The screen says "Fay push 100%" both times, so nothing tells the player what went wrong.
+   README.md names this gap, but someone who aims at the ● will often be that early. A push that's late by
+   0.1 seconds does no harm. It's different from the bug above, where both pushes are on time.
+2. **With 16 colors, the sills and the chart's floor lines can't be seen.** Run `TERM=xterm tmp/main`, with
+   no COLORTERM, and start Warm-up. Every sill is red on red, and the chart's lines for all but the called
+   floor are black on black. It's the same with TERM set to screen, tmux, linux or vt100. The game can
+   still be played, but a late catch is judged by the sill, and README.md doesn't ask for 256 colors.
+
+### What was tried, with nothing else found
+- **Rule 4 of NOTES.md,** on a copy of the bed's formulas in C: 1.5 million random landings for each of its
+  promises, and none broke one. Outside its heights, a landing 0.2 seconds after a partner's idle hop loses
+  0.04 floors from a peak of 4.8, and 0.25 from 7, as README.md warns. A search for the longest time on the
+  bed found 2.3 seconds. It got to just under 3 only with less bounce between the two than play can leave.
+- **The other hints that time a steal,** in a test that wasn't committed, over 450,000 frames of random play.
+  All 15,390 hints to step ended on the ▓ and gained, with pushes at the bottom. So did all 313 timed drops
+  and 8,233 landings in line with the ▓. No steal of over half a floor came without a caption.
+- **Whole runs in the built program,** by a script that read the hints and the lanes, at 80 by 24, 81 by 33
+  and 200 by 50: all five routines, and shows 1 and 99. Enter led on rightly from Top of the Bill and from
+  show 99. After a restart, the menu had the result of each routine and of show 1. A later half-speed finish
+  left a full-speed record alone.
+- **Where the records go:** a home folder that's a link, relative or empty, and a .borrowed-bounce that links
+  out of it. `--records` with `..` after a link, a name that isn't UTF-8, `-`, nothing, or given twice. A
+  folder removed during play, and a limit on file size. Each was saved, warned of or refused, and a file of
+  mode 600 kept its mode.
+- **The terminal:** Ctrl-Z and `fg`, and a stop signal, cost no time on the clock. Function keys, control keys,
+  a paste and an arrow key that came in two parts did no harm. Nor did sizes from 0 by 0 to 1000 by 24 and
+  80 by 400. Warm-up was finished with NO_COLOR, and with TERM=dumb. A pipe as input or output is refused.
+- **Not tried:** a file that the player has no permission for, since this review ran as root, and a save that
+  has to wait two seconds for another copy's, which it didn't manage to set up.
