@@ -8,7 +8,7 @@ import ./encore { Show }
 import ./performance { call }
 import ./routine { Call, Routine }
 import ./trampoline { is_at_bottom }
-import ./units { ticks_per_second }
+import ./units { one_floor, ticks_per_second }
 
 with Fs, Disk, FileInfo, FileControl = FakeDisk.new()
 
@@ -879,6 +879,66 @@ test "a late catch of the last window finishes the routine, and its record is sa
   expect Game.at_menu().best_shown() == result
   game.wait(100ms)
   expect game.screen().contains("Bravo! {result}") and game.screen().contains("New record")
+}
+
+fn Game.in_seesaw(size: (Int, Int) = (80, 24)) -> Game {
+  var game = Game.at_menu(size)
+  game.press(down + down + "\r")
+  game
+}
+
+fn Game.is_mark_on_line(edit self, who: Performer) -> Bool { @screen().contains("{who.title} ●") }
+
+fn Game.push_at_mark(edit self, who: Performer) {
+  while not @is_mark_on_line(who) { @wait(frame_time) }
+  @press("{keys_of(who).push}")
+}
+
+// Presses nothing until the first transfer, whose size is right to within 0.05 floors.
+fn Game.expect_steal(edit self, taker: Performer, hundredths: Int) {
+  while @app.performance.loans.is_empty() { @wait(frame_time) }
+  transfer = @app.performance.loans[0].transfer
+  expect transfer.to == taker and (transfer.amount * 100 / one_floor - hundredths).abs() <= 5
+}
+
+const steal_for_fay = "Here comes the steal: push J, then F."
+
+test "a steal isn't announced if the pushes would turn it round, but it's still coming up" {
+  drop_ms = each(3200, 3300, 3400)
+  var game = Game.in_seesaw()
+  game.press("s")
+  game.push_at_mark(:fay)
+  game.skip_to(drop_ms * ticks_per_second / 1000)
+  game.press("l")
+  game.push_at_mark(:fay)
+  loop {
+    expect not game.screen().contains(steal_for_fay)
+    if game.is_mark_on_line(:jun) { break }
+    game.wait(frame_time)
+  }
+
+  if drop_ms == 3300 {
+    expect game.screen().contains("Coming up: Fay steals about 0.7")
+    game.expect_steal(:fay, 70)
+    expect game.header().ends_with(" 0:07.1")
+  }
+}
+
+test "a steal that the pushes keep is announced all the way" {
+  var game = Game.in_seesaw()
+  game.press("l")
+  game.wait(220ms)
+  game.press("s")
+  for who in [Performer.jun, :fay] {
+    while not game.is_mark_on_line(who) {
+      expect game.screen().contains(steal_for_fay)
+      game.wait(frame_time)
+    }
+
+    game.push_at_mark(who)
+  }
+
+  game.expect_steal(:fay, 55)
 }
 
 type Choices = List<u8> where it.size <= 25
