@@ -4,7 +4,7 @@ import ./encore { Show, call_at }
 import ./lanes { Lanes, falling, gain }
 import ./performance { Performance }
 import ./routine { Routine }
-import ./trampoline { each_sill, trampoline_with }
+import ./trampoline { Transfer, each_sill, is_at_bottom, trampoline_with }
 import ./units { ticks_per_second }
 
 // Plays by the coach's advice and the lanes, and by nothing else.
@@ -231,6 +231,67 @@ test "at every lag, the steps that are hinted end on the ▓, and a steal that's
     }
 
     if advise(stepped, call) is :steal { expect gain(stepped, call.who, Performer.all) > 0 }
+  }
+}
+
+// A frame is this many ticks, so a push at the ● comes up to three ticks after the turn.
+const frame = 4
+
+fn Trampoline.play_frame(edit self) -> Transfer? {
+  var first: Transfer? = none
+  for _ in 0..frame {
+    for who in Performer.all {
+      transfer = @move(who)
+      first = first else transfer
+    }
+  }
+
+  first
+}
+
+// Who gains from the next transfer, with a push in each frame that brings a ● to the line. If one
+// is there already, only `catching_up` push for it.
+fn next_taker(take trampoline: Trampoline, catching_up: [Performer]) -> Performer? {
+  for who in catching_up {
+    if is_at_bottom(trampoline.acrobat(who)) { _ = trampoline.push(who) }
+  }
+
+  for _ in 0..6 * ticks_per_second / frame {
+    sinking = Performer.all.filter(who => not is_at_bottom(trampoline.acrobat(who)))
+    if trampoline.play_frame() is some(transfer) { return transfer.to }
+    for who in sinking {
+      if is_at_bottom(trampoline.acrobat(who)) { _ = trampoline.push(who) }
+    }
+  }
+
+  none
+}
+
+fn expect_announced_steal_gains(trampoline: Trampoline, call: Call) {
+  if not hint(trampoline, call).starts_with("Here comes the steal") { return }
+  choices: List<List<Performer>> = [[], [:fay], [:jun], [:fay, :jun]]
+  for catching_up in choices { expect next_taker(trampoline, catching_up) == call.who }
+}
+
+test "whatever has been pressed, pushing at each ● gains the steal that's announced" (
+  called: Performer,
+  seed: u64,
+) {
+  set_time_limit(120s)
+  var trampoline = Trampoline.new(), rng = random.new(seed)
+  for _ in 0..20 * ticks_per_second / frame {
+    for who in Performer.all {
+      acrobat = trampoline.acrobat(who)
+      if rng.below(if acrobat.is_resting() { 40 } else { 1000 }) == 0 {
+        trampoline.toggle_rest(who)
+      }
+
+      if rng.below(if acrobat.is_rising { 8 } else { 100 }) == 0 { _ = trampoline.push(who) }
+      if rng.below(200) == 0 { _ = trampoline.step_on_wall(who) }
+    }
+
+    _ = trampoline.play_frame()
+    expect_announced_steal_gains(trampoline, Call { who: called, floor: 7 })
   }
 }
 
