@@ -33,6 +33,7 @@
 12. A saved record is never lost or replaced by a worse one.
 13. Nobody catches a window late on the way up, or from more than a quarter of a floor below it.
 14. When a hint says to press now for a window, a press at that instant gets that window.
+15. If I push at each ● when the hint announces a steal, the called performer gains.
 
 ## Other rules
 - Both acrobats start in the first floor's window, and the clock starts at the first drop.
@@ -52,6 +53,10 @@
 - Every hint that times a landing aims at the ▓. A partner in a window has none yet, so that hint says
   to drop them when their ▽ is 5 cells left of the ▼. Wall steps are suggested only if they'd end on
   the ▓. A steal that's coming from elsewhere is still announced, if steps can't move it there.
+- A steal is announced only if it's half a floor or more with no keys, and still goes to the called
+  performer, by the end of those same landings, with a push at each ●. That has to hold wherever in its
+  frame each ● falls, and whether or not I push for one that's on the line already. "Coming up" is
+  always what happens with no keys, so it can show a steal that the hint doesn't announce.
 - A transfer is counted when the first of the two leaves the bed. If several share a column of the
   chart, its mark is their count, or # from ten on.
 - A bar that would rise above the chart stops at its top row. A label is left out if a bar or a

@@ -139,6 +139,8 @@ time.
 - That a ▼ or ▽ in line with the ▓ gains. The lanes are read back at every lag up to half a second
   from every pair of floors, and at a sample of other lags and heights. So is the width of the ▓.
 - That the lanes' forecast is what happens if no key is pressed.
+- That the called performer gains a steal that a hint announces, with a push at each ●. The game
+  rehearses those pushes before it shows the hint, and the tests take the hint up throughout random play.
 - That the suggestions finish every routine, whatever was pressed before and even with sloppy
   timing, and that every par can be made. A drop that they time, or the wall steps that they ask
   for, end on the ▓.

@@ -6,10 +6,9 @@ import ./record_file
 import ./records { Act, Outcome, Records, has_as_good, keeps_all }
 import ./routine { Routine }
 import ./trampoline { Performer }
-import ./units { one_floor, ticks_per_second }
+import ./units { one_floor, ticks_per_frame, ticks_per_second }
 
 pub const frame_time = 20ms
-const ticks_per_frame = ticks_per_second / 50
 
 const cheer_ticks = ticks_per_second * 3 / 2
 

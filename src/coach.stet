@@ -4,6 +4,7 @@ import ./acrobat { solo_limit }
 import ./forecast { Forecast }
 import ./keys { keys_of }
 import ./lanes
+import ./rehearsal
 import ./routine { Call }
 import ./trampoline { Performer, Trampoline }
 import ./units { one_floor }
@@ -21,7 +22,7 @@ type Advice =
   | time_drop(Performer)
   // Wall steps would have the called performer land on the other's ▓.
   | step
-  // The called performer is about to steal, and both should push.
+  // The called performer is about to steal, and still will if both push at each ●.
   | steal
 
 // The advice in words, on one line of the narrowest screen.
@@ -72,7 +73,7 @@ fn advise(trampoline: Trampoline, call: Call) -> Advice {
       return :step
     }
 
-    if is_good_steal(forecast, call.who) { return :steal }
+    if is_good_steal(trampoline, forecast, call.who) { return :steal }
     higher = if star.bounce >= helper.bounce { call.who } else { call.who.partner() }
     return park_or_push(trampoline, higher)
   }
@@ -108,12 +109,19 @@ fn can_step_into_steal(trampoline: Trampoline, taker: Performer) -> Bool {
   var stepped = trampoline
   while stepped.step_on_wall(taker) {
     forecast = Forecast.new(stepped)
-    if lanes.stays_in_line(forecast, taker) and is_good_steal(forecast, taker) { return true }
+    if lanes.stays_in_line(forecast, taker) and is_good_steal(stepped, forecast, taker) {
+      return true
+    }
   }
 
   false
 }
 
-fn is_good_steal(forecast: Forecast, taker: Performer) -> Bool {
-  forecast.transfer is some(transfer) and transfer.to == taker and transfer.amount >= one_floor / 2
+// The forecast is for no keys, but the hint asks for pushes, and those can move a later landing.
+fn is_good_steal(trampoline: Trampoline, forecast: Forecast, taker: Performer) -> Bool {
+  transfer = forecast.transfer else return false
+  last_takeoff = forecast.contacts.map((_, contact) => contact.takeoff).max() else return false
+  transfer.to == taker
+    and transfer.amount >= one_floor / 2
+    and rehearsal.gains_with_pushes(trampoline, taker, within_ticks: last_takeoff)
 }

@@ -5,7 +5,7 @@ import ./lanes { Lanes, falling, gain }
 import ./performance { Performance }
 import ./routine { Routine }
 import ./trampoline { Transfer, each_sill, is_at_bottom, trampoline_with }
-import ./units { ticks_per_second }
+import ./units { ticks_per_frame, ticks_per_second }
 
 // Plays by the coach's advice and the lanes, and by nothing else.
 type Player {
@@ -234,12 +234,9 @@ test "at every lag, the steps that are hinted end on the ▓, and a steal that's
   }
 }
 
-// A frame is this many ticks, so a push at the ● comes up to three ticks after the turn.
-const frame = 4
-
 fn Trampoline.play_frame(edit self) -> Transfer? {
   var first: Transfer? = none
-  for _ in 0..frame {
+  for _ in 0..ticks_per_frame {
     for who in Performer.all {
       transfer = @move(who)
       first = first else transfer
@@ -256,7 +253,7 @@ fn next_taker(take trampoline: Trampoline, catching_up: [Performer]) -> Performe
     if is_at_bottom(trampoline.acrobat(who)) { _ = trampoline.push(who) }
   }
 
-  for _ in 0..6 * ticks_per_second / frame {
+  for _ in 0..6 * ticks_per_second / ticks_per_frame {
     sinking = Performer.all.filter(who => not is_at_bottom(trampoline.acrobat(who)))
     if trampoline.play_frame() is some(transfer) { return transfer.to }
     for who in sinking {
@@ -279,7 +276,7 @@ test "whatever has been pressed, pushing at each ● gains the steal that's anno
 ) {
   set_time_limit(120s)
   var trampoline = Trampoline.new(), rng = random.new(seed)
-  for _ in 0..20 * ticks_per_second / frame {
+  for _ in 0..20 * ticks_per_second / ticks_per_frame {
     for who in Performer.all {
       acrobat = trampoline.acrobat(who)
       if rng.below(if acrobat.is_resting() { 40 } else { 1000 }) == 0 {
@@ -292,6 +289,17 @@ test "whatever has been pressed, pushing at each ● gains the steal that's anno
 
     _ = trampoline.play_frame()
     expect_announced_steal_gains(trampoline, Call { who: called, floor: 7 })
+  }
+}
+
+// Announcing nothing at all would pass the test above.
+test "a steal of half a floor from a landing on the ▓ is announced, from every pair of floors" {
+  call = Call { who: each(Performer.all), floor: 7 }
+  (peak, partners_peak) = (each_sill(), each_sill())
+  for lag in ticks_per_second / 5..=ticks_per_second * 3 / 10 by 5 {
+    trampoline = falling(call.who, peak, partners_peak, lag)
+    expect hint(trampoline, call).starts_with("Here comes the steal")
+      == (gain(trampoline, call.who, []) >= one_floor / 2)
   }
 }
 

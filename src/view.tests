@@ -918,9 +918,9 @@ test "a steal isn't announced if the pushes would turn it round, but it's still 
   }
 
   if drop_ms == 3300 {
-    expect game.screen().contains("Coming up: Fay steals about 0.7")
+    expect game.screen().contains("Coming up: Fay steals about 0.6")
     game.expect_steal(:fay, 70)
-    expect game.header().ends_with(" 0:07.1")
+    expect game.header().ends_with(" 0:07.0")
   }
 }
 
@@ -929,13 +929,13 @@ test "a steal that the pushes keep is announced all the way" {
   game.press("l")
   game.wait(220ms)
   game.press("s")
-  for who in [Performer.jun, :fay] {
-    while not game.is_mark_on_line(who) {
-      expect game.screen().contains(steal_for_fay)
-      game.wait(frame_time)
+  while game.app.performance.loans.is_empty() {
+    expect game.screen().contains(steal_for_fay)
+    for who in Performer.all {
+      if game.is_mark_on_line(who) { game.push_at_mark(who) }
     }
 
-    game.push_at_mark(who)
+    game.wait(frame_time)
   }
 
   game.expect_steal(:fay, 55)
