@@ -10,3 +10,6 @@ pub fn stage_rests(edit app: App, rests: [Call]) {
 pub fn place(edit app: App, who: Performer, acrobat: Acrobat) {
   performances.place(edit app.performance, who, acrobat)
 }
+
+// Moves the clock on by less than a frame.
+pub fn tick(edit app: App) { app.performance.tick() }

@@ -3,8 +3,9 @@ import system { FakeDisk }
 import extra/tui { Color, Frame }
 import ./cells { cells_of, text_of }
 import ./acrobat { falling_at }
-import ./app { place, stage_rests }
+import ./app { place, stage_rests, tick }
 import ./encore { Show }
+import ./forecast { Forecast }
 import ./performance { call }
 import ./routine { Call, Routine }
 import ./trampoline { is_at_bottom }
@@ -939,6 +940,41 @@ test "a steal that the pushes keep is announced all the way" {
   }
 
   game.expect_steal(:fay, 55)
+}
+
+// Jun drops onto Fay's ▓, and pushes at his ●. She presses F this long after hers. These times fall
+// between frames, so this goes a tick at a time, until the transfer.
+fn Game.after_pushes_by_fay(offsets_ms: [Int]) -> Game {
+  var game = Game.new()
+  game.press("s")
+  game.wait(220ms)
+  game.press("l")
+  mark =
+    game.app.performance.ticks + Forecast.new(game.app.performance.trampoline).contacts[:fay].bottom
+  while game.app.performance.loans.is_empty() {
+    if offsets_ms.has((game.app.performance.ticks - mark) * 1000 / ticks_per_second) {
+      game.press("f")
+    }
+
+    if is_at_bottom(game.app.performance.trampoline.jun) { game.press("j") }
+    tick(edit game.app)
+  }
+
+  game
+}
+
+test "a push up to a tenth of a second early is a push at the ●, and that landing's only one" {
+  var game = Game.after_pushes_by_fay(each<List<Int>>([0], [-20], [-40], [-80], [-100], [-40, 0]))
+  expect game.app.performance == Game.after_pushes_by_fay([0]).app.performance
+  expect game.screen().contains("Fay push 100%")
+  game.expect_steal(:jun, 55)
+}
+
+test "a push that's earlier than that, or late, is weaker and acts at once" {
+  (offset_ms, strength, hundredths) = each((-120, 90, 34), (100, 95, 66))
+  var game = Game.after_pushes_by_fay([offset_ms])
+  expect game.screen().contains("Fay push {strength}%")
+  game.expect_steal(:jun, hundredths)
 }
 
 type Choices = List<u8> where it.size <= 25
