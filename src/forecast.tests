@@ -1,5 +1,6 @@
 import ./performance { Performance }
 import ./routine { Call }
+import ./units { one_floor }
 
 fn Trampoline.run(edit self, ticks: Int) -> List<Transfer> {
   var transfers = List<Transfer>()
@@ -80,10 +81,7 @@ fn expect_true_forecast(take performance: Performance) {
   }
 }
 
-test "whoever is called and whatever was pressed, what's forecast is what happens" (
-  called: Performer,
-  inputs: List<Input>,
-) {
+fn after_inputs(called: Performer, inputs: [Input]) -> Performance {
   var performance = Performance.new([Call { who: called, floor: 7 }])
   for who in Performer.all { performance.toggle_rest(who) }
   for input in inputs {
@@ -94,5 +92,53 @@ test "whoever is called and whatever was pressed, what's forecast is what happen
     }
   }
 
-  expect_true_forecast(performance)
+  performance
+}
+
+test "whoever is called and whatever was pressed, what's forecast is what happens" (
+  called: Performer,
+  inputs: List<Input>,
+) {
+  expect_true_forecast(after_inputs(called, inputs))
+}
+
+// Presses the push key now, and compares that with waiting for a ● that's this far off.
+fn expect_push_counts_at_mark(take early: Trampoline, who: Performer, ticks_to_mark: Int) {
+  var timely = copy early
+  strength = early.push(who)
+  for _ in 0..ticks_to_mark {
+    expect early.push(who) is none
+    expect early.run(1) == timely.run(1)
+  }
+
+  expect strength is not none and timely.push(who) == strength and early == timely
+}
+
+fn expect_push_acts_at_once(take trampoline: Trampoline, who: Performer) {
+  was = trampoline.acrobat(who)
+  strength = was.push_strength() else panic("they can't push")
+  expect trampoline.push(who) == strength
+  expect trampoline.acrobat(who).motion == was.motion + one_floor * 145 * strength / 10_000
+}
+
+test "whatever was pressed, a push counts at the ● exactly if it's 0.1 seconds early or less" (
+  who: Performer,
+  inputs: List<Input>,
+  is_alone: Bool,
+) {
+  set_time_limit(120s)
+  var trampoline = after_inputs(who, inputs).trampoline
+  if is_alone { trampoline.toggle_rest(who.partner()) }
+  for _ in 0..3 * ticks_per_second {
+    if trampoline.acrobat(who).push_strength() is not none {
+      ticks_to_mark = Forecast.new(trampoline).contacts[who].bottom
+      if 1 <= ticks_to_mark <= ticks_per_second / 10 {
+        expect_push_counts_at_mark(trampoline, who, ticks_to_mark)
+      } else {
+        expect_push_acts_at_once(trampoline, who)
+      }
+    }
+
+    _ = trampoline.run(1)
+  }
 }

@@ -144,6 +144,55 @@ test "a ▼ that's in line with the ▓ gains, from between the floors and after
   expect is_sure_gain(trampoline, taker) or not is_ever_in_line(trampoline, taker, Int.max_value())
 }
 
+// How many ticks after the ● a push comes. An early one is negative.
+type Aim = Int where -ticks_per_second / 10 <= it <= ticks_per_second / 10
+
+// Who gains from the next transfer, if Fay and Jun push with these aims, or not at all.
+fn taker_with_aims(take trampoline: Trampoline, aims: [Aim?; 2]) -> Performer {
+  var forecast = Forecast.new(trampoline), forecast_tick = 0, tick = 0
+  loop {
+    for who in Performer.all {
+      aim = aims[Int(who)] else continue
+      contact = forecast.contacts.get(who) else continue
+      if tick < forecast_tick + contact.bottom + aim or trampoline.push(who) is none { continue }
+
+      // A push can move the partner's ●, unless that has already met the line.
+      if not trampoline.acrobat(who.partner()).is_rising {
+        (forecast, forecast_tick) = (Forecast.new(trampoline), tick)
+      }
+    }
+
+    for who in Performer.all {
+      if trampoline.move(who) is some(transfer) { return transfer.to }
+    }
+
+    tick += 1
+  }
+}
+
+test "a landing on the ▓ gains with pushes up to 0.1 seconds off, from every pair of floors" {
+  set_time_limit(120s)
+  (taker, takers_peak, partners_peak) = (each(Performer.all), each_sill(), each_sill())
+  aims: List<Aim?> = [none, -20, -10, -1, 10, 20]
+  for lag in [40, 44, 56, 72] {
+    trampoline = falling(taker, takers_peak, partners_peak, lag)
+    for fays in aims {
+      for juns in aims { expect taker_with_aims(trampoline, [fays, juns]) == taker }
+    }
+  }
+}
+
+type OpenLag = Int where ticks_per_second / 5 <= it <= ticks_per_second / 2
+
+test "a landing 0.2 to 0.5 seconds later gains, with any pushes that are up to 0.1 seconds off" (
+  taker: Performer,
+  peaks: (WallHeight, WallHeight),
+  lag: OpenLag,
+  aims: [Aim?; 2],
+) {
+  expect taker_with_aims(falling(taker, peaks.0, peaks.1, lag), aims) == taker
+}
+
 test "a drop gains whenever its ▽ is in line with the ▓, from every pair of floors" {
   set_time_limit(120s)
   taker = each(Performer.all)
