@@ -18,14 +18,14 @@
    floor and seven, I gain if I land later by:
    - 0.2 to 0.75 seconds, if neither of us pushes. Up to 0.6, I gain at least a tenth of a floor. If I
      fell no further than they did, I gain from 0.01 on.
-   - 0.2 to 0.5 seconds, if any push comes just as that acrobat turns at the bottom.
+   - 0.2 to 0.5 seconds, if any push comes within 0.1 seconds of that acrobat's ●.
    - 0.35 to 0.45 seconds, if any push comes from 0.25 to 0.55 seconds after that acrobat's landing.
 5. A window scores only for the named performer, in the called order.
 6. The height chart shows every transfer.
 7. I'm never stuck: whatever I've pressed, the routine can still be finished.
 8. Landing on my partner's ▓ never costs me bounce. A ▼ or ▽ that's in line with it gains, if we both
-   fall from between one floor and seven, and any push comes at the bottom. That holds once they're
-   already on the bed, too.
+   fall from between one floor and seven, and any push is within 0.1 seconds of its ●. That holds once
+   they're already on the bed, too.
 9. A run with any time at half speed is never shown as a full-speed result, and never replaces one.
 10. In a show, time comes only from a window that scores, once, and by exactly its amount. Nothing
     scores after the end.
@@ -43,6 +43,9 @@
 - A wall step only delays the landing, and adds no height.
 - A landing costs a third of the bounce above half a floor. A push gives from 25% to 100% of its full
   strength, by its timing.
+- A push that's up to 0.1 seconds early shows at once, and its ● goes, but it acts when the acrobat
+  turns. How early it is goes by the ● as it stood at the press. If the partner's key then moves the
+  turn, the push still waits for it.
 - The bed alone decides a transfer. So outside the lags, heights and pushes of rule 4, bounce can pass
   to the one who landed first. With no pushes, nothing passes from a lag of 0.8 seconds on.
 - The ▓ runs from 0.2 seconds after a landing up to the ●, and the rest of a time on the bed is ░. The

@@ -37,13 +37,14 @@ The two lanes beside the bed show each next landing, sliding toward the line tha
     Fay ┃····▼░░░▓▓▓●░░░░░░░░░░░░░·····
     Jun ┃·········▼░░░▓▓▓●░░░░░░·······
 
-Push as ● meets the line. To steal, get one acrobat's landing (▼) in line with the other's ▓, as
+Push as ● meets the line. A push on the bed that's up to 0.1 seconds early, by the game's clock, counts
+as one at the ●. To steal, get one acrobat's landing (▼) in line with the other's ▓, as
 Jun's is here. The ░ before it is too soon, and can give bounce away. For an acrobat in a window, ▽ is
 where they'd land if they dropped now.
 
 You can trust the ▓ when both fall from between one floor and seven, and each of them either doesn't
-push or pushes at the bottom, once ● has met the line. After a lower or a higher fall, or with a push
-at another time, a landing on it can still lose.
+push or pushes within 0.1 seconds of their ●, before it or after. After a lower or a higher fall, or with
+a push at another time, a landing on it can still lose.
 
 Above the lanes, the chart traces both heights. Each transfer has a ▲ in the color of whoever gained,
 and one of a tenth of a floor or more has a bar for the height that was borrowed.
@@ -88,7 +89,9 @@ Pressing rest in the air starts a *reach*, unless it catches a window late.
   a push that's still to come, it stays there until they borrow again, whatever they borrowed before.
 - **Borrowed height wears off.** Each landing costs a third of the bounce above half a floor. So even
   with a full push, it takes away a third of what's above 4.85 floors.
-- **A push works exactly when that acrobat is on the bed and hasn't pushed since landing.**
+- **A push works exactly when that acrobat is on the bed and hasn't pushed since landing.** One that's
+  held for the ● is never lost, and comes as they turn, with the strength that it was given. Which
+  pushes are held, and that this is the strength of a push at the ●, is only tested.
 - **A flight allows exactly three wall steps,** and none adds any bounce.
 - **A reach catches the next window on the way down,** even one that the peak only just gets to.
   Nobody comes to rest without a reach or a late catch.
@@ -136,8 +139,11 @@ time.
   hold each other up by turns.
 - How long a fall takes, how a push's timing sets its strength, and that a wall step is worth 0.2
   seconds wherever it comes.
+- That a push up to 0.1 seconds early does just what one at the ● does, and that any other acts at
+  once. The key is tried at every tick of a sample of landings, alone and shared.
 - That a ▼ or ▽ in line with the ▓ gains. The lanes are read back at every lag up to half a second
   from every pair of floors, and at a sample of other lags and heights. So is the width of the ▓.
+  Pushes up to 0.1 seconds either side of the ● are sampled.
 - That the lanes' forecast is what happens if no key is pressed.
 - That the called performer gains a steal that a hint announces, with a push at each ●. The game
   rehearses those pushes before it shows the hint, and the tests take the hint up throughout random play.

@@ -34,7 +34,10 @@ pub data Flight {
   dropped_from: Floor? = none,
 }
 
-pub type Pose = in_air(Flight) | on_bed(has_pushed: Bool) | resting(Floor)
+// A landing's one push. If its key comes just before the turn, it's held until then.
+pub type Push = unused | held(Strength) | spent
+
+pub type Pose = in_air(Flight) | on_bed(Push) | resting(Floor)
 
 pub type Acrobat {
   pub readonly pose: Pose,
@@ -57,10 +60,21 @@ pub type Acrobat {
   }
   claim @pose is :on_bed(_) or @ticks_on_bed == 0
   claim if @pose is :resting(floor) { @height == floor * one_floor and @motion == 0 }
+  // No push is held past the turn.
+  claim if @pose is :on_bed(:held(_)) { not @is_rising }
   // Whatever is above the solo limit was borrowed, even after a push that's still to come.
-  claim @bounce + (if @pose is :on_bed(false) { full_push } else { 0 }) <= solo_limit + @borrowed
+  claim @bounce + (if @pose is :on_bed(:unused | :held(_)) { full_push } else { 0 })
+    <= solo_limit + @borrowed
   // Nobody gets to the fifth floor without borrowing.
   claim @height < 5 * one_floor or @borrowed > 0
+
+// The energy of a push that has been pressed, and is waiting for the turn.
+pub spec fn held_energy(acrobat: Acrobat) -> Int {
+  if acrobat.pose is :on_bed(:held(strength)) { one_floor * 145 * strength / 10_000 } else { 0 }
+}
+
+// An acrobat's bounce, counting that push.
+pub spec fn bounce_due(acrobat: Acrobat) -> Int { acrobat.bounce + held_energy(acrobat) }
 
 // Whether a tick took an acrobat nearer to the end of their flight, or of their time on the bed.
 pub spec fn makes_headway(was: Acrobat, now: Acrobat) -> Bool {
@@ -149,18 +163,31 @@ pub fn Acrobat.window_in_reach(self) -> Floor? {
 // A push is strongest at the bottom of the bed, where all of the motion has gone into the stretch.
 // Returns none if the acrobat may not push.
 pub fn Acrobat.push_strength(self) -> Strength? {
-  if @pose is not :on_bed(false) { return none }
+  if @pose is not :on_bed(:unused) { return none }
   if @motion == 0 { return 100 }
   100 - 75 * @motion / (@motion + bed.stored_energy(@depth(), 0))
 }
 
 pub fn Acrobat.push(edit self) -> Strength? {
   strength = try @push_strength()
+  @spend_push(strength)
+  strength
+}
+
+// Has a sinking acrobat push with this strength when they turn.
+pub fn Acrobat.hold_push(edit self, strength: Strength) {
+  proved require @pose is :on_bed(:unused) and not @is_rising
+
+  @pose = :on_bed(:held(strength))
+}
+
+fn Acrobat.spend_push(edit self, strength: Strength) {
+  proved require @pose is :on_bed(:unused | :held(_))
+
   energy = full_push * strength / 100
-  @pose = :on_bed(true)
+  @pose = :on_bed(:spent)
   @motion += energy
   @bounce += energy
-  strength
 }
 
 // Returns false if the acrobat isn't in the air, or has no steps left on this flight.
@@ -230,7 +257,7 @@ pub fn Acrobat.fly(edit self) {
     @pose = :in_air(Flight { ..flight, wall_ticks: flight.wall_ticks - 2 })
   } else {
     kept = @bounce - max(@bounce - idle_hop, 0) / 3
-    self = Acrobat { ..self, pose: :on_bed(false), height: 0, motion: kept, bounce: kept }
+    self = Acrobat { ..self, pose: :on_bed(:unused), height: 0, motion: kept, bounce: kept }
   }
 }
 
@@ -240,9 +267,9 @@ pub fn Acrobat.fly(edit self) {
 pub fn Acrobat.ride_bed(edit self, partner_depth: Int) -> Int {
   require @pose is :on_bed(_)
 
-  // What the bed gains, the acrobat's motion loses.
-  claim @motion + bed.stored_energy(@depth(), partner_depth)
-    == old @motion + bed.stored_energy((old self).depth(), partner_depth)
+  // What the bed gains, the acrobat's motion loses, and a push that was held gives just its energy.
+  claim @motion + held_energy(self) + bed.stored_energy(@depth(), partner_depth)
+    == old @motion + held_energy(old self) + bed.stored_energy((old self).depth(), partner_depth)
 
   // Only a partner who is more than half as deep again can hold an acrobat up, or turn them back.
   claim if 0 <= 2 * partner_depth <= 3 * (old self).depth() { makes_headway(old self, self) }
@@ -258,13 +285,13 @@ pub fn Acrobat.ride_bed(edit self, partner_depth: Int) -> Int {
 
   // Near a turning point, rounding can ask for more stretch than there's motion to pay for.
   if cost > @motion {
-    @is_rising = rise < 0
+    @set_course(is_rising: rise < 0)
     return 0
   }
 
   @motion -= cost
   @height += rise
-  @is_rising = speed + lift > 0
+  @set_course(is_rising: speed + lift > 0)
   if @height < 0 or not @is_rising { return 0 }
 
   gain = @motion - @bounce
@@ -277,6 +304,12 @@ pub fn Acrobat.ride_bed(edit self, partner_depth: Int) -> Int {
   }
 
   gain
+}
+
+// A push that was held comes as the acrobat starts to rise.
+fn Acrobat.set_course(edit self, is_rising: Bool) {
+  if is_rising and @pose is :on_bed(:held(strength)) { @spend_push(strength) }
+  @is_rising = is_rising
 }
 
 // Gives up what the partner has just carried off, or takes what they left behind.

@@ -87,7 +87,7 @@ fn finish(
     if now > deadline { return none }
     player.follow(call)
     for who in Performer.all {
-      if player.performance.trampoline.acrobat(who).pose is not :on_bed(false) {
+      if player.performance.trampoline.acrobat(who).pose is not :on_bed(:unused) {
         _ = push_ticks.swap_remove(who)
       } else if push_ticks.get(who) is some(due) {
         if now >= due { _ = player.performance.push(who) }

@@ -29,7 +29,7 @@ pub fn draw(edit canvas: Canvas, layout: Layout, trampoline: Trampoline) {
     canvas.write(now_column, row, "·".repeat(canvas.columns - now_column), look.faint)
     canvas.write(now_column, row, "┃", look.bright)
     if forecast.contacts.get(who) is some(contact) {
-      can_push = trampoline.acrobat(who).pose is not :on_bed(true)
+      can_push = trampoline.acrobat(who).pose is not :on_bed(:held(_) | :spent)
       draw_contact(edit canvas, row, contact, landings.get(who.partner()), color_of(who), can_push)
     } else if landings.get(who) is some(landing) {
       canvas.write(column_at(landing), row, "▽", color_of(who), bold: true)

@@ -1,6 +1,6 @@
 // One attempt at a routine or a show: the trampoline, the score, and the history that the chart
 // draws.
-import ./acrobat { Strength, makes_headway }
+import ./acrobat { Strength, bounce_due, makes_headway }
 import ./encore { Bonus, Show }
 import ./routine { Call }
 import ./trampoline { Performer, Trampoline, Transfer }
@@ -87,8 +87,8 @@ pub type Performance {
   }
   // Time passing never pushes for the player.
   claim every method except [push] {
-    @trampoline.fay.bounce + @trampoline.jun.bounce
-      <= old @trampoline.fay.bounce + old @trampoline.jun.bounce
+    bounce_due(@trampoline.fay) + bounce_due(@trampoline.jun)
+      <= bounce_due(old @trampoline.fay) + bounce_due(old @trampoline.jun)
   }
   // A push or a wall step never scores or spoils a window, and nothing changes the calls.
   claim every method except [tick, toggle_rest, judge, add_window] {
@@ -292,6 +292,9 @@ pub fn Performance.tick(edit self) {
   // Who moves first affects a steal, so this is always the forecast's order.
   was = @trampoline
   for who in Performer.all { @move(who) }
+  prove keeps_moving(was, @trampoline)
+  prove @windows == old @windows and @score == old @score and @is_spoiled == old @is_spoiled
+  prove @unscored_rest is none and @calls == old @calls and @ticks == old @ticks + 1
   for who in Performer.all {
     if @arrival(who, was) is some(rest) { @judge(rest) }
   }
@@ -304,7 +307,8 @@ fn Performance.move(edit self, who: Performer) {
     loan.tick == @ticks
       and loan.transfer.amount > 0
       and loan.bounce == @trampoline.acrobat(loan.transfer.to).bounce
-      and loan.bounce - loan.transfer.amount == (old @trampoline).acrobat(loan.transfer.to).bounce
+      and bounce_due(@trampoline.acrobat(loan.transfer.to)) - loan.transfer.amount
+        == bounce_due((old @trampoline).acrobat(loan.transfer.to))
   }
 
   if @trampoline.move(who) is some(transfer) {
@@ -315,6 +319,13 @@ fn Performance.move(edit self, who: Performer) {
 // Scores a rest that has just happened, or has it spoil the window. If both come to rest in one
 // tick, the one who's called counts as the earlier, whichever is judged first.
 fn Performance.judge(edit self, rest: Call) {
+  // What scores is this rest, and then perhaps the partner's of the same instant.
+  claim every at in old @score..@score {
+    @calls.get(at) == @windows[at].call
+      and @windows[at].tick == @ticks
+      and @windows[at].call == if at == old @score { some(rest) } else { old @unscored_rest }
+  }
+
   has_partner_scored = @windows.last() is some(window) and window.tick == @ticks
   if has_partner_scored { @ground_last_window() }
 

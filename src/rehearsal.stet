@@ -30,7 +30,7 @@ fn possible_waits(now: Trampoline, who: Performer) -> List<Int> {
 }
 
 fn is_on_line(trampoline: Trampoline, who: Performer) -> Bool {
-  trampoline.acrobat(who).pose is :on_bed(false) and trampoline.acrobat(who).is_rising
+  trampoline.acrobat(who).pose is :on_bed(:unused) and trampoline.acrobat(who).is_rising
 }
 
 fn Rehearsal.ends_in_steal(take self, taker: Performer) -> Bool {

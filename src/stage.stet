@@ -213,8 +213,8 @@ fn draw_bonuses(edit canvas: Canvas, layout: Layout, performance: Performance) {
 fn figure(acrobat: Acrobat) -> (Str, Str) {
   match acrobat.pose {
     :resting(_) => ("╭●╮", "▐▀▌")
-    :on_bed(false) => ("─●─", "▟█▙")
-    :on_bed(true) => (`\●/`, "▐█▌")
+    :on_bed(:unused) => ("─●─", "▟█▙")
+    :on_bed(_) => (`\●/`, "▐█▌")
     :in_air(flight) if flight.wall_ticks > 0 => if flight.wall_ticks / 20 % 2 == 0 {
       ("┌●┘", "▀█▄")
     } else {
@@ -234,7 +234,8 @@ fn draw_status(edit canvas: Canvas, layout: Layout, app: App, who: Performer) {
       if app.last_pushes.get(who) is some(push)
         and app.performance.ticks - push.tick < caption_ticks / 2 => "push {push.strength}%"
     :resting(floor) => "at window {floor}"
-    :on_bed(has_pushed) => if has_pushed { "on the bed" } else { "PUSH!" }
+    :on_bed(:unused) => "PUSH!"
+    :on_bed(_) => "on the bed"
     :in_air(flight) if flight.is_reaching => "reaching"
     :in_air(flight) =>
       "peak {look.floors(acrobat.bounce)} {"•".repeat(flight.steps_left).pad_end(steps_per_flight)}"

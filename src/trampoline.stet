@@ -1,7 +1,12 @@
 // The two acrobats on their shared bed.
-import ./acrobat { Acrobat, Strength, floor_just_passed, full_push, makes_headway }
+import ./acrobat {
+  Acrobat, Strength, bounce_due, floor_just_passed, full_push, held_energy, makes_headway,
+}
 import ./bed
-import ./units { one_floor }
+import ./units { one_floor, ticks_per_second }
+
+// A push that's pressed up to this long before the turn counts as one at the turn.
+const early_margin = ticks_per_second / 10
 
 pub table Performer | title: Str {
   fay               | "Fay"
@@ -20,9 +25,10 @@ pub data Transfer { to: Performer, amount: Int }
 pub type Trampoline { pub readonly fay: Acrobat, pub readonly jun: Acrobat }
   // The two shares account for all the energy that there is.
   claim @fay.bounce + @jun.bounce == physical_energy(@fay, @jun)
-  // There's no free height.
+  // There's no free height. A push that's held counts from when its key was pressed.
   claim every method except [push] {
-    physical_energy(@fay, @jun) <= physical_energy(old @fay, old @jun)
+    physical_energy(@fay, @jun) + held_energy(@fay) + held_energy(@jun)
+      <= physical_energy(old @fay, old @jun) + held_energy(old @fay) + held_energy(old @jun)
   }
   // Borrowing needs both of them on the bed, and no key does it.
   claim every method except [move] {
@@ -35,6 +41,9 @@ pub type Trampoline { pub readonly fay: Acrobat, pub readonly jun: Acrobat }
   // A push that has been used comes back only with the next landing.
   claim every method {
     keeps_push_spent(old @fay, @fay) and keeps_push_spent(old @jun, @jun)
+  }
+  claim every method {
+    holds_push_until_turn(old @fay, @fay) and holds_push_until_turn(old @jun, @jun)
   }
   claim every method {
     pays_for_landing(old @fay, @fay) and pays_for_landing(old @jun, @jun)
@@ -74,7 +83,13 @@ spec fn physical_energy(one: Acrobat, other: Acrobat) -> Int {
 }
 
 spec fn keeps_push_spent(was: Acrobat, now: Acrobat) -> Bool {
-  if was.pose is :on_bed(true) { now.pose is not :on_bed(false) } else { true }
+  if was.pose is :on_bed(:spent) { now.pose is not :on_bed(:unused | :held(_)) } else { true }
+}
+
+// A push that's held stays as it is while the acrobat sinks, and is spent as soon as they rise.
+spec fn holds_push_until_turn(was: Acrobat, now: Acrobat) -> Bool {
+  if was.pose is not :on_bed(:held(_)) { return true }
+  if now.is_rising { now.pose is :on_bed(:spent) | :in_air(_) } else { now.pose == was.pose }
 }
 
 // A flight starts with three wall steps and no reach, and nothing gives a step back.
@@ -106,7 +121,7 @@ spec fn rests_fairly(was: Acrobat, now: Acrobat) -> Bool {
 }
 
 spec fn keeps_push(was: Acrobat, now: Acrobat) -> Bool {
-  if was.pose is :on_bed(false) { now.pose is not :on_bed(true) } else { true }
+  if was.pose is :on_bed(:unused) { now.pose is not :on_bed(:held(_) | :spent) } else { true }
 }
 
 spec fn keeps_steps(was: Acrobat, now: Acrobat) -> Bool {
@@ -133,12 +148,12 @@ spec fn lands(was: Acrobat, now: Acrobat) -> Bool {
 // A landing costs a third of the bounce above half a floor, and comes with a push.
 spec fn pays_for_landing(was: Acrobat, now: Acrobat) -> Bool {
   cost = max(was.bounce - one_floor / 2, 0) / 3
-  not lands(was, now) or now.bounce == was.bounce - cost and now.pose is :on_bed(false)
+  not lands(was, now) or now.bounce == was.bounce - cost and now.pose is :on_bed(:unused)
 }
 
 // The highest that an acrobat can get without borrowing or landing again.
 spec fn ceiling(acrobat: Acrobat) -> Int {
-  acrobat.bounce + if acrobat.pose is :on_bed(false) { full_push } else { 0 }
+  bounce_due(acrobat) + if acrobat.pose is :on_bed(:unused) { full_push } else { 0 }
 }
 
 // How far that is above 4.85 floors, which is all that pushes can keep up.
@@ -169,22 +184,45 @@ pub fn Trampoline.acrobat(self, who: Performer) -> Acrobat {
 }
 
 // Returns none, and does nothing, unless the performer is on the bed and hasn't pushed since
-// landing.
+// landing. A push just before the turn is held for it, since an instant one would drive the acrobat
+// further down, and that can turn a steal round.
 pub fn Trampoline.push(edit self, who: Performer) -> Strength? {
-  claim (result is not none) == ((old self).acrobat(who).pose is :on_bed(false))
-  claim if result is none { self == old self } else { @acrobat(who).pose is :on_bed(true) }
+  claim (result is not none) == ((old self).acrobat(who).pose is :on_bed(:unused))
+  claim if result is none {
+    self == old self
+  } else {
+    @acrobat(who).pose is :on_bed(:held(_) | :spent)
+  }
+
   claim 0 <= @acrobat(who).bounce - (old self).acrobat(who).bounce <= full_push
 
   // Its strength is a percentage of 1.45 floors.
   claim if result is some(strength) {
     25 <= strength <= 100
-      and @acrobat(who).bounce - (old self).acrobat(who).bounce
+      and bounce_due(@acrobat(who)) - (old self).acrobat(who).bounce
         == one_floor * 145 * strength / 10_000
   }
 
   claim @acrobat(who.partner()) == (old self).acrobat(who.partner())
 
-  if who is :fay { @fay.push() } else { @jun.push() }
+  early_strength = @strength_at_near_turn(who)
+  edit pusher = if who is :fay { @fay } else { @jun }
+  strength = early_strength else return pusher.push()
+  pusher.hold_push(strength)
+  strength
+}
+
+// The strength of a push at the turn, if the performer has one left and will turn within the
+// margin.
+fn Trampoline.strength_at_near_turn(self, who: Performer) -> Strength? {
+  if @acrobat(who).pose is not :on_bed(:unused) or @acrobat(who).is_rising { return none }
+  var future = self
+  for _ in 0..early_margin {
+    for mover in Performer.all { _ = future.move(mover) }
+    if future.acrobat(who).is_rising { return future.acrobat(who).push_strength() }
+  }
+
+  none
 }
 
 pub fn Trampoline.step_on_wall(edit self, who: Performer) -> Bool {
@@ -228,9 +266,9 @@ pub fn Trampoline.toggle_rest(edit self, who: Performer) {
 
 // Moves one performer on by a tick. A transfer is settled when the first of the two leaves the bed.
 pub fn Trampoline.move(edit self, who: Performer) -> Transfer? {
-  // Nobody gains any bounce except by the transfer that's reported.
+  // Nobody gains any bounce except by a push that they held, or the transfer that's reported.
   claim if result is none {
-    @fay.bounce <= old @fay.bounce and @jun.bounce <= old @jun.bounce
+    bounce_due(@fay) <= bounce_due(old @fay) and bounce_due(@jun) <= bounce_due(old @jun)
   }
 
   // Nobody loses any either, except by landing or by coming to rest.
@@ -243,8 +281,9 @@ pub fn Trampoline.move(edit self, who: Performer) -> Transfer? {
     (old @fay.pose) is :on_bed(_)
       and (old @jun.pose) is :on_bed(_)
       and transfer.amount > 0
-      and @acrobat(transfer.to).bounce == (old self).acrobat(transfer.to).bounce + transfer.amount
-      and @fay.bounce + @jun.bounce == old @fay.bounce + old @jun.bounce
+      and bounce_due(@acrobat(transfer.to))
+        == bounce_due((old self).acrobat(transfer.to)) + transfer.amount
+      and bounce_due(@fay) + bounce_due(@jun) == bounce_due(old @fay) + bounce_due(old @jun)
   }
 
   // Only that transfer counts as borrowed.
@@ -260,7 +299,7 @@ pub fn Trampoline.move(edit self, who: Performer) -> Transfer? {
 }
 
 spec fn keeps_bounce(was: Acrobat, now: Acrobat) -> Bool {
-  now.bounce == was.bounce or was.pose is :in_air(_) and now.pose is not :in_air(_)
+  bounce_due(now) == bounce_due(was) or was.pose is :in_air(_) and now.pose is not :in_air(_)
 }
 
 spec fn is_free_to_move(trampoline: Trampoline, who: Performer) -> Bool {

@@ -25,7 +25,7 @@ fn Trampoline.move_until(edit self, who: Performer, is_done: fn(Acrobat) -> Bool
 }
 
 pub fn is_at_bottom(acrobat: Acrobat) -> Bool {
-  acrobat.pose is :on_bed(false) and acrobat.is_rising
+  acrobat.pose is :on_bed(:unused) and acrobat.is_rising
 }
 
 // Bounces alone with the best pushes, and stops just before the next landing.
@@ -219,7 +219,7 @@ test "reaching on the way down catches the next window, or none below the first 
   _ = trampoline.move_until(:fay, now => not now.is_rising and now.height < too_late)
   trampoline.toggle_rest(:fay)
   _ = trampoline.move_until(:fay, now => now.pose is not :in_air(_))
-  expect trampoline.fay.pose == if floor == 0 { :on_bed(false) } else { :resting(floor) }
+  expect trampoline.fay.pose == if floor == 0 { :on_bed(:unused) } else { :resting(floor) }
 }
 
 test "reaching from above the roof catches the top window" {
@@ -395,6 +395,7 @@ test "landing too soon after a lower partner loses bounce, and so can a mistimed
   expect stolen(:fay, low, high, 150) < 0
   expect stolen(:fay, Landing { peak: one_floor / 2 }, high, 250) < 0
 
-  early = Landing { ..low, push: :after_ticks(80) }
-  expect stolen(:fay, early, Landing { ..low, push: :at_bottom }, 200) < 0
+  // This is a little over 0.1 seconds before the turn.
+  early = Landing { ..low, push: :after_ticks(60) }
+  expect stolen(:fay, early, Landing { ..high, push: :at_bottom }, 200) < 0
 }

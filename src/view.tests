@@ -970,7 +970,16 @@ test "a push up to a tenth of a second early is a push at the ●, and that land
   game.expect_steal(:jun, 55)
 }
 
-test "a push that's earlier than that, or late, is weaker and acts at once" {
+test "an early push shows as soon as it's pressed, and its 0.1 seconds are the game's at half speed" {
+  var game = Game.at_menu()
+  game.press(each("", "h") + "\rs")
+  while game.app.performance.ticks < ticks_per_second { game.wait(frame_time) }
+  expect game.screen().contains("Fay ┃▓●")
+  game.press("f")
+  expect game.screen().contains("Fay push 100%") and game.screen().contains("Fay ┃▓░")
+}
+
+test "a push that's any earlier, or late, is weaker and acts at once" {
   (offset_ms, strength, hundredths) = each((-120, 90, 34), (100, 95, 66))
   var game = Game.after_pushes_by_fay([offset_ms])
   expect game.screen().contains("Fay push {strength}%")
