@@ -1,5 +1,5 @@
 import random
-import ./acrobat { about_to_fall, falling_at, in_window }
+import ./acrobat { about_to_fall, falling_at, in_window, rising_at }
 import ./encore { Show, call_at }
 import ./lanes { Lanes, falling, gain }
 import ./performance { Performance }
@@ -333,4 +333,12 @@ test "the hint doesn't wait for a window that was just left, or that's above the
   trampoline.toggle_rest(:fay)
   for _ in 0..each(0, 40) { _ = trampoline.move(:fay) }
   expect hint(trampoline, Call { who: :fay, floor: 2 }) == press_now
+}
+
+test "the hint says to call off a reach for a higher window, and not one for the called window" {
+  var trampoline = trampoline_with(:jun, rising_at(100, peak: 430), in_window(1))
+  trampoline.toggle_rest(:jun)
+  expect hint(trampoline, Call { who: :jun, floor: 2 })
+    == "Jun is reaching for window 4. Press L to call it off."
+  expect hint(trampoline, Call { who: :jun, floor: 4 }) == "Jun is reaching for a window."
 }

@@ -986,6 +986,29 @@ test "a push that's any earlier, or late, is weaker and acts at once" {
   game.expect_steal(:jun, hundredths)
 }
 
+test "a reach for a window above the called one is named, and can be called off in time" {
+  var game = Game.in_show(1)
+  game.press("s")
+  for _ in 0..2 { game.push_at_mark(:fay) }
+  while not game.screen().contains("Fay peak 3.1") { game.wait(frame_time) }
+  game.press("s")
+  game.wait(200ms)
+  expect game.screen().contains("Fay is reaching for window 3. Press S to call it off.")
+
+  game.press("s")
+  while not game.screen().contains("Press S now to rest Fay in window 2.") {
+    expect game.screen().contains("Press S when Fay has fallen clear of window 3.")
+    game.wait(frame_time)
+  }
+
+  expect game.app.performance.trampoline.fay.height * 10 / one_floor == 27
+  game.press("s")
+  while not game.screen().contains("+3 s") {
+    expect not game.header().contains("spoiled by a rest")
+    game.wait(frame_time)
+  }
+}
+
 type Choices = List<u8> where it.size <= 25
 
 test "any keys, on a screen of any size, leave a game that can be quit" (
