@@ -314,6 +314,37 @@ test "at every tick of a fall and a landing, a press gets the window that the hi
   }
 }
 
+// Does just what the hints say, whether that's to press or to wait, until the flight is over.
+fn expect_hints_get_window(take trampoline: Trampoline, call: Call) {
+  key = keys_of(call.who).rest
+  while trampoline.acrobat(call.who).pose is :in_air(_) {
+    words = hint(trampoline, call)
+    if words.contains("Press {key} now") or words.contains("Press {key} to") {
+      trampoline.toggle_rest(call.who)
+    }
+
+    _ = trampoline.move(call.who)
+  }
+
+  expect trampoline.acrobat(call.who).pose == :resting(call.floor)
+}
+
+type Tenths = Int where 1 <= it <= 90
+
+test "while the called window or a higher one is in reach, the hints end in the called one" (
+  call: Call,
+  heights: (Tenths, Tenths),
+) {
+  (height, peak) = (min(heights.0, heights.1) * 10, max(heights.0, heights.1) * 10)
+  acrobat = each(rising_at(height, peak), falling_at(height, peak))
+  var trampoline = trampoline_with(call.who, acrobat, in_window(1))
+  if each(false, true) { trampoline.toggle_rest(call.who) }
+  if each(false, true) { _ = trampoline.step_on_wall(call.who) }
+  if trampoline.acrobat(call.who).window_in_reach() is some(floor) and floor >= call.floor {
+    expect_hints_get_window(trampoline, call)
+  }
+}
+
 fn hint_for_fay_2(height: Int, peak: Int) -> Text {
   hint(trampoline_with(:fay, falling_at(height, peak), in_window(1)), Call { who: :fay, floor: 2 })
 }
