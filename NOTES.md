@@ -70,6 +70,8 @@
 - Feet that are exactly level with a sill on the way down catch it at once, like those just below it.
 - A hint says to press now for as long as a late catch would still get the window. It asks for a rest
   in any window only while a press would get one, and otherwise for a push.
+- While the called performer is reaching for a window above the called one, the hint names that window
+  and says to call the reach off.
 - In a routine, resting in a window that isn't called costs nothing but time. A routine can't be failed.
 - If both come to rest at the same instant, the one who's called counts as first. The call makes no
   difference to how they move.

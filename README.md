@@ -151,7 +151,8 @@ time.
   timing, and that every par can be made. A drop that they time, or the wall steps that they ask
   for, end on the ▓.
 - That a press gets the window that a hint says to press now for. The hints' words are tried throughout
-  those routines, and at every tick of a sample of falls.
+  those routines, and at every tick of a sample of falls. From a sample of flights that can get the
+  called window, obeying them does get it, even after a reach for a higher one.
 - That the order of two rests at one instant makes no difference, and that a late catch which finishes
   a routine brings the finish screen and saves its record.
 - That the chart draws its history truly. Its lines, bars, labels and marks are read back against its

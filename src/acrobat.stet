@@ -131,6 +131,8 @@ pub fn Acrobat.depth(self) -> Int {
 
 pub fn Acrobat.is_resting(self) -> Bool { @pose is :resting(_) }
 
+pub fn Acrobat.is_reaching(self) -> Bool { @pose is :in_air(flight) and flight.is_reaching }
+
 // The window that a press would catch at once, because its sill has only just gone by.
 fn Acrobat.late_catch(self) -> Floor? {
   :in_air(flight) = @pose else return none

@@ -7,13 +7,15 @@ import ./lanes
 import ./rehearsal
 import ./routine { Call }
 import ./trampoline { Performer, Trampoline }
-import ./units { one_floor }
+import ./units { Floor, one_floor }
 
 const solo_floor = solo_limit / one_floor
 
 type Advice =
   | drop(Performer)
   | push(Performer)
+  // The called performer is reaching for this window, which is above the called one.
+  | call_off(Floor)
   // The called window is still to come on this flight, or can be caught late.
   | catch_window
   // Rest in any window, to keep the height for later or to clear the bed.
@@ -34,6 +36,8 @@ pub fn hint(trampoline: Trampoline, call: Call) -> Text {
       "{star} came early, and has to arrive again. Press {keys_of(who).rest} to drop."
     :drop(who) => "Press {keys_of(who).rest} to drop {who.title} onto the bed."
     :push(who) => "Build up {who.title}'s bounce: press {keys_of(who).push} as ● meets the line."
+    :call_off(floor) =>
+      "{star} is reaching for window {floor}. Press {keys_of(call.who).rest} to call it off."
     :catch_window if trampoline.acrobat(call.who).window_in_reach() != call.floor =>
       "Press {keys_of(call.who).rest} when {star} has fallen clear of window {call.floor + 1}."
     :catch_window => reach_hint(trampoline, call.who, "window {call.floor}")
@@ -49,7 +53,7 @@ pub fn hint(trampoline: Trampoline, call: Call) -> Text {
 
 // A second press would call the reach off, so this stops asking after the first.
 fn reach_hint(trampoline: Trampoline, who: Performer, goal: Str) -> Text {
-  if trampoline.acrobat(who).pose is :in_air(flight) and flight.is_reaching {
+  if trampoline.acrobat(who).is_reaching() {
     "{who.title} is reaching for a window."
   } else {
     "Press {keys_of(who).rest} now to rest {who.title} in {goal}."
@@ -62,7 +66,10 @@ fn advise(trampoline: Trampoline, call: Call) -> Advice {
 
   star = trampoline.acrobat(call.who)
   helper = trampoline.acrobat(call.who.partner())
-  if star.window_in_reach() is some(floor) and floor >= call.floor { return :catch_window }
+  if star.window_in_reach() is some(floor) and floor >= call.floor {
+    return if floor > call.floor and star.is_reaching() { :call_off(floor) } else { :catch_window }
+  }
+
   if call.floor <= solo_floor or (star.is_resting() and star.height > call.floor * one_floor) {
     return build_up(trampoline, call.who)
   }

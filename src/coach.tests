@@ -26,7 +26,7 @@ fn Player.reroll(edit self) {
 }
 
 fn Player.rest(edit self, who: Performer) {
-  if @performance.trampoline.acrobat(who).pose is :in_air(flight) and flight.is_reaching { return }
+  if @performance.trampoline.acrobat(who).is_reaching() { return }
   @performance.toggle_rest(who)
 }
 
@@ -47,6 +47,7 @@ fn Player.follow(edit self, call: Call) {
   expect_press_gets_window(trampoline, words)
   match advise(trampoline, call) {
     :drop(who) | :park(who) => @rest(who)
+    :call_off(_) => @performance.toggle_rest(call.who)
     :catch_window => if trampoline.acrobat(call.who).window_in_reach() == call.floor {
       @rest(call.who)
     }
