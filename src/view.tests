@@ -2,7 +2,7 @@
 import system { FakeDisk }
 import extra/tui { Color, Frame }
 import ./cells { cells_of, text_of }
-import ./acrobat { falling_at }
+import ./acrobat { falling_at, rising_at }
 import ./app { place, stage_rests, tick }
 import ./encore { Show }
 import ./forecast { Forecast }
@@ -1007,6 +1007,61 @@ test "a reach for a window above the called one is named, and can be called off 
     expect not game.header().contains("spoiled by a rest")
     game.wait(frame_time)
   }
+}
+
+// The lowest row of the wall that has this performer's color.
+fn Game.feet_row(edit self, who: Performer) -> Int? {
+  rows = cells_of(@frame())
+  rows[..Layout.new(rows.size).rim_row + 1].find_last_where(
+    row => row[2..look.stage_columns].any(cell => cell.color == color_of(who))
+  )
+}
+
+// The rows that have the sills, from the first floor up.
+fn Game.sill_rows(edit self) -> List<Int> {
+  rows = cells_of(@frame())
+  List
+    .filled_by(rows.size, at => at)
+    .filter(at => rows[at][3].char != '▔' and rows[at][4].char == '▔')
+    .reversed()
+}
+
+// Watches Fay's flight, and presses S at its peak.
+fn Game.expect_flight_below_fifth(edit self) {
+  sill_row = @sill_rows()[4]
+  while not @screen().contains("Fay at window 4") {
+    expect @feet_row(:fay) is some(row) and row > sill_row
+    fay = @app.performance.trampoline.fay
+    if not fay.is_rising and not fay.is_reaching() { @press("s") }
+    @wait(frame_time)
+  }
+}
+
+test "after pushing alone to a peak of 4.8, Fay is drawn below the fifth sill" {
+  var game = Game.in_seesaw()
+
+  // The frames aren't drawn, to keep this quick.
+  while game.app.performance.trampoline.fay.bounce < one_floor * 48 / 10 {
+    game.app.go_for(call(:fay, 5))
+    game.app.advance_frame()
+  }
+
+  while not game.screen().contains("Fay peak 4.8") { game.wait(frame_time) }
+  game.expect_flight_below_fifth()
+}
+
+test "so she is with a peak of 4.84, on a taller screen" {
+  var game = Game.in_seesaw((80, 33))
+  place(edit game.app, :fay, rising_at(100, peak: 484))
+  game.expect_flight_below_fifth()
+}
+
+test "falling from just above a sill, she's drawn on it while she can catch it late" {
+  var game = Game.in_seesaw()
+  place(edit game.app, :fay, falling_at(480, peak: 510))
+  expect game.feet_row(:fay) == game.sill_rows()[4]
+  game.press("s")
+  expect game.screen().contains("Fay at window 5")
 }
 
 type Choices = List<u8> where it.size <= 25
