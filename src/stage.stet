@@ -156,15 +156,27 @@ fn sag(layout: Layout, depth: Int) -> Int {
   min((depth * room * 3 / 5).ceil_div(one_floor), room - 1)
 }
 
+fn feet_row_of(layout: Layout, acrobat: Acrobat) -> Int {
+  require layout.rows_per_floor >= 2
+
+  // Nobody is drawn on a sill that their flight doesn't get to, or above it.
+  claim every floor in 1..=top_floor {
+    if acrobat.pose is not :on_bed(_) and acrobat.bounce < floor * one_floor {
+      result > layout.row_at(floor * one_floor)
+    }
+  }
+
+  if acrobat.height < 0 {
+    return layout.rim_row + (sag(layout, acrobat.depth()) + 1) / dots_down
+  }
+
+  layout.row_at(acrobat.height)
+}
+
 fn draw_acrobat(edit canvas: Canvas, layout: Layout, performance: Performance, who: Performer) {
   acrobat = performance.trampoline.acrobat(who)
   column = column_of(who)
-  feet_row = if acrobat.height >= 0 {
-    layout.row_at(acrobat.height)
-  } else {
-    layout.rim_row + (sag(layout, acrobat.depth()) + 1) / dots_down
-  }
-
+  feet_row = feet_row_of(layout, acrobat)
   if feet_row < 1 {
     return canvas.write_centered(
       column,

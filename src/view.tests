@@ -1064,6 +1064,29 @@ test "falling from just above a sill, she's drawn on it while she can catch it l
   expect game.screen().contains("Fay at window 5")
 }
 
+type Hundredths = Int where 0 <= it < 25
+
+test "on any screen, feet are in the nearest row, unless that has a sill that the flight misses" (
+  who: Performer,
+  extra_rows: u8,
+  shortfalls: (Hundredths, Hundredths),
+) {
+  set_time_limit(120s)
+  rows = min_rows + extra_rows % 50
+  var game = Game.new((80, rows))
+  sill_rows = game.sill_rows()
+  for floor in 1..=7 {
+    // These peak just below a sill, at it and just above it.
+    for peak in [floor * 100 - 1 - shortfalls.0, floor * 100, floor * 100 + 1 + shortfalls.0] {
+      height = peak - shortfalls.1
+      place(edit game.app, who, falling_at(height, peak))
+      nearest = Layout.new(rows).row_at(height * one_floor / 100)
+      is_missed = sill_rows.find(nearest) is some(at) and peak < (at + 1) * 100
+      expect game.feet_row(who) == if is_missed { nearest + 1 } else { nearest }
+    }
+  }
+}
+
 type Choices = List<u8> where it.size <= 25
 
 test "any keys, on a screen of any size, leave a game that can be quit" (
