@@ -34,6 +34,7 @@
 13. Nobody catches a window late on the way up, or from more than a quarter of a floor below it.
 14. When a hint says to press now for a window, a press at that instant gets that window.
 15. If I push at each ● when the hint announces a steal, the called performer gains.
+16. Nobody is drawn on a sill that their flight doesn't get to.
 
 ## Other rules
 - Both acrobats start in the first floor's window, and the clock starts at the first drop.
@@ -65,6 +66,7 @@
 - A bar that would rise above the chart stops at its top row. A label is left out if a bar or a
   later label is in its way, and the pause screen still gives that transfer's size.
 - A wall step that comes late in a flight holds the acrobat just above the bed until it has run out.
+- Feet are drawn in the nearest row, or in the next one down if that has a sill above the flight's peak.
 - Resting gives up any bounce above the sill. Both acrobats may rest on one floor.
 - Pressing rest again in the air calls the reach off, and so does landing.
 - Feet that are exactly level with a sill on the way down catch it at once, like those just below it.

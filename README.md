@@ -108,6 +108,8 @@ Pressing rest in the air starts a *reach*, unless it catches a window late.
   it.** One arrival never scores twice.
 - **Nobody stalls in the air or alone on the bed, and two on the bed never both stall.** One can be
   held up only while the other is more than one and a half times as deep in the bed.
+- **The row that's chosen for an acrobat's feet is below every sill above their flight's peak,** at any
+  size of screen. That the feet and the sills are drawn in those rows is only tested.
 - **The chart's history is true.** Each sample has each acrobat's own height, and none is missed. Each
   transfer is there once, with who gained, when and how much. Nothing is changed later, and the search
   for the transfers in a stretch of time finds them all.
@@ -127,8 +129,8 @@ Pressing rest in the air starts a *reach*, unless it catches a window late.
 - **A save merges the file's records with the game's, and loses none** except to one that's as good or
   better. Reading and writing the file, and saving as soon as a run ends, are only tested.
 
-The proofs take the bed's formula as given. They're about the game's state, and stop short of the keys
-and the timer that drive it, and the screen that shows it. Overflow and indexes are checked at run
+The proofs take the bed's formula as given. They stop short of the keys and the timer that drive the
+game, and of the drawing on the screen. Overflow and indexes are checked at run
 time.
 
 ## What's only tested

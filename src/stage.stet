@@ -170,7 +170,9 @@ fn feet_row_of(layout: Layout, acrobat: Acrobat) -> Int {
     return layout.rim_row + (sag(layout, acrobat.depth()) + 1) / dots_down
   }
 
-  layout.row_at(acrobat.height)
+  nearest = layout.row_at(acrobat.height)
+  out_of_reach = Floor.of(acrobat.bounce / one_floor + 1) else return nearest
+  max(nearest, layout.row_at(out_of_reach * one_floor) + 1)
 }
 
 fn draw_acrobat(edit canvas: Canvas, layout: Layout, performance: Performance, who: Performer) {

@@ -111,11 +111,8 @@ test "each acrobat is drawn at their own height, in their own color" {
   game.wait(400ms)
   for _ in 0..8 {
     game.wait(200ms)
-    wall = cells_of(game.frame())[..Layout.new(size.1).rim_row + 1]
-      .map(row => copy row[2..look.stage_columns])
     for who in Performer.all {
-      feet_row = wall.find_last_where(row => row.any(cell => cell.color == color_of(who)))
-      expect feet_row
+      expect game.feet_row(who)
         == Layout.new(size.1).row_at(game.app.performance.trampoline.acrobat(who).height)
     }
   }
