@@ -1,7 +1,7 @@
 // A Session runs the view with no terminal.
 import system { FakeDisk }
 import extra/tui { Color, Frame }
-import ./cells { cells_of, text_of }
+import ./cells { cells_of, hidden_chars, text_of }
 import ./acrobat { falling_at, rising_at }
 import ./app { place, stage_rests, tick }
 import ./encore { Show }
@@ -1082,6 +1082,12 @@ test "on any screen, feet are in the nearest row, unless that has a sill that th
       expect game.feet_row(who) == if is_missed { nearest + 1 } else { nearest }
     }
   }
+}
+
+test "with 16 colors, the sills and the chart's floor lines differ from their background" {
+  var game = Game.new()
+  mark = each('▔', '─')
+  expect game.screen().contains("{mark}") and not hidden_chars(game.frame(), :ansi16).has(mark)
 }
 
 type Choices = List<u8> where it.size <= 25
