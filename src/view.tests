@@ -1090,6 +1090,43 @@ test "with 16 colors, the sills and the chart's floor lines differ from their ba
   expect game.screen().contains("{mark}") and not hidden_chars(game.frame(), :ansi16).has(mark)
 }
 
+// The mortar is only texture, so the wall may be plain.
+fn Game.expect_nothing_hidden(edit self) {
+  frame = @frame()
+  expect hidden_chars(frame, :ansi256).is_empty()
+  expect hidden_chars(frame, :ansi16).filter(char => char != '▁') == Set()
+}
+
+test "nothing is drawn in the color of its own background, from the menu to the end of a show" {
+  set_time_limit(120s)
+  Fs.denied = ["records"]
+  var game = Game.at_menu(each((80, 24), (100, 33)))
+  game.expect_nothing_hidden()
+  game.press(up + "\rs")
+  game.wait(200ms)
+  game.press("l")
+
+  // These have a steal, and each performer in and beside both performers' called windows.
+  for _ in 0..6 {
+    game.skip_to(game.app.performance.ticks + 2 * ticks_per_second)
+    game.expect_nothing_hidden()
+    game.press(" " + left)
+    game.expect_nothing_hidden()
+    game.press(" ")
+
+    called = game.app.performance.call() else panic("it's over")
+    for who in [called.who.partner(), called.who] {
+      game.rest([call(who, called.floor)])
+      game.expect_nothing_hidden()
+    }
+
+    game.drop_both()
+  }
+
+  game.run_out_the_clock()
+  game.expect_nothing_hidden()
+}
+
 type Choices = List<u8> where it.size <= 25
 
 test "any keys, on a screen of any size, leave a game that can be quit" (
