@@ -97,4 +97,5 @@
 - An empty file counts as damaged. With no home folder and no `--records`, nothing is saved.
 - While records aren't being saved, each finish tries again. If that works, it saves all that were
   kept, and the warning goes. A save waits up to two seconds for another copy's, and then fails.
+- With 16 colors, the wall is plain red, with no mortar.
 - The game waits while the terminal is smaller than 80 by 24.

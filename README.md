@@ -9,7 +9,8 @@ that it names. After those comes the Encore, with 99 shows against the clock.
     stet build
     tmp/main
 
-It needs a terminal of at least 80 by 24 with Unicode, and looks best with 33 rows or more.
+It needs a terminal of at least 80 by 24 with Unicode. It works with 16 colors, and looks best with 256
+and 33 rows or more.
 
 ## Playing
 
@@ -169,4 +170,6 @@ time.
 - That the screen shows the countdown, each window's added time, a spoiled window, "New record" and the
   warning. These tests mostly place the acrobats at their windows, to get exact times.
 - That the header, the finish screen and the menu show ½ for just the half-speed runs.
+- That with 16 colors or 256, nothing but the wall's mortar is in the color of its own background. This
+  is tried on a sample of screens.
 - The keys, the pause screen's totals and the rest of the drawing.

@@ -1,9 +1,13 @@
 // Draws the height chart beside the wall, on the wall's own scale.
+import extra/tui { Color }
 import ./canvas { Canvas, dots_across, dots_down }
 import ./look { Layout, color_of, stage_columns }
 import ./performance { Loan, Performance, is_in_order, ticks_per_sample }
 import ./trampoline { Performer }
 import ./units { one_floor, top_floor }
+
+// This is the darkest gray that isn't black with 16 colors.
+const floor_line: Color = :numbered(238)
 
 // Each sample is one dot across.
 const ticks_per_column = ticks_per_sample * dots_across
@@ -60,7 +64,7 @@ fn draw_scale(edit canvas: Canvas, layout: Layout, performance: Performance, wid
     color = if performance.call() is some(call) and call.floor == floor {
       look.shade_of(call.who)
     } else {
-      look.panel
+      floor_line
     }
 
     canvas.write(stage_columns, row, "─".repeat(width), color)

@@ -10,7 +10,7 @@ import ./units { Floor, one_floor, ticks_per_second, top_floor }
 
 const brick: Color = :numbered(52)
 const mortar: Color = :numbered(88)
-const stone: Color = :numbered(138)
+const stone: Color = :numbered(145)  // With 16 colors, a pinker gray is as red as the brick.
 const lamplight: Color = :numbered(58)
 
 const wall_left = 2
