@@ -1,13 +1,7 @@
 # Notes
 
 ## Open questions about the spec
-1. Should a late press catch a window that the flight never got up to, as at 1.85 after a peak of 1.9?
-   The ticket's words say so, but that's free height, and from a solo peak of 4.8 it would give the
-   fifth floor without borrowing. Rules 1 and 2 outrank it. So for now the peak has to have got to the
-   sill, and otherwise the press reaches for the window below.
-2. Is a late catch at one instant with the partner's rest, if the clock hasn't moved between them? For
-   now it is, so the order of two keys within a frame makes no difference. A window that has just
-   scored as flying then becomes a plain one, and adds the plain amount.
+None.
 
 ## Rules that must always hold
 1. There's no free height. It comes only from a push or from my partner, who loses exactly what I gain.
@@ -31,7 +25,8 @@
     scores after the end.
 11. A show's calls are the same however and whenever I play it.
 12. A saved record is never lost or replaced by a worse one.
-13. Nobody catches a window late on the way up, or from more than a quarter of a floor below it.
+13. Nobody catches a window late on the way up, or from more than a quarter of a floor below it, or
+    on a flight whose peak didn't get to its sill.
 14. When a hint says to press now for a window, a press at that instant gets that window.
 15. If I push at each ● when the hint announces a steal, the called performer gains.
 16. Nobody is drawn on a sill that their flight doesn't get to.
@@ -87,6 +82,8 @@
   performers, so neither is called three times running. No two shows share their first twelve calls.
 - The countdown rounds up too, so it reads 0:00.0 only once the show is over. A window that scores at
   that very instant counts, and any time that it adds keeps the show going.
+- Two rests with no tick of the clock between them are one instant, even if one is a late catch. So the
+  order of two keys within a frame makes no difference.
 - If both come to rest at one instant, no window that scores then is flying. That instant spoils the
   window if neither scores, and spoils nothing if either does.
 - A routine's time that reads the same as its record is a tie, even if it's a few hundredths faster.
