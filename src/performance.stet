@@ -319,13 +319,6 @@ fn Performance.move(edit self, who: Performer) {
 // Scores a rest that has just happened, or has it spoil the window. If both come to rest in one
 // tick, the one who's called counts as the earlier, whichever is judged first.
 fn Performance.judge(edit self, rest: Call) {
-  // What scores is this rest, and then perhaps the partner's of the same instant.
-  claim every at in old @score..@score {
-    @calls.get(at) == @windows[at].call
-      and @windows[at].tick == @ticks
-      and @windows[at].call == if at == old @score { some(rest) } else { old @unscored_rest }
-  }
-
   has_partner_scored = @windows.last() is some(window) and window.tick == @ticks
   if has_partner_scored { @ground_last_window() }
 
