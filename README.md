@@ -39,9 +39,9 @@ The two lanes beside the bed show each next landing, sliding toward the line tha
     Jun ┃·········▼░░░▓▓▓●░░░░░░·······
 
 Push as ● meets the line. A push on the bed that's up to 0.1 seconds early, by the game's clock, counts
-as one at the ●. To steal, get one acrobat's landing (▼) in line with the other's ▓, as
-Jun's is here. The ░ before it is too soon, and can give bounce away. For an acrobat in a window, ▽ is
-where they'd land if they dropped now.
+as one at the ●. To steal, get one acrobat's landing (▼) in line with the other's ▓, as Jun's is here.
+The ░ before it is too soon, and can give bounce away. For an acrobat in a window, ▽ is where they'd
+land if they dropped now.
 
 You can trust the ▓ when both fall from between one floor and seven, and each of them either doesn't
 push or pushes within 0.1 seconds of their ●, before it or after. After a lower or a higher fall, or with
@@ -92,7 +92,7 @@ Pressing rest in the air starts a *reach*, unless it catches a window late.
   with a full push, it takes away a third of what's above 4.85 floors.
 - **A push works exactly when that acrobat is on the bed and hasn't pushed since landing.** One that's
   held for the ● is never lost, and comes as they turn, with the strength that it was given. Which
-  pushes are held, and that this is the strength of a push at the ●, is only tested.
+  pushes are held, and that they match a push at the ●, is only tested.
 - **A flight allows exactly three wall steps,** and none adds any bounce.
 - **A reach catches the next window on the way down,** even one that the peak only just gets to.
   Nobody comes to rest without a reach or a late catch.
