@@ -9,8 +9,8 @@ that it names. After those comes the Encore, with 99 shows against the clock.
     stet build
     tmp/main
 
-It needs a terminal of at least 80 by 24 with Unicode. It works with 16 colors, and looks best with 256
-and 33 rows or more.
+It needs a terminal of at least 80 by 24 with Unicode. It works with 16 colors, where the wall is plain
+red, and looks best with 256 and 33 rows or more.
 
 ## Playing
 
