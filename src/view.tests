@@ -3,64 +3,15 @@ import system { FakeDisk }
 import extra/tui { Color, Frame }
 import ./cells { cells_of, hidden_chars, text_of }
 import ./acrobat { falling_at, rising_at }
-import ./app { place, stage_rests, tick }
+import ./app { go_for, place, play_frame, play_to_the_end, stage_rests, tick }
 import ./encore { Show }
 import ./forecast { Forecast }
+import ./game { Game, MenuRow, down, escape, left, result_text, right, up }
 import ./performance { call }
-import ./routine { Call, Routine }
 import ./trampoline { is_at_bottom }
-import ./units { one_floor, ticks_per_second }
+import ./units { one_floor, ticks_per_frame, ticks_per_second }
 
 with Fs, Disk, FileInfo, FileControl = FakeDisk.new()
-
-const up = "\x1b[A"
-const down = "\x1b[B"
-const right = "\x1b[C"
-const left = "\x1b[D"
-const escape = "\x1b"
-
-type Game { app: App, session: ui.Session }
-
-fn Game.at_menu(size: (Int, Int) = (80, 24)) -> Game {
-  var game = Game { app: App.new("records"), session: ui.Session.new(size) }
-  game.app.load_records()
-  _ = game.screen()
-  game
-}
-
-fn Game.new(size: (Int, Int) = (80, 24)) -> Game {
-  var game = Game.at_menu(size)
-  game.press("\r")
-  game
-}
-
-fn Game.frame(edit self) -> Frame {
-  @session.render((edit provider) => with ui.View = edit provider { show(edit @app) })
-}
-
-fn Game.screen(edit self) -> Text { @frame().text() }
-
-// The row of the first place that shows this text, and the color that it begins in.
-fn Game.locate(edit self, text: Str) -> (Int, Color) {
-  for at, row in cells_of(@frame()) {
-    (before, after) = text_of(row).cut_text(text)
-    if after is not none { return (at, row[before.char_count()].color) }
-  }
-
-  panic("the screen doesn't show {text}")
-}
-
-fn Game.press(edit self, keys: Str) {
-  @session.send_keys(keys, uses_alt: false)
-  _ = @screen()
-}
-
-fn Game.wait(edit self, time: Duration) {
-  for _ in 0..time.ms() / frame_time.ms() {
-    @session.advance(frame_time)
-    _ = @screen()
-  }
-}
 
 test "the screen shows the called window, both acrobats and the keys" {
   var game = Game.new(each((80, 24), (120, 40)))
@@ -228,17 +179,6 @@ test "the arrows go through every transfer during a pause" {
   expect game.screen().contains("Transfer {count} of {count}")
 }
 
-// Jun takes 581,726 from Fay at tick 337, and Fay takes 361,571 back at tick 857.
-fn Game.after_two_steals(size: (Int, Int)) -> Game {
-  var game = Game.new(size)
-  game.press("s")
-  game.wait(200ms)
-  game.press("l")
-  game.wait(4500ms)
-  expect game.app.performance.loans.map(loan => loan.transfer.to) == [:jun, :fay]
-  game
-}
-
 test "the pause screen says what each of them has borrowed, in all and in each transfer" {
   var game = Game.after_two_steals((80, 24))
   game.press(" ")
@@ -277,23 +217,6 @@ test "nothing covers the chart, in play or in a pause, and it shows the transfer
   }
 }
 
-// Plays by what the screen says, which is enough for a routine with no steals.
-fn Game.follow_the_screen(edit self) {
-  while @app.screen is :playing {
-    expect @app.performance.ticks < 2 * Routine.warm_up.par_ticks()
-    screen = @screen()
-    for who in Performer.all {
-      hand = keys_of(who)
-      if screen.contains("{who.title} ●") { @press("{hand.push}") }
-      if screen.contains("Press {hand.rest} to") or screen.contains("Press {hand.rest} now") {
-        @press("{hand.rest}")
-      }
-    }
-
-    @wait(frame_time * 2)
-  }
-}
-
 test "finishing earns stars, keeps the time and leads to the next routine" {
   set_time_limit(120s)
   var game = Game.new()
@@ -307,7 +230,7 @@ test "finishing earns stars, keeps the time and leads to the next routine" {
   game.press("\r")
   expect game.screen().starts_with(" First Loan") and game.screen().contains("[Fay 4]")
   game.press(escape + escape)
-  expect game.screen().lines().any(line => line.contains("Warm-up") and line.contains(result))
+  expect game.menu_row("Warm-up") == MenuRow { act: "Warm-up Fay 2 Jun 3 Fay 4", record: result }
 }
 
 // Finishes the routine that has just been started, after Fay has idled on the bed for a while.
@@ -332,60 +255,8 @@ test "the menu keeps the fastest finish, for that routine alone" {
   game.press("s")
   game.wait(1s)
   game.press(escape + escape)
-  [line] = game.screen().lines().filter(line => line.contains("★")) else panic("expected one time")
-  expect line.contains("Warm-up") and line.contains(look.clock(times[1]))
-}
-
-fn App.is_reaching(self, who: Performer) -> Bool {
-  @performance.trampoline.acrobat(who).pose is :in_air(flight) and flight.is_reaching
-}
-
-fn App.go_for(edit self, call: Call) {
-  acrobat = @performance.trampoline.acrobat(call.who)
-  if is_at_bottom(acrobat) { @push(call.who) }
-  if acrobat.is_resting()
-      or acrobat.window_in_reach() == call.floor and not @is_reaching(call.who) {
-    @toggle_rest(call.who)
-  }
-}
-
-// Plays a frame of Warm-up without drawing it. Each starts off as soon as the other is reaching.
-fn App.play_frame(edit self) {
-  call = @performance.call() else return
-  if @is_reaching(call.who) and @performance.calls.get(@performance.score + 1) is some(next) {
-    @go_for(next)
-  }
-
-  @go_for(call)
-  @advance_frame()
-}
-
-fn App.play_to_the_end(edit self) {
-  while @screen is :playing { @play_frame() }
-}
-
-// Dawdles before Fay's last drop for as long as it takes to finish in this time.
-fn Game.finish_in(edit self, time: Duration) {
-  while not @app.is_reaching(:jun) { @app.play_frame() }
-  var prompt = copy @app
-  prompt.play_to_the_end()
-
-  // The clock rounds up, so this aims at the middle of the last tenth.
-  spare = (time - 50ms).ms() * ticks_per_second / 1000 - prompt.performance.ticks
-  expect spare >= 0
-  resume_at = @app.performance.ticks + spare
-  while @app.performance.ticks < resume_at { @app.advance_frame() }
-  @app.play_to_the_end()
-  @app.save_records()
-}
-
-fn Game.header(edit self) -> Text { @screen().lines()[0].trim_end() }
-
-// What the menu, which has to be open, shows after Warm-up's calls.
-fn Game.best_shown(edit self) -> Text {
-  screen = @screen()
-  line = screen.lines().first_where(line => line.contains("Warm-up")) else panic("there's no menu")
-  (line.cut_text("Fay 4").1 else panic("there are no calls")).trim()
+  expect game.screen().lines().count(line => line.contains("★")) == 1
+  expect game.menu_row("Warm-up").record == result_text(times[1], is_half_speed: false)
 }
 
 test "a half-speed finish is marked, and a full-speed one takes its place for good" {
@@ -396,18 +267,18 @@ test "a half-speed finish is marked, and a full-speed one takes its place for go
   expect game.screen().contains("Bravo! 0:18.0 ★★★ ½   Par is 0:24.0")
   expect game.screen().contains("H full speed")
   game.press(escape)
-  expect game.best_shown() == "0:18.0 ★★★ ½"
+  expect game.menu_row("Warm-up").record == "0:18.0 ★★★ ½"
 
   game.press("h\r")
   game.finish_in(30s)
   game.press(escape)
-  expect game.best_shown() == "0:30.0 ★★☆"
+  expect game.menu_row("Warm-up").record == "0:30.0 ★★☆"
 
   game.press("h\r")
   game.finish_in(17900ms)
   expect game.screen().contains("Bravo! 0:17.9 ★★★ ½")
   game.press(escape)
-  expect game.best_shown() == "0:30.0 ★★☆"
+  expect game.menu_row("Warm-up").record == "0:30.0 ★★☆"
 }
 
 test "a second at half speed marks the rest of the run, until a restart" {
@@ -416,7 +287,7 @@ test "a second at half speed marks the rest of the run, until a restart" {
   game.wait(1s)
   game.press(" h ")
   expect game.header().ends_with(" ½ 0:00.5")
-  game.app.play_to_the_end()
+  play_to_the_end(edit game.app)
   expect game.screen().contains("★ ½")
   game.press("rs")
   game.wait(100ms)
@@ -434,10 +305,10 @@ test "half speed leaves no mark if the clock never ran at it" {
     game.press(" h ")
   }
 
-  game.app.play_to_the_end()
+  play_to_the_end(edit game.app)
   expect game.screen().contains("Bravo!") and not game.screen().contains("½")
   game.press(escape)
-  expect game.best_shown().ends_with("★★★")
+  expect game.menu_row("Warm-up").record.ends_with("★★★")
 }
 
 type Move = play(frames: u8) | idle(frames: u8) | finish | switch_speed | restart
@@ -453,9 +324,9 @@ test "a run with any time at half speed is never shown as a full-speed one, and 
   for move in moves {
     was = game.app.performance.ticks
     match move {
-      :play(frames) => for _ in 0..frames { game.app.play_frame() }
+      :play(frames) => for _ in 0..frames { play_frame(edit game.app) }
       :idle(frames) => for _ in 0..frames { game.app.advance_frame() }
-      :finish => game.app.play_to_the_end()
+      :finish => play_to_the_end(edit game.app)
       :switch_speed => {
         game.press(" h ")
         is_slow = not is_slow
@@ -479,80 +350,31 @@ test "a run with any time at half speed is never shown as a full-speed one, and 
 
     game.press(escape)
     best = full_times.min() else half_times.min() else panic("there has been a finish")
-    expect game.best_shown() == result_text(best, full_times.is_empty())
+    expect game.menu_row("Warm-up").record == result_text(best, full_times.is_empty())
     game.press("\r")
     has_run_slow = false
   }
 }
 
-fn result_text(ticks: Int, is_half_speed: Bool) -> Text {
-  stars = ["★☆☆", "★★☆", "★★★"][Routine.warm_up.stars(ticks) - 1]
-  "{look.clock(ticks)} {stars}{if is_half_speed { " ½" } else { "" }}"
-}
-
 // Its calls begin Fay 2, Jun 3, Jun 4.
 const show_17: Show = 17
-
-fn Game.in_show(show: Show) -> Game {
-  var game = Game.at_menu()
-  game.press(up + right.repeat(show - 1) + "\r")
-  game
-}
-
-// Only the last frame is drawn, to keep this quick.
-fn Game.skip_to(edit self, tick: Int) {
-  while @app.performance.ticks < tick - 4 { @app.advance_frame() }
-  while @app.performance.ticks < tick { @wait(frame_time) }
-}
-
-fn Game.run_out_the_clock(edit self) {
-  @skip_to(@app.performance.ticks + (@app.performance.ticks_left() else panic("it isn't a show")))
-}
-
-fn Game.drop_both(edit self) {
-  for who in Performer.all {
-    if @app.performance.trampoline.acrobat(who).is_resting() { @app.toggle_rest(who) }
-  }
-}
-
-// Has these performers come to rest in the next frame.
-fn Game.rest(edit self, rests: [Call]) {
-  stage_rests(edit @app, rests)
-  @wait(frame_time)
-}
-
-// Scores this many more windows, of which the first few are flying.
-fn Game.score(edit self, windows: Int, flying: Int) {
-  for at in 0..windows {
-    called = @app.performance.call() else panic("it's over")
-    @drop_both()
-    if at >= flying { @rest([call(called.who.partner(), 1)]) }
-    @rest([called])
-  }
-}
-
-// The menu's row with this title, with single spaces.
-fn Game.row(edit self, title: Str) -> Text {
-  screen = @screen()
-  line = screen.lines().last_where(line => line.contains(title)) else panic("there's no such row")
-  line.words().list().join(" ")
-}
 
 test "the Encore's row chooses among 99 shows, and the menu then explains flying" {
   var game = Game.at_menu()
   game.press(right)
-  expect game.row("Encore") == "Encore show 1 Fay 2 Jun 5 Fay 3"
+  expect game.menu_row("Encore") == MenuRow { act: "Encore show 1 Fay 2 Jun 5 Fay 3", record: "" }
   expect not game.screen().contains("flying")
 
   game.press(down.repeat(5) + left)
-  expect game.row("Encore").starts_with("▸ Encore show 99 ")
+  expect game.menu_row("Encore").act.starts_with("▸ Encore show 99 ")
   expect game.screen()
     .contains("8 s if it's flying: your partner isn't resting as it scores, and nobody")
   expect game.screen().contains("←→ show")
   game.press(right.repeat(17))
-  expect game.row("Encore") == "▸ Encore show 17 Fay 2 Jun 3 Jun 4"
+  expect game.menu_row("Encore")
+    == MenuRow { act: "▸ Encore show 17 Fay 2 Jun 3 Jun 4", record: "" }
   game.press(down)
-  expect game.screen().contains("▸ Warm-up") and game.row("Encore").contains("show 17")
+  expect game.screen().contains("▸ Warm-up") and game.menu_row("Encore").act.contains("show 17")
 }
 
 test "a show with no windows ends a minute after the first drop, and Enter starts the next" {
@@ -561,7 +383,7 @@ test "a show with no windows ends a minute after the first drop, and Enter start
   expect game.header().starts_with(" Show 1   0 windows    [Fay 2]  Jun 5   Fay 3")
   expect game.header().ends_with(" 1:00.0") and game.screen().contains("Press S to drop Fay")
   game.press("s")
-  game.skip_to(60 * ticks_per_second - 4)
+  game.skip_to(60 * ticks_per_second - ticks_per_frame)
   expect game.header().ends_with(" 0:00.1") and game.app.screen is :playing
   game.wait(frame_time)
   screen = game.screen()
@@ -571,12 +393,6 @@ test "a show with no windows ends a minute after the first drop, and Enter start
 
   game.press(" \r")
   expect game.header().starts_with(" Show 2 ") and game.header().ends_with(" 1:00.0")
-}
-
-// Has these performers come to rest in the frame that ends at this time.
-fn Game.rest_at(edit self, seconds: Int, rests: [Call]) {
-  @skip_to(seconds * ticks_per_second - 4)
-  @rest(rests)
 }
 
 test "a flying window adds 8 seconds, and one with the partner resting adds 3" {
@@ -636,7 +452,7 @@ test "a routine shows nothing of flying, spoiling or added time" {
 test "the countdown stands out in its last ten seconds, and only then" {
   var game = Game.in_show(show_17)
   game.press("sl")
-  game.skip_to(50 * ticks_per_second - 4)
+  game.skip_to(50 * ticks_per_second - ticks_per_frame)
   expect game.locate("0:10.1").1 == look.bright
   game.wait(frame_time)
   expect game.locate("0:10.0").1 == look.night
@@ -699,7 +515,7 @@ fn Game.finish_show(edit self, windows: Int, flying: Int) -> Bool {
 // What the menu gives as the chosen show's record. This opens it from a finish or a pause.
 fn Game.show_record(edit self) -> Text {
   @press(escape)
-  @row("Encore").words().list()[10..].join(" ")
+  @menu_row("▸ Encore").record
 }
 
 test "a show keeps the most windows and then the most flying, and full speed comes before both" {
@@ -727,7 +543,7 @@ test "a show keeps the most windows and then the most flying, and full speed com
   next_game.press(up + right.repeat(6))
   expect next_game.show_record() == "9 windows, 3 flying"
   next_game.press(right)
-  expect next_game.row("Encore").contains("show 8") and next_game.show_record() == ""
+  expect next_game.menu_row("Encore").act.contains("show 8") and next_game.show_record() == ""
 }
 
 test "a show with no windows sets no record, and one with a window does" {
@@ -767,8 +583,10 @@ test "two copies that share a file keep each other's records, the better one win
   second.press(escape)
 
   var third = Game.at_menu()
-  expect third.best_shown() == "0:18.0 ★★★" and second.best_shown() == "0:18.0 ★★★"
-  expect third.row("First Loan").ends_with("0:30.0 ★★★ ½") and not third.screen().contains(warning)
+  expect third.menu_row("Warm-up").record == "0:18.0 ★★★"
+    and second.menu_row("Warm-up").record == "0:18.0 ★★★"
+  expect third.menu_row("First Loan").record == "0:30.0 ★★★ ½"
+    and not third.screen().contains(warning)
 }
 
 test "with a file that's something else's or cut short, the game plays on, says so and leaves it" {
@@ -784,12 +602,12 @@ test "with a file that's something else's or cut short, the game plays on, says 
   Fs.files["records"] = contents
 
   var game = Game.at_menu()
-  expect game.screen().contains(warning) and game.best_shown() == ""
+  expect game.screen().contains(warning) and game.menu_row("Warm-up").record == ""
   game.press("\r")
   game.finish_in(20s)
   expect game.screen().contains(warning) and game.screen().contains("New record")
   game.press(escape)
-  expect game.screen().contains(warning) and game.best_shown() == "0:20.0 ★★★"
+  expect game.screen().contains(warning) and game.menu_row("Warm-up").record == "0:20.0 ★★★"
   expect Fs.files["records"] == contents
 }
 
@@ -808,7 +626,7 @@ test "a record that couldn't be saved is kept, and the next finish saves it" {
   Fs.free_bytes = 1_000_000
   game.press("\r")
   expect not game.finish_show(1, flying: 0) and not game.screen().contains(warning)
-  expect Game.at_menu().row("Encore").ends_with("2 windows, 1 flying")
+  expect Game.at_menu().menu_row("Encore").record == "2 windows, 1 flying"
 }
 
 test "Enter after Top of the Bill starts the chosen show" {
@@ -874,29 +692,9 @@ test "a late catch of the last window finishes the routine, and its record is sa
   place(edit game.app, :fay, falling_at(390, peak: 420))
   game.press("s")
   result = result_text(20 * ticks_per_second, is_half_speed)
-  expect Game.at_menu().best_shown() == result
+  expect Game.at_menu().menu_row("Warm-up").record == result
   game.wait(100ms)
   expect game.screen().contains("Bravo! {result}") and game.screen().contains("New record")
-}
-
-fn Game.in_seesaw(size: (Int, Int) = (80, 24)) -> Game {
-  var game = Game.at_menu(size)
-  game.press(down + down + "\r")
-  game
-}
-
-fn Game.is_mark_on_line(edit self, who: Performer) -> Bool { @screen().contains("{who.title} ●") }
-
-fn Game.push_at_mark(edit self, who: Performer) {
-  while not @is_mark_on_line(who) { @wait(frame_time) }
-  @press("{keys_of(who).push}")
-}
-
-// Presses nothing until the first transfer, whose size is right to within 0.05 floors.
-fn Game.expect_steal(edit self, taker: Performer, hundredths: Int) {
-  while @app.performance.loans.is_empty() { @wait(frame_time) }
-  transfer = @app.performance.loans[0].transfer
-  expect transfer.to == taker and (transfer.amount * 100 / one_floor - hundredths).abs() <= 5
 }
 
 const steal_for_fay = "Here comes the steal: push J, then F."
@@ -1039,7 +837,7 @@ test "after pushing alone to a peak of 4.8, Fay is drawn below the fifth sill" {
 
   // The frames aren't drawn, to keep this quick.
   while game.app.performance.trampoline.fay.bounce < one_floor * 48 / 10 {
-    game.app.go_for(call(:fay, 5))
+    go_for(edit game.app, call(:fay, 5))
     game.app.advance_frame()
   }
 
