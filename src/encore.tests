@@ -1,5 +1,8 @@
 import crc
 
+// Its calls begin Fay 2, Jun 3, Jun 4.
+pub const show_17: Show = 17
+
 fn first_calls(show: Show, count: Size) -> List<Call> {
   List.filled_by(count, at => call_at(show, at))
 }

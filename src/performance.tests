@@ -1,4 +1,5 @@
 import ./acrobat { Acrobat, about_to_fall, about_to_rest, falling_at }
+import ./encore { show_17 }
 import ./trampoline { trampoline_with }
 import ./units { Floor, one_floor }
 
@@ -350,9 +351,6 @@ test "in an hour of bouncing, nobody sticks in the bed or flies off" {
     }
   }
 }
-
-// Its calls begin Fay 2, Jun 3, Jun 4.
-const show_17: Show = 17
 
 fn Performance.run_to(edit self, tick: Int) {
   for _ in @ticks..tick { @tick() }

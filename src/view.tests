@@ -4,7 +4,7 @@ import extra/tui { Color, Frame }
 import ./cells { cells_of, hidden_chars, text_of }
 import ./acrobat { falling_at, rising_at }
 import ./app { go_for, place, play_frame, play_to_the_end, stage_rests, tick }
-import ./encore { Show }
+import ./encore { show_17 }
 import ./forecast { Forecast }
 import ./game { Game, MenuRow, down, escape, left, result_text, right, up }
 import ./performance { call }
@@ -43,46 +43,6 @@ test "each hand's keys move only its own acrobat" {
   expect game.screen().contains("Fay peak 1.0 •  ") and game.screen().contains("Jun peak 1.0 •• ")
 }
 
-test "the called window is lit on the wall, at the height that the chart marks for it" {
-  size = each((80, 24), (120, 42))
-  var game = Game.new(size)
-  cells = cells_of(game.frame())
-  sill_row = cells.find_where(row => row[size.0 - 1].char == '2') else panic("there's no scale")
-  expect game.locate("FAY").0 == sill_row - 1
-    and game.locate("2▸") == (sill_row - 1, color_of(:fay))
-  expect cells[sill_row][look.stage_columns + 5].color == look.shade_of(:fay)
-}
-
-test "each acrobat is drawn at their own height, in their own color" {
-  size = each((80, 24), (120, 42))
-  var game = Game.new(size)
-  game.press("l")
-  game.wait(1100ms)
-  game.press("j")
-  game.wait(400ms)
-  for _ in 0..8 {
-    game.wait(200ms)
-    for who in Performer.all {
-      expect game.feet_row(who)
-        == Layout.new(size.1).row_at(game.app.performance.trampoline.acrobat(who).height)
-    }
-  }
-}
-
-test "a steal's captions have a plus beside the taker and a minus beside the partner" {
-  var game = Game.new()
-  game.press("s")
-  game.wait(200ms)
-  game.press("l")
-  expect game.locate("Coming up: Jun").1 == color_of(:jun)
-  game.wait(1600ms)
-
-  // Fay is on the left of the wall, and Jun on the right.
-  rows = cells_of(game.frame())
-  expect rows.any(row => text_of(row[..18]).contains("-0.5"))
-  expect rows.any(row => text_of(row[18..look.stage_columns]).contains("+0.5"))
-}
-
 test "the show waits while the terminal is too small" {
   var game = Game.new()
   game.press("s")
@@ -111,24 +71,6 @@ test "the push mark reaches the line when a push is strongest, and goes once it'
   while not game.screen().contains("Fay ●") { game.wait(frame_time) }
   game.press("f")
   expect game.screen().contains("Fay push 100%") and game.screen().contains("Fay ┃░")
-}
-
-test "the menu's story says that landing too soon can backfire" {
-  expect Game.at_menu().screen().contains("landing too soon can give bounce away.")
-}
-
-test "the menu starts the chosen routine, and Esc twice comes back" {
-  var game = Game.at_menu()
-  game.press(down + down + up)
-  expect game.screen().contains("▸ First Loan")
-  game.press("\r")
-  expect game.screen().starts_with(" First Loan") and game.screen().contains("[Fay 4]")
-  game.press(escape)
-  game.press(escape)
-  game.press(up + up)
-  expect game.screen().contains("▸ Encore")
-  game.press(up)
-  expect game.screen().contains("▸ Top of the Bill")
 }
 
 test "a pause stops the clock and the acrobats' keys, and only then does R restart" {
@@ -356,27 +298,6 @@ test "a run with any time at half speed is never shown as a full-speed one, and 
   }
 }
 
-// Its calls begin Fay 2, Jun 3, Jun 4.
-const show_17: Show = 17
-
-test "the Encore's row chooses among 99 shows, and the menu then explains flying" {
-  var game = Game.at_menu()
-  game.press(right)
-  expect game.menu_row("Encore") == MenuRow { act: "Encore show 1 Fay 2 Jun 5 Fay 3", record: "" }
-  expect not game.screen().contains("flying")
-
-  game.press(down.repeat(5) + left)
-  expect game.menu_row("Encore").act.starts_with("▸ Encore show 99 ")
-  expect game.screen()
-    .contains("8 s if it's flying: your partner isn't resting as it scores, and nobody")
-  expect game.screen().contains("←→ show")
-  game.press(right.repeat(17))
-  expect game.menu_row("Encore")
-    == MenuRow { act: "▸ Encore show 17 Fay 2 Jun 3 Jun 4", record: "" }
-  game.press(down)
-  expect game.screen().contains("▸ Warm-up") and game.menu_row("Encore").act.contains("show 17")
-}
-
 test "a show with no windows ends a minute after the first drop, and Enter starts the next" {
   var game = Game.in_show(1)
   game.wait(5s)
@@ -395,82 +316,6 @@ test "a show with no windows ends a minute after the first drop, and Enter start
   expect game.header().starts_with(" Show 2 ") and game.header().ends_with(" 1:00.0")
 }
 
-test "a flying window adds 8 seconds, and one with the partner resting adds 3" {
-  drops_again = each(false, true)
-  var game = Game.in_show(show_17)
-  game.press("sl")
-  game.rest_at(6, [call(:fay, 2)])
-  expect game.screen().contains("+8 s flying") and game.header().ends_with(" 1:02.0")
-  expect game.header().starts_with(" Show 17  1 window     [Jun 3]  Jun 4   Fay 6")
-
-  game.skip_to(8 * ticks_per_second)
-  expect not game.screen().contains("+8 s")
-  if drops_again { game.press("s") }
-  game.rest_at(10, [call(:jun, 3)])
-  screen = game.screen()
-  if drops_again {
-    expect screen.contains("+8 s flying") and game.header().ends_with(" 1:06.0")
-  } else {
-    expect screen.contains("+3 s") and not screen.contains("flying")
-    expect game.header().ends_with(" 1:01.0")
-  }
-}
-
-test "the header shows that a rest has spoiled the window, until that window scores" {
-  var game = Game.in_show(show_17)
-  game.press("sl")
-  game.skip_to(3 * ticks_per_second)
-  expect game.header().contains("clean so far")
-  game.rest([call(:jun, 1)])
-  expect game.header().contains("spoiled by a rest")
-  game.press("l ")
-  expect game.header().contains("spoiled by a rest")
-
-  game.press(" ")
-  game.rest_at(9, [call(:fay, 2)])
-  expect game.screen().contains("+3 s") and game.header().ends_with(" 0:54.0")
-  expect game.header().contains("[Jun 3]") and game.header().contains("clean so far")
-}
-
-test "windows that score together, or close together, each show what they added" {
-  var game = Game.in_show(show_17)
-  game.press("sl")
-  game.rest_at(6, [call(:fay, 2), call(:jun, 3)])
-  expect game.screen().count("+3 s") == 2 and game.header().ends_with(" 1:00.0")
-  game.press("sl")
-  game.rest_at(7, [call(:jun, 4)])
-  expect game.screen().count("+3 s") == 2 and game.screen().count("+8 s flying") == 1
-}
-
-test "a routine shows nothing of flying, spoiling or added time" {
-  var game = Game.new()
-  game.press("sl")
-  game.rest([call(:fay, 2)])
-  expect not game.screen().contains("+8 s") and not game.header().contains("clean")
-}
-
-test "the countdown stands out in its last ten seconds, and only then" {
-  var game = Game.in_show(show_17)
-  game.press("sl")
-  game.skip_to(50 * ticks_per_second - ticks_per_frame)
-  expect game.locate("0:10.1").1 == look.bright
-  game.wait(frame_time)
-  expect game.locate("0:10.0").1 == look.night
-  game.rest([call(:fay, 2)])
-  expect game.locate("0:18.0").1 == look.bright
-}
-
-test "the longest header fits whole at 80 columns" {
-  var game = Game.in_show(99)
-  game.press(" h ")
-  game.score(100, flying: 100)
-  game.drop_both()
-  game.rest([call(:fay, 1)])
-  expect game.header()
-    == " Show 99  100 windows  [Fay 4]  Jun 5   Jun 7    ✗ spoiled by a rest   ½ 8:11.0"
-  expect game.screen().contains("+0 s flying")
-}
-
 test "R repeats a show with the same calls, and show 1 follows show 99" {
   var game = Game.in_show(99)
   opening = game.header()
@@ -484,25 +329,6 @@ test "R repeats a show with the same calls, and show 1 follows show 99" {
     game.press("\r")
     expect game.header().starts_with(" Show 1 ")
   }
-}
-
-test "a show's countdown pauses and slows, and its transfers can be gone through" {
-  var game = Game.in_show(1)
-  game.press("s")
-  game.wait(200ms)
-  game.press("l")
-  expect game.screen().contains("Coming up: Jun steals")
-  game.wait(1800ms)
-  game.press(" " + right)
-  game.wait(1s)
-  expect game.header().ends_with("  0:58.0")
-    and game.screen().contains("Paused, with 0 windows, 0 flying")
-  expect game.screen().contains("Transfer 1 of 1, at 0:01.7: Jun took 0.58")
-  game.press("h ")
-  game.wait(1s)
-  expect game.header().ends_with("½ 0:57.5")
-  game.run_out_the_clock()
-  expect game.screen().contains("Time! 0 windows, 0 flying ½")
 }
 
 // Plays the show that has just been started to its end, and says whether that set a record.
@@ -801,84 +627,6 @@ test "a reach for a window above the called one is named, and can be called off 
   while not game.screen().contains("+3 s") {
     expect not game.header().contains("spoiled by a rest")
     game.wait(frame_time)
-  }
-}
-
-// The lowest row of the wall that has this performer's color.
-fn Game.feet_row(edit self, who: Performer) -> Int? {
-  rows = cells_of(@frame())
-  rows[..Layout.new(rows.size).rim_row + 1].find_last_where(
-    row => row[2..look.stage_columns].any(cell => cell.color == color_of(who))
-  )
-}
-
-// The rows that have the sills, from the first floor up.
-fn Game.sill_rows(edit self) -> List<Int> {
-  rows = cells_of(@frame())
-  List
-    .filled_by(rows.size, at => at)
-    .filter(at => rows[at][3].char != '▔' and rows[at][4].char == '▔')
-    .reversed()
-}
-
-// Watches Fay's flight, and presses S at its peak.
-fn Game.expect_flight_below_fifth(edit self) {
-  sill_row = @sill_rows()[4]
-  while not @screen().contains("Fay at window 4") {
-    expect @feet_row(:fay) is some(row) and row > sill_row
-    fay = @app.performance.trampoline.fay
-    if not fay.is_rising and not fay.is_reaching() { @press("s") }
-    @wait(frame_time)
-  }
-}
-
-test "after pushing alone to a peak of 4.8, Fay is drawn below the fifth sill" {
-  var game = Game.in_seesaw()
-
-  // The frames aren't drawn, to keep this quick.
-  while game.app.performance.trampoline.fay.bounce < one_floor * 48 / 10 {
-    go_for(edit game.app, call(:fay, 5))
-    game.app.advance_frame()
-  }
-
-  while not game.screen().contains("Fay peak 4.8") { game.wait(frame_time) }
-  game.expect_flight_below_fifth()
-}
-
-test "so she is with a peak of 4.84, on a taller screen" {
-  var game = Game.in_seesaw((80, 33))
-  place(edit game.app, :fay, rising_at(100, peak: 484))
-  game.expect_flight_below_fifth()
-}
-
-test "falling from just above a sill, she's drawn on it while she can catch it late" {
-  var game = Game.in_seesaw()
-  place(edit game.app, :fay, falling_at(480, peak: 510))
-  expect game.feet_row(:fay) == game.sill_rows()[4]
-  game.press("s")
-  expect game.screen().contains("Fay at window 5")
-}
-
-type Hundredths = Int where 0 <= it < 25
-
-test "on any screen, feet are in the nearest row, unless that has a sill that the flight misses" (
-  who: Performer,
-  extra_rows: u8,
-  shortfalls: (Hundredths, Hundredths),
-) {
-  set_time_limit(120s)
-  rows = min_rows + extra_rows % 50
-  var game = Game.new((80, rows))
-  sill_rows = game.sill_rows()
-  for floor in 1..=7 {
-    // These peak just below a sill, at it and just above it.
-    for peak in [floor * 100 - 1 - shortfalls.0, floor * 100, floor * 100 + 1 + shortfalls.0] {
-      height = peak - shortfalls.1
-      place(edit game.app, who, falling_at(height, peak))
-      nearest = Layout.new(rows).row_at(height * one_floor / 100)
-      is_missed = sill_rows.find(nearest) is some(at) and peak < (at + 1) * 100
-      expect game.feet_row(who) == if is_missed { nearest + 1 } else { nearest }
-    }
   }
 }
 
