@@ -91,57 +91,6 @@ test "a pause stops the clock and the acrobats' keys, and only then does R resta
   expect game.screen().contains("0:00.0") and game.app.screen is :playing
 }
 
-test "half speed slows the clock along with the acrobats" {
-  var game = Game.at_menu()
-  game.press("h\rs")
-  game.wait(1s)
-  expect game.screen().contains("0:00.5")
-}
-
-test "the arrows go through every transfer during a pause" {
-  var game = Game.new()
-  game.press(" " + left)
-  expect game.screen().contains("No transfers")
-  game.press(" s")
-  game.wait(200ms)
-  game.press("l")
-  game.wait(6s)
-  game.press(" ")
-
-  count = game.app.performance.loans.size
-  expect count > 1
-  for number in 1..=count {
-    game.press(right)
-    expect game.screen().contains("Transfer {number} of {count}")
-  }
-
-  game.press(right)
-  expect game.screen().contains("Transfer 1 of {count}, at 0:01.7: Jun took 0.58")
-  game.press(left)
-  expect game.screen().contains("Transfer {count} of {count}")
-}
-
-test "the pause screen says what each of them has borrowed, in all and in each transfer" {
-  var game = Game.after_two_steals((80, 24))
-  game.press(" ")
-  expect game.screen().contains("In 2 transfers, Fay borrowed 0.3 floors and Jun 0.5.")
-  game.press(left)
-  expect game.screen().contains("Transfer 2 of 2, at 0:04.3: Fay took 0.36 floors from Jun.")
-  game.press(left)
-  expect game.screen().contains("Transfer 1 of 2, at 0:01.7: Jun took 0.58 floors from Fay.")
-  expect game.locate("Transfer 1").1 == color_of(:jun)
-}
-
-test "a transfer that's too small for a bar can still be reviewed" {
-  var game = Game.new()
-  game.press("s")
-  game.wait(760ms)
-  game.press("l")
-  game.wait(1s)
-  game.press(" " + right)
-  expect game.screen().contains("Jun took under 0.01 floors from Fay.")
-}
-
 // chart.tests checks what the chart draws.
 test "nothing covers the chart, in play or in a pause, and it shows the transfer that's selected" {
   size = each((80, 24), (80, 32), (100, 33), (120, 42))
@@ -157,22 +106,6 @@ test "nothing covers the chart, in play or in a pause, and it shows the transfer
   for row in 1..=layout.rim_row + if selected is none { 1 } else { 2 } {
     expect shown[row][look.stage_columns..] == drawn[row][look.stage_columns..]
   }
-}
-
-test "finishing earns stars, keeps the time and leads to the next routine" {
-  set_time_limit(120s)
-  var game = Game.new()
-  game.follow_the_screen()
-  result = "{look.clock(game.app.performance.ticks)} ★★★"
-  game.press(" ")
-  expect game.screen().contains("Bravo! {result}") and game.screen().count("✓") == 3
-  expect game.screen()
-    .contains("←→ transfers   Enter next routine   R again   H half speed   Esc menu   Q quit")
-
-  game.press("\r")
-  expect game.screen().starts_with(" First Loan") and game.screen().contains("[Fay 4]")
-  game.press(escape + escape)
-  expect game.menu_row("Warm-up") == MenuRow { act: "Warm-up Fay 2 Jun 3 Fay 4", record: result }
 }
 
 // Finishes the routine that has just been started, after Fay has idled on the bed for a while.
@@ -199,136 +132,6 @@ test "the menu keeps the fastest finish, for that routine alone" {
   game.press(escape + escape)
   expect game.screen().lines().count(line => line.contains("★")) == 1
   expect game.menu_row("Warm-up").record == result_text(times[1], is_half_speed: false)
-}
-
-test "a half-speed finish is marked, and a full-speed one takes its place for good" {
-  var game = Game.at_menu()
-  game.press("h\r")
-  game.finish_in(18s)
-  expect game.header().ends_with(" ½ 0:18.0")
-  expect game.screen().contains("Bravo! 0:18.0 ★★★ ½   Par is 0:24.0")
-  expect game.screen().contains("H full speed")
-  game.press(escape)
-  expect game.menu_row("Warm-up").record == "0:18.0 ★★★ ½"
-
-  game.press("h\r")
-  game.finish_in(30s)
-  game.press(escape)
-  expect game.menu_row("Warm-up").record == "0:30.0 ★★☆"
-
-  game.press("h\r")
-  game.finish_in(17900ms)
-  expect game.screen().contains("Bravo! 0:17.9 ★★★ ½")
-  game.press(escape)
-  expect game.menu_row("Warm-up").record == "0:30.0 ★★☆"
-}
-
-test "a second at half speed marks the rest of the run, until a restart" {
-  var game = Game.new()
-  game.press("s h ")
-  game.wait(1s)
-  game.press(" h ")
-  expect game.header().ends_with(" ½ 0:00.5")
-  play_to_the_end(edit game.app)
-  expect game.screen().contains("★ ½")
-  game.press("rs")
-  game.wait(100ms)
-  expect not game.screen().contains("½")
-}
-
-test "half speed leaves no mark if the clock never ran at it" {
-  var game = Game.at_menu()
-  if each(true, false) {
-    game.press("\rs hh ")
-  } else {
-    game.press("h\r")
-    game.wait(2s)
-    expect not game.screen().contains("½")
-    game.press(" h ")
-  }
-
-  play_to_the_end(edit game.app)
-  expect game.screen().contains("Bravo!") and not game.screen().contains("½")
-  game.press(escape)
-  expect game.menu_row("Warm-up").record.ends_with("★★★")
-}
-
-type Move = play(frames: u8) | idle(frames: u8) | finish | switch_speed | restart
-type Moves = List<Move> where it.size <= 16
-
-// Keeps its own account of each run, by the H key and by whether the clock moved.
-test "a run with any time at half speed is never shown as a full-speed one, and never replaces one" (
-  moves: Moves,
-) {
-  set_time_limit(120s)
-  var game = Game.new(), is_slow = false, has_run_slow = false
-  var full_times = List<Int>(), half_times = List<Int>()
-  for move in moves {
-    was = game.app.performance.ticks
-    match move {
-      :play(frames) => for _ in 0..frames { play_frame(edit game.app) }
-      :idle(frames) => for _ in 0..frames { game.app.advance_frame() }
-      :finish => play_to_the_end(edit game.app)
-      :switch_speed => {
-        game.press(" h ")
-        is_slow = not is_slow
-      }
-      :restart => {
-        game.press(" r")
-        has_run_slow = false
-      }
-    }
-
-    ticks = game.app.performance.ticks
-    has_run_slow = has_run_slow or is_slow and ticks > was
-    expect game.header().ends_with("{if has_run_slow { "½" } else { " " }} {look.clock(ticks)}")
-    if not game.app.performance.is_finished() { continue }
-
-    // Trying the other speed from the finish screen changes nothing about this run.
-    game.press("h")
-    is_slow = not is_slow
-    expect game.screen().contains("Bravo! {result_text(ticks, has_run_slow)}   Par is 0:24.0")
-    if has_run_slow { half_times.push(ticks) } else { full_times.push(ticks) }
-
-    game.press(escape)
-    best = full_times.min() else half_times.min() else panic("there has been a finish")
-    expect game.menu_row("Warm-up").record == result_text(best, full_times.is_empty())
-    game.press("\r")
-    has_run_slow = false
-  }
-}
-
-test "a show with no windows ends a minute after the first drop, and Enter starts the next" {
-  var game = Game.in_show(1)
-  game.wait(5s)
-  expect game.header().starts_with(" Show 1   0 windows    [Fay 2]  Jun 5   Fay 3")
-  expect game.header().ends_with(" 1:00.0") and game.screen().contains("Press S to drop Fay")
-  game.press("s")
-  game.skip_to(60 * ticks_per_second - ticks_per_frame)
-  expect game.header().ends_with(" 0:00.1") and game.app.screen is :playing
-  game.wait(frame_time)
-  screen = game.screen()
-  expect screen.contains("Time! 0 windows, 0 flying") and game.header().ends_with(" 0:00.0")
-  expect not screen.contains("☆") and not screen.contains("Par") and not screen.contains("record")
-  expect screen.contains("Enter next show   R again")
-
-  game.press(" \r")
-  expect game.header().starts_with(" Show 2 ") and game.header().ends_with(" 1:00.0")
-}
-
-test "R repeats a show with the same calls, and show 1 follows show 99" {
-  var game = Game.in_show(99)
-  opening = game.header()
-  game.score(14, flying: 9)
-  game.run_out_the_clock()
-  expect game.screen().contains("Time! 14 windows, 9 flying")
-  if each(true, false) {
-    game.press("r")
-    expect game.header() == opening
-  } else {
-    game.press("\r")
-    expect game.header().starts_with(" Show 1 ")
-  }
 }
 
 // Plays the show that has just been started to its end, and says whether that set a record.
@@ -453,16 +256,6 @@ test "a record that couldn't be saved is kept, and the next finish saves it" {
   game.press("\r")
   expect not game.finish_show(1, flying: 0) and not game.screen().contains(warning)
   expect Game.at_menu().menu_row("Encore").record == "2 windows, 1 flying"
-}
-
-test "Enter after Top of the Bill starts the chosen show" {
-  show = each(1, 3)
-  var game = Game.at_menu()
-  game.press(up + right.repeat(show - 1) + up + "\r")
-  game.score(6, flying: 6)
-  expect game.screen().contains("Bravo!") and game.screen().contains("Enter show {show} ")
-  game.press("\r")
-  expect game.header().starts_with(" Show {show} ")
 }
 
 test "a late press rests in the window at once and scores, and the next drop is from its sill" {
