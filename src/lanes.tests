@@ -1,9 +1,14 @@
 // These tests read the lanes as a player would, and then see what the bed does.
+import system { FakeDisk }
 import extra/tui { Frame }
 import ./acrobat { about_to_fall, in_window }
+import ./app { frame_time }
 import ./cells { cells_of }
+import ./game { Game }
 import ./trampoline { WallHeight, each_sill, is_at_bottom, trampoline_with }
 import ./units { Floor, one_floor }
+
+with Fs, Disk, FileInfo, FileControl = FakeDisk.new()
 
 // Each performer's lane, from the line onward.
 pub type Lanes { rows: List<List<Char>> }
@@ -261,4 +266,23 @@ test "a lane has ▼, ░, two or more ▓, ● and ░ in that order, until the
 test "so has the lane of a mere hop" {
   hop = about_to_fall(each(one_floor / 20, one_floor / 2))
   expect_marks_in_order(trampoline_with(:fay, hop, in_window(1)), :fay)
+}
+
+test "the lanes show a steal coming, before and after the drop that sets it up" {
+  var game = Game.new()
+  expect game.screen().count("▽") == 2 and not game.screen().contains("steals")
+  game.press("s")
+  game.wait(200ms)
+  expect game.screen().contains("If Jun drops now, Jun steals about 0.5")
+  game.press("l")
+  expect game.screen().contains("Coming up: Jun steals about 0.5")
+    and game.screen().count("▼░") == 2
+}
+
+test "the push mark reaches the line when a push is strongest, and goes once it's used" {
+  var game = Game.new()
+  game.press("s")
+  while not game.screen().contains("Fay ●") { game.wait(frame_time) }
+  game.press("f")
+  expect game.screen().contains("Fay push 100%") and game.screen().contains("Fay ┃░")
 }

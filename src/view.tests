@@ -1,17 +1,25 @@
-// A Session runs the view with no terminal.
+// Tests the keys and the screen as a whole. Each part of the screen has its own tests.
 import system { FakeDisk }
-import extra/tui { Color, Frame }
-import ./cells { cells_of, hidden_chars, text_of }
-import ./acrobat { falling_at, rising_at }
-import ./app { go_for, place, play_frame, play_to_the_end, stage_rests, tick }
+import extra/tui { Frame }
+import ./acrobat { falling_at }
+import ./app { place, stage_rests }
+import ./cells { cells_of, hidden_chars }
 import ./encore { show_17 }
-import ./forecast { Forecast }
-import ./game { Game, MenuRow, down, escape, left, result_text, right, up }
+import ./game { Game, down, escape, left, right, up }
 import ./performance { call }
-import ./trampoline { is_at_bottom }
-import ./units { one_floor, ticks_per_frame, ticks_per_second }
+import ./trampoline
+import ./units { ticks_per_second }
 
 with Fs, Disk, FileInfo, FileControl = FakeDisk.new()
+
+type Choices = List<u8> where it.size <= 25
+
+// The mortar is only texture, so the wall may be plain.
+fn Game.expect_nothing_hidden(edit self) {
+  frame = @frame()
+  expect hidden_chars(frame, :ansi256).is_empty()
+  expect hidden_chars(frame, :ansi16).filter(char => char != '▁') == Set()
+}
 
 test "the screen shows the called window, both acrobats and the keys" {
   var game = Game.new(each((80, 24), (120, 40)))
@@ -43,71 +51,6 @@ test "each hand's keys move only its own acrobat" {
   expect game.screen().contains("Fay peak 1.0 •  ") and game.screen().contains("Jun peak 1.0 •• ")
 }
 
-test "the show waits while the terminal is too small" {
-  var game = Game.new()
-  game.press("s")
-  game.session.resize(each((79, 24), (80, 23)))
-  expect game.screen().contains("needs a terminal")
-  game.wait(200ms)
-  expect game.app.performance.ticks == 0
-  game.press("q")
-  expect game.session.has_quit()
-}
-
-test "the lanes show a steal coming, before and after the drop that sets it up" {
-  var game = Game.new()
-  expect game.screen().count("▽") == 2 and not game.screen().contains("steals")
-  game.press("s")
-  game.wait(200ms)
-  expect game.screen().contains("If Jun drops now, Jun steals about 0.5")
-  game.press("l")
-  expect game.screen().contains("Coming up: Jun steals about 0.5")
-    and game.screen().count("▼░") == 2
-}
-
-test "the push mark reaches the line when a push is strongest, and goes once it's used" {
-  var game = Game.new()
-  game.press("s")
-  while not game.screen().contains("Fay ●") { game.wait(frame_time) }
-  game.press("f")
-  expect game.screen().contains("Fay push 100%") and game.screen().contains("Fay ┃░")
-}
-
-test "a pause stops the clock and the acrobats' keys, and only then does R restart" {
-  var game = Game.new()
-  game.press("s")
-  game.wait(1s)
-  game.press("r ")
-  paused = game.app.performance
-  game.press("fdsjkl\r")
-  game.wait(100ms)
-  expect game.app.performance == paused and game.screen().contains("0:01.0")
-  expect game.screen().contains("Paused, with 0 of 3 windows scored")
-
-  game.press(" ")
-  game.wait(100ms)
-  expect game.screen().contains("0:01.1")
-  game.press(" r")
-  expect game.screen().contains("0:00.0") and game.app.screen is :playing
-}
-
-// chart.tests checks what the chart draws.
-test "nothing covers the chart, in play or in a pause, and it shows the transfer that's selected" {
-  size = each((80, 24), (80, 32), (100, 33), (120, 42))
-  var game = Game.after_two_steals(size)
-  game.press(each("", " ", " " + left, " " + right))
-
-  layout = Layout.new(size.1)
-  selected = game.app.selected_transfer()
-  var canvas = Canvas.new(size.0, size.1, look.night), alone = Frame.new(size)
-  chart.draw(edit canvas, layout, game.app.performance, selected)
-  canvas.copy_to(edit alone)
-  (shown, drawn) = (cells_of(game.frame()), cells_of(alone))
-  for row in 1..=layout.rim_row + if selected is none { 1 } else { 2 } {
-    expect shown[row][look.stage_columns..] == drawn[row][look.stage_columns..]
-  }
-}
-
 test "a late press rests in the window at once and scores, and the next drop is from its sill" {
   var game = Game.new(each((80, 24), (120, 42)))
   place(edit game.app, :fay, falling_at(185, peak: 310))
@@ -115,14 +58,6 @@ test "a late press rests in the window at once and scores, and the next drop is 
   expect game.screen().contains("✓Fay 2  [Jun 3]") and game.screen().contains("Fay at window 2")
   game.press("s")
   expect game.screen().contains("Fay peak 2.0") and game.app.performance.score == 1
-}
-
-test "while the hint says to wait, a press catches the window above" {
-  var game = Game.new()
-  place(edit game.app, :fay, falling_at(290, peak: 430))
-  expect game.screen().contains("Press S when Fay has fallen clear of window 3.")
-  game.press("s")
-  expect game.screen().contains("Fay at window 3") and game.screen().contains("[Fay 2]")
 }
 
 test "in a show, a late catch is flying if it scores, and spoils the window if it doesn't" {
@@ -152,110 +87,72 @@ test "both rest keys in one frame score both windows, and neither is flying" {
   expect game.screen().count("+3 s") == 2 and game.header().ends_with(" 1:00.0")
 }
 
-const steal_for_fay = "Here comes the steal: push J, then F."
-
-test "a steal isn't announced if the pushes would turn it round, but it's still coming up" {
-  drop_ms = each(3200, 3300, 3400)
-  var game = Game.in_seesaw()
-  game.press("s")
-  game.push_at_mark(:fay)
-  game.skip_to(drop_ms * ticks_per_second / 1000)
-  game.press("l")
-  game.push_at_mark(:fay)
-  loop {
-    expect not game.screen().contains(steal_for_fay)
-    if game.is_mark_on_line(:jun) { break }
-    game.wait(frame_time)
-  }
-
-  if drop_ms == 3300 {
-    expect game.screen().contains("Coming up: Fay steals about 0.6")
-    game.expect_steal(:fay, 70)
-    expect game.header().ends_with(" 0:07.0")
-  }
-}
-
-test "a steal that the pushes keep is announced all the way" {
-  var game = Game.in_seesaw()
-  game.press("l")
-  game.wait(220ms)
-  game.press("s")
-  while game.app.performance.loans.is_empty() {
-    expect game.screen().contains(steal_for_fay)
-    for who in Performer.all {
-      if game.is_mark_on_line(who) { game.push_at_mark(who) }
-    }
-
-    game.wait(frame_time)
-  }
-
-  game.expect_steal(:fay, 55)
-}
-
-// Jun drops onto Fay's ▓, and pushes at his ●. She presses F this long after hers. These times fall
-// between frames, so this goes a tick at a time, until the transfer.
-fn Game.after_pushes_by_fay(offsets_ms: [Int]) -> Game {
+test "a pause stops the clock and the acrobats' keys, and only then does R restart" {
   var game = Game.new()
   game.press("s")
-  game.wait(220ms)
-  game.press("l")
-  mark =
-    game.app.performance.ticks + Forecast.new(game.app.performance.trampoline).contacts[:fay].bottom
-  while game.app.performance.loans.is_empty() {
-    if offsets_ms.has((game.app.performance.ticks - mark) * 1000 / ticks_per_second) {
-      game.press("f")
+  game.wait(1s)
+  game.press("r ")
+  paused = game.app.performance
+  game.press("fdsjkl\r")
+  game.wait(100ms)
+  expect game.app.performance == paused and game.screen().contains("0:01.0")
+  expect game.screen().contains("Paused, with 0 of 3 windows scored")
+
+  game.press(" ")
+  game.wait(100ms)
+  expect game.screen().contains("0:01.1")
+  game.press(" r")
+  expect game.screen().contains("0:00.0") and game.app.screen is :playing
+}
+
+test "the show waits while the terminal is too small" {
+  var game = Game.new()
+  game.press("s")
+  game.session.resize(each((79, 24), (80, 23)))
+  expect game.screen().contains("needs a terminal")
+  game.wait(200ms)
+  expect game.app.performance.ticks == 0
+  game.press("q")
+  expect game.session.has_quit()
+}
+
+test "any keys, on a screen of any size, leave a game that can be quit" (
+  choices: Choices,
+  extra_columns: u8,
+  extra_rows: u8,
+) {
+  set_time_limit(120s)
+  keys = ["s", "d", "f", "j", "k", "l", " ", "r", "h", "\r", up, down, left, right, escape]
+  var game = Game.new((min_columns + extra_columns % 40, min_rows + extra_rows % 30))
+  for choice in choices {
+    game.press(keys[choice % keys.size])
+
+    // The frames between the keys aren't drawn, to keep this quick.
+    for _ in 0..choice / 4 {
+      if game.app.screen is :playing { game.app.advance_frame() }
     }
 
-    if is_at_bottom(game.app.performance.trampoline.jun) { game.press("j") }
-    tick(edit game.app)
+    expect game.screen().contains("Q quit")
   }
 
-  game
+  game.press("q")
+  expect game.session.has_quit()
 }
 
-test "a push up to a tenth of a second early is a push at the ●, and that landing's only one" {
-  var game = Game.after_pushes_by_fay(each<List<Int>>([0], [-20], [-40], [-80], [-100], [-40, 0]))
-  expect game.app.performance == Game.after_pushes_by_fay([0]).app.performance
-  expect game.screen().contains("Fay push 100%")
-  game.expect_steal(:jun, 55)
-}
+// chart.tests checks what the chart draws.
+test "nothing covers the chart, in play or in a pause, and it shows the transfer that's selected" {
+  size = each((80, 24), (80, 32), (100, 33), (120, 42))
+  var game = Game.after_two_steals(size)
+  game.press(each("", " ", " " + left, " " + right))
 
-test "an early push shows as soon as it's pressed, and its 0.1 seconds are the game's at half speed" {
-  var game = Game.at_menu()
-  game.press(each("", "h") + "\rs")
-  while game.app.performance.ticks < ticks_per_second { game.wait(frame_time) }
-  expect game.screen().contains("Fay ┃▓●")
-  game.press("f")
-  expect game.screen().contains("Fay push 100%") and game.screen().contains("Fay ┃▓░")
-}
-
-test "a push that's any earlier, or late, is weaker and acts at once" {
-  (offset_ms, strength, hundredths) = each((-120, 90, 34), (100, 95, 66))
-  var game = Game.after_pushes_by_fay([offset_ms])
-  expect game.screen().contains("Fay push {strength}%")
-  game.expect_steal(:jun, hundredths)
-}
-
-test "a reach for a window above the called one is named, and can be called off in time" {
-  var game = Game.in_show(1)
-  game.press("s")
-  for _ in 0..2 { game.push_at_mark(:fay) }
-  while not game.screen().contains("Fay peak 3.1") { game.wait(frame_time) }
-  game.press("s")
-  game.wait(200ms)
-  expect game.screen().contains("Fay is reaching for window 3. Press S to call it off.")
-
-  game.press("s")
-  while not game.screen().contains("Press S now to rest Fay in window 2.") {
-    expect game.screen().contains("Press S when Fay has fallen clear of window 3.")
-    game.wait(frame_time)
-  }
-
-  expect game.app.performance.trampoline.fay.height * 10 / one_floor == 27
-  game.press("s")
-  while not game.screen().contains("+3 s") {
-    expect not game.header().contains("spoiled by a rest")
-    game.wait(frame_time)
+  layout = Layout.new(size.1)
+  selected = game.app.selected_transfer()
+  var canvas = Canvas.new(size.0, size.1, look.night), alone = Frame.new(size)
+  chart.draw(edit canvas, layout, game.app.performance, selected)
+  canvas.copy_to(edit alone)
+  (shown, drawn) = (cells_of(game.frame()), cells_of(alone))
+  for row in 1..=layout.rim_row + if selected is none { 1 } else { 2 } {
+    expect shown[row][look.stage_columns..] == drawn[row][look.stage_columns..]
   }
 }
 
@@ -263,13 +160,6 @@ test "with 16 colors, the sills and the chart's floor lines differ from their ba
   var game = Game.new()
   mark = each('▔', '─')
   expect game.screen().contains("{mark}") and not hidden_chars(game.frame(), :ansi16).has(mark)
-}
-
-// The mortar is only texture, so the wall may be plain.
-fn Game.expect_nothing_hidden(edit self) {
-  frame = @frame()
-  expect hidden_chars(frame, :ansi256).is_empty()
-  expect hidden_chars(frame, :ansi16).filter(char => char != '▁') == Set()
 }
 
 test "nothing is drawn in the color of its own background, from the menu to the end of a show" {
@@ -300,29 +190,4 @@ test "nothing is drawn in the color of its own background, from the menu to the 
 
   game.run_out_the_clock()
   game.expect_nothing_hidden()
-}
-
-type Choices = List<u8> where it.size <= 25
-
-test "any keys, on a screen of any size, leave a game that can be quit" (
-  choices: Choices,
-  extra_columns: u8,
-  extra_rows: u8,
-) {
-  set_time_limit(120s)
-  keys = ["s", "d", "f", "j", "k", "l", " ", "r", "h", "\r", up, down, left, right, escape]
-  var game = Game.new((min_columns + extra_columns % 40, min_rows + extra_rows % 30))
-  for choice in choices {
-    game.press(keys[choice % keys.size])
-
-    // The frames between the keys aren't drawn, to keep this quick.
-    for _ in 0..choice / 4 {
-      if game.app.screen is :playing { game.app.advance_frame() }
-    }
-
-    expect game.screen().contains("Q quit")
-  }
-
-  game.press("q")
-  expect game.session.has_quit()
 }

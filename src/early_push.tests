@@ -1,0 +1,53 @@
+// A push that's up to 0.1 seconds early counts as one at the ●.
+import system { FakeDisk }
+import ./app { frame_time, tick }
+import ./forecast { Forecast }
+import ./game { Game }
+import ./trampoline { is_at_bottom }
+import ./units { ticks_per_second }
+
+with Fs, Disk, FileInfo, FileControl = FakeDisk.new()
+
+// Jun drops onto Fay's ▓, and pushes at his ●. She presses F this long after hers. These times fall
+// between frames, so this goes a tick at a time, until the transfer.
+fn Game.after_pushes_by_fay(offsets_ms: [Int]) -> Game {
+  var game = Game.new()
+  game.press("s")
+  game.wait(220ms)
+  game.press("l")
+  mark =
+    game.app.performance.ticks + Forecast.new(game.app.performance.trampoline).contacts[:fay].bottom
+  while game.app.performance.loans.is_empty() {
+    if offsets_ms.has((game.app.performance.ticks - mark) * 1000 / ticks_per_second) {
+      game.press("f")
+    }
+
+    if is_at_bottom(game.app.performance.trampoline.jun) { game.press("j") }
+    tick(edit game.app)
+  }
+
+  game
+}
+
+test "a push up to a tenth of a second early is a push at the ●, and that landing's only one" {
+  var game = Game.after_pushes_by_fay(each<List<Int>>([0], [-20], [-40], [-80], [-100], [-40, 0]))
+  expect game.app.performance == Game.after_pushes_by_fay([0]).app.performance
+  expect game.screen().contains("Fay push 100%")
+  game.expect_steal(:jun, 55)
+}
+
+test "an early push shows as soon as it's pressed, and its 0.1 seconds are the game's at half speed" {
+  var game = Game.at_menu()
+  game.press(each("", "h") + "\rs")
+  while game.app.performance.ticks < ticks_per_second { game.wait(frame_time) }
+  expect game.screen().contains("Fay ┃▓●")
+  game.press("f")
+  expect game.screen().contains("Fay push 100%") and game.screen().contains("Fay ┃▓░")
+}
+
+test "a push that's any earlier, or late, is weaker and acts at once" {
+  (offset_ms, strength, hundredths) = each((-120, 90, 34), (100, 95, 66))
+  var game = Game.after_pushes_by_fay([offset_ms])
+  expect game.screen().contains("Fay push {strength}%")
+  game.expect_steal(:jun, hundredths)
+}
