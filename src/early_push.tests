@@ -51,3 +51,20 @@ test "a push that's any earlier, or late, is weaker and acts at once" {
   expect game.screen().contains("Fay push {strength}%")
   game.expect_steal(:jun, hundredths)
 }
+
+test "an early push outlasts a pause, but not a restart" {
+  var game = Game.new()
+  game.press("s")
+  game.wait(1040ms)
+  game.press("f ")
+  game.wait(2s)
+  if each(true, false) {
+    game.press(" ")
+    game.wait(1s)
+    expect game.screen().contains("Fay peak 2.2 •••")
+  } else {
+    game.press("rs")
+    game.wait(2s)
+    expect game.screen().contains("Fay peak 0.8 •••")
+  }
+}

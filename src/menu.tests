@@ -22,6 +22,13 @@ test "the menu starts the chosen routine, and Esc twice comes back" {
   expect game.screen().contains("▸ Top of the Bill")
 }
 
+test "Space starts the chosen routine too, and doesn't pause it" {
+  var game = Game.at_menu()
+  game.press(down + " ")
+  expect game.header().starts_with(" First Loan") and game.header().contains("[Fay 4]")
+  expect game.header().ends_with(" 0:00.0") and game.screen().contains("Space pause")
+}
+
 test "the Encore's row chooses among 99 shows, and the menu then explains flying" {
   var game = Game.at_menu()
   game.press(right)

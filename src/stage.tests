@@ -1,6 +1,6 @@
 // Reads the wall, the acrobats and their captions off the screen.
 import system { FakeDisk }
-import ./acrobat { falling_at, rising_at }
+import ./acrobat { about_to_fall, falling_at, rising_at }
 import ./app { go_for, frame_time, place }
 import ./cells { cells_of, text_of }
 import ./encore { show_17 }
@@ -38,6 +38,15 @@ fn Game.expect_flight_below_fifth(edit self) {
     if not fay.is_rising and not fay.is_reaching() { @press("s") }
     @wait(frame_time)
   }
+}
+
+const watching = " o "
+const cheering = `\o/`
+
+// How many of the neighbors on the wall look like this.
+fn Game.count_neighbors(edit self, pose: Str) -> Int {
+  rows = cells_of(@frame())
+  rows[1..=Layout.new(rows.size).rim_row].sum(row => text_of(row[..stage_columns]).count(pose))
 }
 
 test "the called window is lit on the wall, at the height that the chart marks for it" {
@@ -114,6 +123,28 @@ test "on any screen, feet are in the nearest row, unless that has a sill that th
   }
 }
 
+test "above the top of the screen, an acrobat's height takes the place of their figure" {
+  var game = Game.new()
+  header = game.header()
+  for (height, shown) in [(860, "▲8.6"), (825, "▲8.2"), (824, "▞▀▚")] {
+    place(edit game.app, :fay, falling_at(height, peak: 930))
+    expect game.screen().lines()[1].contains(shown) and game.header() == header
+    expect game.screen().contains("▲") != game.screen().contains("▞▀▚")
+  }
+}
+
+test "an acrobat's status says that they're reaching, until a second press calls that off" {
+  var game = Game.new()
+  game.press("s")
+  game.push_at_mark(:fay)
+  game.wait(900ms)
+  game.press("s")
+  expect game.app.performance.trampoline.fay.is_rising and game.screen().contains("Fay reaching")
+  game.wait(100ms)
+  game.press("s")
+  expect game.screen().contains("Fay peak 2.2 •••")
+}
+
 test "a steal's captions have a plus beside the taker and a minus beside the partner" {
   var game = Game.new()
   game.press("s")
@@ -164,4 +195,33 @@ test "a routine shows nothing of flying, spoiling or added time" {
   game.press("sl")
   game.rest([call(:fay, 2)])
   expect not game.screen().contains("+8 s") and not game.header().contains("clean")
+}
+
+test "all nine neighbors cheer a window for a second and a half" {
+  var game = Game.new()
+  game.press("s")
+  expect game.count_neighbors(watching) == 9 and game.count_neighbors(cheering) == 0
+  game.rest([call(:fay, 2)])
+  expect game.count_neighbors(cheering) == 9
+  game.wait(1400ms)
+  expect game.count_neighbors(cheering) == 9
+  game.wait(200ms)
+  expect game.count_neighbors(watching) == 9 and game.count_neighbors(cheering) == 0
+}
+
+test "nobody cheers a steal of 0.58 floors" {
+  var game = Game.new()
+  game.press("s")
+  game.wait(200ms)
+  game.press("l")
+  game.expect_steal(:jun, 58)
+  expect game.count_neighbors(watching) == 9 and game.count_neighbors(cheering) == 0
+}
+
+test "all nine neighbors cheer a steal of two floors" {
+  var game = Game.new()
+  for who in Performer.all { place(edit game.app, who, about_to_fall(4 * one_floor)) }
+  game.press("k")
+  game.expect_steal(:jun, 200)
+  expect game.count_neighbors(cheering) == 9
 }

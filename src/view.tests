@@ -116,6 +116,18 @@ test "the show waits while the terminal is too small" {
   expect game.session.has_quit()
 }
 
+test "once the terminal is wide enough again, the game goes on from where it was, with no key" {
+  var game = Game.new()
+  game.press("s")
+  game.wait(400ms)
+  game.session.resize((79, 24))
+  game.wait(2s)
+  game.session.resize((80, 24))
+  expect game.header().ends_with(" 0:00.4") or game.header().ends_with(" 0:00.5")
+  game.wait(1s)
+  expect game.header().ends_with(" 0:01.4") or game.header().ends_with(" 0:01.5")
+}
+
 test "any keys, on a screen of any size, leave a game that can be quit" (
   choices: Choices,
   extra_columns: u8,
