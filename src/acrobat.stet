@@ -35,9 +35,9 @@ pub data Flight {
 }
 
 // A landing's one push. If its key comes just before the turn, it's held until then.
-pub type Push = unused | held(Strength) | spent
+pub type PushState = unused | held(Strength) | spent
 
-pub type Pose = in_air(Flight) | on_bed(Push) | resting(Floor)
+pub type Pose = in_air(Flight) | on_bed(PushState) | resting(Floor)
 
 pub type Acrobat {
   pub readonly pose: Pose,

@@ -12,7 +12,8 @@ pub const frame_time = 20ms
 
 const cheer_ticks = ticks_per_second * 3 / 2
 
-pub data Push { strength: Strength, tick: Int }
+// A push as the status line reports it, with when its key was pressed.
+pub data PushCaption { strength: Strength, tick: Int }
 
 // The chart can be reviewed during a pause and after the finish. That screen holds the
 // position of the transfer that's selected.
@@ -33,7 +34,7 @@ pub type App {
   pub readonly is_saving_records: Bool = true,
   // This is none if there's nowhere to keep them.
   records_file: Path?,
-  pub readonly last_pushes: Map<Performer, Push> = Map(),
+  pub readonly last_pushes: Map<Performer, PushCaption> = Map(),
   has_run_at_half_speed: Bool = false,
 }
   // No record is ever lost, or replaced by a worse one.
@@ -156,7 +157,7 @@ pub fn App.selected_transfer(self) -> Size? {
 
 pub fn App.push(edit self, who: Performer) {
   strength = @performance.push(who) else return
-  @last_pushes[who] = Push { strength, tick: @performance.ticks }
+  @last_pushes[who] = PushCaption { strength, tick: @performance.ticks }
 }
 
 pub fn App.step_on_wall(edit self, who: Performer) { _ = @performance.step_on_wall(who) }

@@ -10,21 +10,21 @@ import ./units { one_floor, top_floor }
 const floor_line: Color = :numbered(238)
 
 // Each sample is one dot across.
-const ticks_per_column = ticks_per_sample * dots_across
+const ticks_per_chart_column = ticks_per_sample * dots_across
 
 // The part of the history that's in view, in columns from the start of the performance.
 data Span { first: Int, end: Int }
 
 // The screen column at which something that happened at this tick is drawn.
-fn Span.column_at(self, tick: Int) -> Int { stage_columns + tick / ticks_per_column - @first }
+fn Span.column_at(self, tick: Int) -> Int { stage_columns + tick / ticks_per_chart_column - @first }
 
 // Shows the latest history, or the history around the transfer that's numbered `selected`.
 pub fn draw(edit canvas: Canvas, layout: Layout, performance: Performance, selected: Size?) {
   // The last two columns have the scale.
   width = canvas.columns - stage_columns - 2
-  latest = performance.ticks / ticks_per_column
+  latest = performance.ticks / ticks_per_chart_column
   last = if selected is some(at) {
-    min(performance.loans[at].tick / ticks_per_column + width / 2, latest)
+    min(performance.loans[at].tick / ticks_per_chart_column + width / 2, latest)
   } else {
     latest
   }
@@ -51,10 +51,10 @@ fn loans_within(loans: [Loan], span: Span) -> [Loan] {
   proved require is_in_order(loans)
 
   // No transfer that's in view is left out, and none is drawn outside it.
-  claim result == loans.filter(loan => span.first <= loan.tick / ticks_per_column < span.end)
+  claim result == loans.filter(loan => span.first <= loan.tick / ticks_per_chart_column < span.end)
 
-  from = loans.partition_point(loan => loan.tick / ticks_per_column < span.first)
-  to = loans.partition_point(loan => loan.tick / ticks_per_column < span.end)
+  from = loans.partition_point(loan => loan.tick / ticks_per_chart_column < span.first)
+  to = loans.partition_point(loan => loan.tick / ticks_per_chart_column < span.end)
   loans[from..to]
 }
 

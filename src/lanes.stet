@@ -6,7 +6,7 @@ import ./look { Layout, color_of, stage_columns }
 import ./trampoline { Performer, Trampoline }
 import ./units { ticks_per_second }
 
-const ticks_per_column = ticks_per_second * 3 / 50
+const ticks_per_lane_cell = ticks_per_second * 3 / 50
 const now_column = stage_columns + 4
 
 pub fn draw(edit canvas: Canvas, layout: Layout, trampoline: Trampoline) {
@@ -49,7 +49,7 @@ pub fn draw(edit canvas: Canvas, layout: Layout, trampoline: Trampoline) {
   }
 }
 
-fn column_at(ticks: Int) -> Int { now_column + ticks.ceil_div(ticks_per_column) }
+fn column_at(ticks: Int) -> Int { now_column + ticks.ceil_div(ticks_per_lane_cell) }
 
 // Whether the taker's ▼ is in line with the partner's ▓ however the columns fall, and so doesn't
 // slip onto the ● as the two slide.
@@ -61,7 +61,7 @@ pub fn stays_in_line(forecast: Forecast, taker: Performer) -> Bool {
 
   own = forecast.contacts.get(taker) else return false
   partners = forecast.contacts.get(taker.partner()) else return false
-  partners.opening <= own.landing <= partners.bottom - ticks_per_column
+  partners.opening <= own.landing <= partners.bottom - ticks_per_lane_cell
 }
 
 // Whether a column of this contact is drawn as ▓. The opening can fall partway through a column,
@@ -74,7 +74,7 @@ fn is_open(column: Int, contact: Contact, partners_landing: Int?) -> Bool {
 
   // One that's open and a column short of the turn is in line with it, however far off they are.
   claim if partners_landing is some(landing) and column == column_at(landing) {
-    result or not (contact.opening <= landing <= contact.bottom - ticks_per_column)
+    result or not (contact.opening <= landing <= contact.bottom - ticks_per_lane_cell)
   }
 
   if column >= column_at(contact.bottom) { return false }

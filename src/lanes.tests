@@ -129,7 +129,7 @@ test "a ▼ that's in line with the ▓ gains, at every lag and from every pair 
 
     // This watches the last cell of the partner's fall, and then their time on the bed.
     expect is_sure_gain(trampoline, taker)
-      or not is_ever_in_line(trampoline, taker, lag + ticks_per_column)
+      or not is_ever_in_line(trampoline, taker, lag + ticks_per_lane_cell)
   }
 }
 
@@ -236,11 +236,11 @@ fn expect_marks_in_order(take trampoline: Trampoline, who: Performer) {
     lane = Lanes.new(trampoline).rows[Int(who)]
     trampoline.tick()
 
-    bottom = (contact.bottom - tick).ceil_div(ticks_per_column)
+    bottom = (contact.bottom - tick).ceil_div(ticks_per_lane_cell)
     expect lane[bottom] == '●' and lane[bottom + 1] == '░'
     expect lane.find('▼')
       == if tick < contact.landing {
-        some((contact.landing - tick).ceil_div(ticks_per_column))
+        some((contact.landing - tick).ceil_div(ticks_per_lane_cell))
       } else {
         none
       }

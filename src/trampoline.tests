@@ -250,9 +250,9 @@ test "a resting acrobat waits, and can't catch the window that they've just left
 }
 
 // When an acrobat pushes, in each time on the bed.
-type Push = skipped | at_bottom | after_ticks(u8)
+type PushPlan = skipped | at_bottom | after_ticks(u8)
 
-data Landing { peak: Int, push: Push = :skipped }
+data Landing { peak: Int, push: PushPlan = :skipped }
 
 // Two acrobats who land `lag` ticks apart.
 type Duet {
@@ -302,8 +302,8 @@ test "whoever shares the bed is off it in three seconds, even with next to no bo
   set_time_limit(120s)
   peaks = [0, 1, 40, 9000, one_floor / 5, one_floor, 4 * one_floor, 12 * one_floor]
   leader = each(Performer.all)
-  first = Landing { peak: each(peaks), push: each(Push.skipped, :after_ticks(80)) }
-  second = Landing { peak: each(peaks), push: each(Push.skipped, :after_ticks(80)) }
+  first = Landing { peak: each(peaks), push: each(PushPlan.skipped, :after_ticks(80)) }
+  second = Landing { peak: each(peaks), push: each(PushPlan.skipped, :after_ticks(80)) }
   for lag in 0..=160 by 20 {
     var duet = Duet.new(leader, first, second, lag)
     duet.expect_nobody_sticks()
@@ -313,7 +313,7 @@ test "whoever shares the bed is off it in three seconds, even with next to no bo
 test "whoever shares the bed is off it in three seconds, whenever the two land and push" (
   leader: Performer,
   peaks: (Peak, Peak),
-  pushes: (Push, Push),
+  pushes: (PushPlan, PushPlan),
   lag: u8,
 ) {
   first = Landing { peak: peaks.0, push: pushes.0 }
@@ -346,14 +346,15 @@ fn expect_steals_without_pushes(leader: Performer, first_peak: Int, second_peak:
 }
 
 fn expect_steals_with_best_pushes(leader: Performer, first_peak: Int, second_peak: Int) {
-  first = Landing { peak: first_peak, push: each(Push.skipped, :at_bottom) }
-  second = Landing { peak: second_peak, push: each(Push.skipped, :at_bottom) }
+  first = Landing { peak: first_peak, push: each(PushPlan.skipped, :at_bottom) }
+  second = Landing { peak: second_peak, push: each(PushPlan.skipped, :at_bottom) }
   for lag_ms in 200..=500 by 5 { expect stolen(leader, first, second, lag_ms) > 0 }
 }
 
 fn expect_steals_with_loose_pushes(leader: Performer, first_peak: Int, second_peak: Int) {
   // These are from 0.25 to 0.55 seconds after the landing.
-  pushes = [Push.skipped] + [50, 65, 78, 82, 92, 110].map(ticks => Push.after_ticks(u8(ticks)))
+  pushes =
+    [PushPlan.skipped] + [50, 65, 78, 82, 92, 110].map(ticks => PushPlan.after_ticks(u8(ticks)))
   for first_push in pushes {
     for second_push in pushes {
       first = Landing { peak: first_peak, push: first_push }
