@@ -1,5 +1,7 @@
 // One acrobat, in the air, on the bed or resting in a window.
 //
+// A flight rises to its peak, and a landing sinks to its bottom, which the lanes draw as ●.
+//
 // An acrobat's speed isn't stored. It's worked out from `motion`, and each move is paid for out of
 // `motion` at its exact price, so rounding can't make or lose any energy.
 import ./bed
@@ -34,7 +36,7 @@ pub data Flight {
   dropped_from: Floor? = none,
 }
 
-// A landing's one push. If its key comes just before the turn, it's held until then.
+// A landing's one push. If its key comes just before the bottom, it's held until then.
 pub type PushState = unused | held(Strength) | spent
 
 pub type Pose = in_air(Flight) | on_bed(PushState) | resting(Floor)
@@ -60,7 +62,7 @@ pub type Acrobat {
   }
   claim @pose is :on_bed(_) or @ticks_on_bed == 0
   claim if @pose is :resting(floor) { @height == floor * one_floor and @motion == 0 }
-  // No push is held past the turn.
+  // No push is held past the bottom.
   claim if @pose is :on_bed(:held(_)) { not @is_rising }
   // Whatever is above the solo limit was borrowed, even after a push that's still to come.
   claim @bounce + (if @pose is :on_bed(:unused | :held(_)) { full_push } else { 0 })
@@ -68,7 +70,7 @@ pub type Acrobat {
   // Nobody gets to the fifth floor without borrowing.
   claim @height < 5 * one_floor or @borrowed > 0
 
-// The energy of a push that has been pressed, and is waiting for the turn.
+// The energy of a push that has been pressed, and is waiting for the bottom.
 pub spec fn held_energy(acrobat: Acrobat) -> Int {
   if acrobat.pose is :on_bed(:held(strength)) { one_floor * 145 * strength / 10_000 } else { 0 }
 }
@@ -79,7 +81,7 @@ pub spec fn bounce_due(acrobat: Acrobat) -> Int { acrobat.bounce + held_energy(a
 // Whether a tick took an acrobat nearer to the end of their flight, or of their time on the bed.
 pub spec fn makes_headway(was: Acrobat, now: Acrobat) -> Bool {
   match (was.pose, now.pose) {
-    // They rise until they turn, and then fall. A wall step only holds them while it runs out.
+    // They rise to the peak, and then fall. A wall step only holds them while it runs out.
     (:in_air(before), :in_air(after)) => after.wall_ticks < before.wall_ticks
       or after.wall_ticks == 0
         and if was.is_rising {
@@ -87,7 +89,7 @@ pub spec fn makes_headway(was: Acrobat, now: Acrobat) -> Bool {
         } else {
           now.height < was.height and not now.is_rising
         }
-    // They sink until they turn, and then rise.
+    // They sink to the bottom, and then rise.
     (:on_bed(_), :on_bed(_)) => if was.is_rising {
       now.height > was.height and now.is_rising
     } else {
@@ -100,7 +102,7 @@ pub spec fn makes_headway(was: Acrobat, now: Acrobat) -> Bool {
 }
 
 // The next window on the way down, or 0 if there's none. On the way up, that's the highest one that
-// the peak gets to, even if only just. After the turn, it's the highest that's still below.
+// the peak gets to, even if only just. After the peak, it's the highest that's still below.
 spec fn floor_due(acrobat: Acrobat) -> Int {
   highest = if acrobat.is_rising { acrobat.bounce } else { max(acrobat.height - 1, 0) }
   min(highest / one_floor, top_floor)
@@ -176,7 +178,7 @@ pub fn Acrobat.push(edit self) -> Strength? {
   strength
 }
 
-// Has a sinking acrobat push with this strength when they turn.
+// Has a sinking acrobat push with this strength at the bottom.
 pub fn Acrobat.hold_push(edit self, strength: Strength) {
   proved require @pose is :on_bed(:unused) and not @is_rising
 
@@ -240,7 +242,7 @@ pub fn Acrobat.fly(edit self) {
     if flight.wall_ticks % 2 == 0 { return }
   }
 
-  // Ticks can stop just short of the peak, so the window is chosen before the turn.
+  // Ticks can stop just short of the peak, so the window is chosen while they're still rising.
   window = @window_in_reach()
   speed = @speed()
   rise = min(speed - gravity / 2, @motion)
@@ -273,7 +275,7 @@ pub fn Acrobat.ride_bed(edit self, partner_depth: Int) -> Int {
   claim @motion + held_energy(self) + bed.stored_energy(@depth(), partner_depth)
     == old @motion + held_energy(old self) + bed.stored_energy((old self).depth(), partner_depth)
 
-  // Only a partner who is more than half as deep again can hold an acrobat up, or turn them back.
+  // Only a partner who is more than half as deep again can hold an acrobat up, or send them back.
   claim if 0 <= 2 * partner_depth <= 3 * (old self).depth() { makes_headway(old self, self) }
 
   claim if @pose is :on_bed(_) { @ticks_on_bed == old @ticks_on_bed + 1 }
@@ -285,7 +287,7 @@ pub fn Acrobat.ride_bed(edit self, partner_depth: Int) -> Int {
   rise = min(speed + lift / 2, depth)
   cost = bed.stored_energy(depth - rise, partner_depth) - bed.stored_energy(depth, partner_depth)
 
-  // Near a turning point, rounding can ask for more stretch than there's motion to pay for.
+  // Near the bottom, rounding can ask for more stretch than there's motion to pay for.
   if cost > @motion {
     @set_course(is_rising: rise < 0)
     return 0

@@ -15,10 +15,10 @@ fn Game.after_pushes_by_fay(offsets_ms: [Int]) -> Game {
   game.press("s")
   game.wait(220ms)
   game.press("l")
-  mark =
+  bottom =
     game.app.performance.ticks + Forecast.new(game.app.performance.trampoline).contacts[:fay].bottom
   while game.app.performance.loans.is_empty() {
-    if offsets_ms.has((game.app.performance.ticks - mark) * 1000 / ticks_per_second) {
+    if offsets_ms.has((game.app.performance.ticks - bottom) * 1000 / ticks_per_second) {
       game.press("f")
     }
 

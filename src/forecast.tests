@@ -103,10 +103,10 @@ test "whoever is called and whatever was pressed, what's forecast is what happen
 }
 
 // Presses the push key now, and compares that with waiting for a ● that's this far off.
-fn expect_push_counts_at_mark(take early: Trampoline, who: Performer, ticks_to_mark: Int) {
+fn expect_push_counts_at_bottom(take early: Trampoline, who: Performer, ticks_to_bottom: Int) {
   var timely = copy early
   strength = early.push(who)
-  for _ in 0..ticks_to_mark {
+  for _ in 0..ticks_to_bottom {
     expect early.push(who) is none
     expect early.run(1) == timely.run(1)
   }
@@ -131,9 +131,9 @@ test "whatever was pressed, a push counts at the ● exactly if it's 0.1 seconds
   if is_alone { trampoline.toggle_rest(who.partner()) }
   for _ in 0..3 * ticks_per_second {
     if trampoline.acrobat(who).push_strength() is not none {
-      ticks_to_mark = Forecast.new(trampoline).contacts[who].bottom
-      if 1 <= ticks_to_mark <= ticks_per_second / 10 {
-        expect_push_counts_at_mark(trampoline, who, ticks_to_mark)
+      ticks_to_bottom = Forecast.new(trampoline).contacts[who].bottom
+      if 1 <= ticks_to_bottom <= ticks_per_second / 10 {
+        expect_push_counts_at_bottom(trampoline, who, ticks_to_bottom)
       } else {
         expect_push_acts_at_once(trampoline, who)
       }

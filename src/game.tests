@@ -80,9 +80,8 @@ pub fn Game.locate(edit self, text: Str) -> (Int, Color) {
   panic("the screen doesn't show {text}")
 }
 
-pub fn Game.is_mark_on_line(edit self, who: Performer) -> Bool {
-  @screen().contains("{who.title} ●")
-}
+// Whether this performer's ● has met the line.
+pub fn Game.shows_bottom(edit self, who: Performer) -> Bool { @screen().contains("{who.title} ●") }
 
 // A row of the menu. `act` is all of it up to the end of the calls, with single spaces.
 pub data MenuRow { act: Text, record: Text }
@@ -128,8 +127,8 @@ pub fn Game.run_out_the_clock(edit self) {
   @skip_to(@app.performance.ticks + (@app.performance.ticks_left() else panic("it isn't a show")))
 }
 
-pub fn Game.push_at_mark(edit self, who: Performer) {
-  while not @is_mark_on_line(who) { @wait(frame_time) }
+pub fn Game.push_at_bottom(edit self, who: Performer) {
+  while not @shows_bottom(who) { @wait(frame_time) }
   @press("{keys_of(who).push}")
 }
 

@@ -10,17 +10,17 @@ with Fs, Disk, FileInfo, FileControl = FakeDisk.new()
 
 const steal_for_fay = "Here comes the steal: push J, then F."
 
-test "a steal isn't announced if the pushes would turn it round, but it's still coming up" {
+test "a steal isn't announced if the pushes would reverse it, but it's still coming up" {
   drop_ms = each(3200, 3300, 3400)
   var game = Game.in_seesaw()
   game.press("s")
-  game.push_at_mark(:fay)
+  game.push_at_bottom(:fay)
   game.skip_to(drop_ms * ticks_per_second / 1000)
   game.press("l")
-  game.push_at_mark(:fay)
+  game.push_at_bottom(:fay)
   loop {
     expect not game.screen().contains(steal_for_fay)
-    if game.is_mark_on_line(:jun) { break }
+    if game.shows_bottom(:jun) { break }
     game.wait(frame_time)
   }
 
@@ -39,7 +39,7 @@ test "a steal that the pushes keep is announced all the way" {
   while game.app.performance.loans.is_empty() {
     expect game.screen().contains(steal_for_fay)
     for who in Performer.all {
-      if game.is_mark_on_line(who) { game.push_at_mark(who) }
+      if game.shows_bottom(who) { game.push_at_bottom(who) }
     }
 
     game.wait(frame_time)
@@ -59,7 +59,7 @@ test "while the hint says to wait, a press catches the window above" {
 test "a reach for a window above the called one is named, and can be called off in time" {
   var game = Game.in_show(1)
   game.press("s")
-  for _ in 0..2 { game.push_at_mark(:fay) }
+  for _ in 0..2 { game.push_at_bottom(:fay) }
   while not game.screen().contains("Fay peak 3.1") { game.wait(frame_time) }
   game.press("s")
   game.wait(200ms)

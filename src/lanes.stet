@@ -67,12 +67,12 @@ pub fn stays_in_line(forecast: Forecast, taker: Performer) -> Bool {
 // Whether a column of this contact is drawn as ▓. The opening can fall partway through a column,
 // which then counts only if the partner lands in its open part.
 fn is_open(column: Int, contact: Contact, partners_landing: Int?) -> Bool {
-  // A landing that's in line with the ▓ is never too soon, nor after the turn.
+  // A landing that's in line with the ▓ is never too soon, nor after the bottom.
   claim if partners_landing is some(landing) and column == column_at(landing) and result {
     contact.opening <= landing < contact.bottom
   }
 
-  // One that's open and a column short of the turn is in line with it, however far off they are.
+  // One that's open and a column short of the bottom is in line with it, however far off they are.
   claim if partners_landing is some(landing) and column == column_at(landing) {
     result or not (contact.opening <= landing <= contact.bottom - ticks_per_lane_cell)
   }

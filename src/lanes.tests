@@ -279,7 +279,7 @@ test "the lanes show a steal coming, before and after the drop that sets it up" 
     and game.screen().count("▼░") == 2
 }
 
-test "the push mark reaches the line when a push is strongest, and goes once it's used" {
+test "the ● meets the line when a push is strongest, and goes once it's used" {
   var game = Game.new()
   game.press("s")
   while not game.screen().contains("Fay ●") { game.wait(frame_time) }

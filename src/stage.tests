@@ -136,7 +136,7 @@ test "above the top of the screen, an acrobat's height takes the place of their 
 test "an acrobat's status says that they're reaching, until a second press calls that off" {
   var game = Game.new()
   game.press("s")
-  game.push_at_mark(:fay)
+  game.push_at_bottom(:fay)
   game.wait(900ms)
   game.press("s")
   expect game.app.performance.trampoline.fay.is_rising and game.screen().contains("Fay reaching")

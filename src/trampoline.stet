@@ -5,7 +5,7 @@ import ./acrobat {
 import ./bed
 import ./units { one_floor, ticks_per_second }
 
-// A push that's pressed up to this long before the turn counts as one at the turn.
+// A push that's pressed up to this long before the bottom counts as one at the bottom.
 const early_margin = ticks_per_second / 10
 
 pub table Performer | title: Str {
@@ -43,7 +43,7 @@ pub type Trampoline { pub readonly fay: Acrobat, pub readonly jun: Acrobat }
     keeps_push_spent(old @fay, @fay) and keeps_push_spent(old @jun, @jun)
   }
   claim every method {
-    holds_push_until_turn(old @fay, @fay) and holds_push_until_turn(old @jun, @jun)
+    holds_push_until_bottom(old @fay, @fay) and holds_push_until_bottom(old @jun, @jun)
   }
   claim every method {
     pays_for_landing(old @fay, @fay) and pays_for_landing(old @jun, @jun)
@@ -87,7 +87,7 @@ spec fn keeps_push_spent(was: Acrobat, now: Acrobat) -> Bool {
 }
 
 // A push that's held stays as it is while the acrobat sinks, and is spent as soon as they rise.
-spec fn holds_push_until_turn(was: Acrobat, now: Acrobat) -> Bool {
+spec fn holds_push_until_bottom(was: Acrobat, now: Acrobat) -> Bool {
   if was.pose is not :on_bed(:held(_)) { return true }
   if now.is_rising { now.pose is :on_bed(:spent) | :in_air(_) } else { now.pose == was.pose }
 }
@@ -184,8 +184,8 @@ pub fn Trampoline.acrobat(self, who: Performer) -> Acrobat {
 }
 
 // Returns none, and does nothing, unless the performer is on the bed and hasn't pushed since
-// landing. A push just before the turn is held for it, since an instant one would drive the acrobat
-// further down, and that can turn a steal round.
+// landing. A push just before the bottom is held for it, since an instant one would drive the
+// acrobat further down, and that can reverse a steal.
 pub fn Trampoline.push(edit self, who: Performer) -> Strength? {
   claim (result is not none) == ((old self).acrobat(who).pose is :on_bed(:unused))
   claim if result is none {
@@ -205,16 +205,16 @@ pub fn Trampoline.push(edit self, who: Performer) -> Strength? {
 
   claim @acrobat(who.partner()) == (old self).acrobat(who.partner())
 
-  early_strength = @strength_at_near_turn(who)
+  early_strength = @strength_at_near_bottom(who)
   edit pusher = if who is :fay { @fay } else { @jun }
   strength = early_strength else return pusher.push()
   pusher.hold_push(strength)
   strength
 }
 
-// The strength of a push at the turn, if the performer has one left and will turn within the
-// margin.
-fn Trampoline.strength_at_near_turn(self, who: Performer) -> Strength? {
+// The strength of a push at the bottom, if the performer has one left and will get there within
+// the margin.
+fn Trampoline.strength_at_near_bottom(self, who: Performer) -> Strength? {
   if @acrobat(who).pose is not :on_bed(:unused) or @acrobat(who).is_rising { return none }
   var future = self
   for _ in 0..early_margin {

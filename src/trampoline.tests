@@ -396,7 +396,7 @@ test "landing too soon after a lower partner loses bounce, and so can a mistimed
   expect stolen(:fay, low, high, 150) < 0
   expect stolen(:fay, Landing { peak: one_floor / 2 }, high, 250) < 0
 
-  // This is a little over 0.1 seconds before the turn.
+  // This is a little over 0.1 seconds before the bottom.
   early = Landing { ..low, push: :after_ticks(60) }
   expect stolen(:fay, early, Landing { ..high, push: :at_bottom }, 200) < 0
 }
