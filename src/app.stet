@@ -145,7 +145,7 @@ pub fn App.toggle_speed(edit self) { @is_half_speed = not @is_half_speed }
 
 // Moves to a later transfer or an earlier one, and around at the ends.
 pub fn App.select_transfer(edit self, offset: Int) {
-  count = @performance.loans.size
+  count = @performance.transfers.size
   if count == 0 { return }
   from = if @selected_transfer() is some(at) { at } else if offset < 0 { count } else { -1 }
   @screen = :reviewing((from + offset).floor_mod(count))
@@ -229,7 +229,7 @@ spec fn at_full_speed(best: Outcome?) -> Outcome? {
 pub fn App.is_crowd_cheering(self) -> Bool {
   since = @performance.ticks - cheer_ticks
   (@performance.windows.last() is some(window) and window.tick > since)
-    or (@performance.loans.last() is some(loan)
-      and loan.tick > since
-      and loan.transfer.amount > one_floor)
+    or (@performance.transfers.last() is some(timed)
+      and timed.tick > since
+      and timed.transfer.amount > one_floor)
 }

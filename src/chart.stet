@@ -2,7 +2,7 @@
 import extra/tui { Color }
 import ./canvas { Canvas, dots_across, dots_down }
 import ./look { Layout, color_of, stage_columns }
-import ./performance { Loan, Performance, is_in_order, ticks_per_sample }
+import ./performance { TimedTransfer, Performance, is_in_order, ticks_per_sample }
 import ./trampoline { Performer }
 import ./units { one_floor, top_floor }
 
@@ -24,21 +24,21 @@ pub fn draw(edit canvas: Canvas, layout: Layout, performance: Performance, selec
   width = canvas.columns - stage_columns - 2
   latest = performance.ticks / ticks_per_chart_column
   last = if selected is some(at) {
-    min(performance.loans[at].tick / ticks_per_chart_column + width / 2, latest)
+    min(performance.transfers[at].tick / ticks_per_chart_column + width / 2, latest)
   } else {
     latest
   }
 
   first = max(last + 1 - width, 0)
   span = Span { first, end: first + width }
-  loans = loans_within(performance.loans, span)
+  transfers = transfers_within(performance.transfers, span)
 
   draw_scale(edit canvas, layout, performance, width)
   for who in Performer.all { draw_line(edit canvas, layout, performance, span, who) }
-  draw_loans(edit canvas, layout, span, loans)
+  draw_transfers(edit canvas, layout, span, transfers)
   if selected is some(at) {
     canvas.write(
-      span.column_at(performance.loans[at].tick),
+      span.column_at(performance.transfers[at].tick),
       layout.rim_row + 2,
       "↑",
       look.gold,
@@ -47,15 +47,16 @@ pub fn draw(edit canvas: Canvas, layout: Layout, performance: Performance, selec
   }
 }
 
-fn loans_within(loans: [Loan], span: Span) -> [Loan] {
-  proved require is_in_order(loans)
+fn transfers_within(transfers: [TimedTransfer], span: Span) -> [TimedTransfer] {
+  proved require is_in_order(transfers)
 
   // No transfer that's in view is left out, and none is drawn outside it.
-  claim result == loans.filter(loan => span.first <= loan.tick / ticks_per_chart_column < span.end)
+  claim result
+    == transfers.filter(timed => span.first <= timed.tick / ticks_per_chart_column < span.end)
 
-  from = loans.partition_point(loan => loan.tick / ticks_per_chart_column < span.first)
-  to = loans.partition_point(loan => loan.tick / ticks_per_chart_column < span.end)
-  loans[from..to]
+  from = transfers.partition_point(timed => timed.tick / ticks_per_chart_column < span.first)
+  to = transfers.partition_point(timed => timed.tick / ticks_per_chart_column < span.end)
+  transfers[from..to]
 }
 
 fn draw_scale(edit canvas: Canvas, layout: Layout, performance: Performance, width: Int) {
@@ -103,31 +104,43 @@ fn dot_row(layout: Layout, height: Int) -> Int {
 
 data Spot { column: Int, row: Int }
 
-fn draw_loans(edit canvas: Canvas, layout: Layout, span: Span, loans: [Loan]) {
+fn draw_transfers(edit canvas: Canvas, layout: Layout, span: Span, transfers: [TimedTransfer]) {
   // The bars have first call on the space, and then the labels of the latest transfers.
-  captioned = loans.filter(loan => look.is_worth_a_caption(loan.transfer))
+  captioned = transfers.filter(timed => look.is_worth_a_caption(timed.transfer))
   var taken = Set<Spot>()
-  for loan in captioned { draw_bar(edit canvas, edit taken, layout, span, loan) }
-  for loan in reverse captioned { draw_label(edit canvas, edit taken, layout, span, loan) }
-  draw_marks(edit canvas, layout, span, loans)
+  for timed in captioned { draw_bar(edit canvas, edit taken, layout, span, timed) }
+  for timed in reverse captioned { draw_label(edit canvas, edit taken, layout, span, timed) }
+  draw_marks(edit canvas, layout, span, transfers)
 }
 
 // The bar covers the part of the taker's bounce that was borrowed.
-fn draw_bar(edit canvas: Canvas, edit taken: Set<Spot>, layout: Layout, span: Span, loan: Loan) {
-  column = span.column_at(loan.tick)
-  top = bar_row(layout, loan.bounce)
-  bottom = bar_row(layout, loan.bounce - loan.transfer.amount)
+fn draw_bar(
+  edit canvas: Canvas,
+  edit taken: Set<Spot>,
+  layout: Layout,
+  span: Span,
+  timed: TimedTransfer,
+) {
+  column = span.column_at(timed.tick)
+  top = bar_row(layout, timed.bounce)
+  bottom = bar_row(layout, timed.bounce - timed.transfer.amount)
   for row in top..=bottom {
-    canvas.write(column, row, "█", color_of(loan.transfer.to))
+    canvas.write(column, row, "█", color_of(timed.transfer.to))
     taken.add(Spot { column, row })
   }
 }
 
 // Part of a label would read as another number, so one that doesn't fit is left out.
-fn draw_label(edit canvas: Canvas, edit taken: Set<Spot>, layout: Layout, span: Span, loan: Loan) {
-  column = span.column_at(loan.tick)
-  row = bar_row(layout, loan.bounce)
-  label = "+{look.floors(loan.transfer.amount)}"
+fn draw_label(
+  edit canvas: Canvas,
+  edit taken: Set<Spot>,
+  layout: Layout,
+  span: Span,
+  timed: TimedTransfer,
+) {
+  column = span.column_at(timed.tick)
+  row = bar_row(layout, timed.bounce)
+  label = "+{look.floors(timed.transfer.amount)}"
   left = if column - label.size >= stage_columns { column - label.size } else { column + 1 }
   spots = List.filled_by(label.size, at => Spot { column: left + at, row })
   if spots.any(spot => taken.has(spot)) { return }
@@ -141,11 +154,11 @@ fn bar_row(layout: Layout, height: Int) -> Int { max(layout.row_at(max(height, 0
 
 // Every transfer, however small, has a mark below the chart. Several in one column show their
 // count.
-fn draw_marks(edit canvas: Canvas, layout: Layout, span: Span, loans: [Loan]) {
-  for loan in loans {
-    column = span.column_at(loan.tick)
-    count = loans.count(other => span.column_at(other.tick) == column)
+fn draw_marks(edit canvas: Canvas, layout: Layout, span: Span, transfers: [TimedTransfer]) {
+  for timed in transfers {
+    column = span.column_at(timed.tick)
+    count = transfers.count(other => span.column_at(other.tick) == column)
     mark: Text = if count == 1 { "▲" } else if count < 10 { "{count}" } else { "#" }
-    canvas.write(column, layout.rim_row + 1, mark, color_of(loan.transfer.to))
+    canvas.write(column, layout.rim_row + 1, mark, color_of(timed.transfer.to))
   }
 }

@@ -54,19 +54,21 @@ fn marked_count(lines: [Text]) -> Int {
 test "a steal has a bar, its size and a mark" {
   performance = after_bouncing(2, 40)
   lines = lines_of(performance, none)
-  expect performance.loans.size == 1 and marked_count(lines) == 1
-  expect lines.any(line => line.contains("+{look.floors(performance.loans[0].transfer.amount)}█"))
+  expect performance.transfers.size == 1 and marked_count(lines) == 1
+  expect lines.any(
+    line => line.contains("+{look.floors(performance.transfers[0].transfer.amount)}█")
+  )
 }
 
 test "every transfer of the last ten seconds is marked" (lag: u8) {
   performance = after_bouncing(10, lag)
-  expect marked_count(lines_of(performance, none)) == performance.loans.size
+  expect marked_count(lines_of(performance, none)) == performance.transfers.size
 }
 
 test "an older transfer comes back into view when it's selected" {
   performance = after_bouncing(90, 40)
-  expect performance.loans.size > marked_count(lines_of(performance, none))
-  for at in 0..performance.loans.size {
+  expect performance.transfers.size > marked_count(lines_of(performance, none))
+  for at in 0..performance.transfers.size {
     lines = lines_of(performance, at)
     column = lines[marks_row + 1].char_list().find('↑') else panic("nothing is selected")
     expect lines[marks_row].char_list()[column] is '▲' | '2'..='9'
@@ -102,7 +104,7 @@ fn Reading.new(size: (Int, Int), performance: Performance, selected: Size?) -> R
     [arrow] = cells.filter_map(row => row.find_where(cell => cell.char == '↑'))
       else panic("expected one arrow")
     expect stage_columns <= arrow < columns - 2
-    performance.loans[at].tick / ticks_per_cell - (arrow - stage_columns)
+    performance.transfers[at].tick / ticks_per_cell - (arrow - stage_columns)
   } else {
     max(performance.ticks / ticks_per_cell - (columns - 3 - stage_columns), 0)
   }
@@ -162,36 +164,36 @@ fn is_drawn_on(cell: Cell) -> Bool {
 fn is_dotted(cell: Cell) -> Bool { cell.char is '\u{2801}'..='⣿' }
 
 // Each transfer of a tenth of a floor has a bar from its taker's old bounce to the new one.
-fn Reading.expect_bars(self, column: Int, loans: [Loan]) {
+fn Reading.expect_bars(self, column: Int, transfers: [TimedTransfer]) {
   top_of_chart = (@bed_row() - 1) * one_floor / @rows_per_floor
   for row in 1..@cells.size {
-    covering = loans.last_where(loan => {
-      low = min(loan.bounce - loan.transfer.amount, top_of_chart)
-      has_bar(loan) and @is_between(row, low, loan.bounce, one_floor / 2)
+    covering = transfers.last_where(timed => {
+      low = min(timed.bounce - timed.transfer.amount, top_of_chart)
+      has_bar(timed) and @is_between(row, low, timed.bounce, one_floor / 2)
     })
 
     cell = @cells[row][column]
     expect (cell.char == '█') == (covering is not none)
-    expect if covering is some(loan) { cell.color == color_of(loan.transfer.to) }
+    expect if covering is some(timed) { cell.color == color_of(timed.transfer.to) }
   }
 }
 
-fn has_bar(loan: Loan) -> Bool { loan.transfer.amount >= one_floor / 10 }
+fn has_bar(timed: TimedTransfer) -> Bool { timed.transfer.amount >= one_floor / 10 }
 
 // The size is beside the top of the bar, on the left if there's room.
-fn Reading.expect_label(self, column: Int, loan: Loan) {
+fn Reading.expect_label(self, column: Int, timed: TimedTransfer) {
   row = @cells.first_where(row => row[column].char == '█') else panic("there's no bar")
-  tenths = loan.transfer.amount * 10 / one_floor
+  tenths = timed.transfer.amount * 10 / one_floor
   left = if column >= stage_columns + 4 { column - 4 } else { column + 1 }
   expect text_of(row[left..left + 4]) == "+{tenths / 10}.{tenths % 10}"
 }
 
-fn Reading.expect_mark(self, column: Int, loans: [Loan]) {
+fn Reading.expect_mark(self, column: Int, transfers: [TimedTransfer]) {
   cell = @cells[@bed_row() + 1][column]
-  match loans {
+  match transfers {
     [] => expect cell.char == '┄'
-    [loan] => expect cell == Cell { char: '▲', color: color_of(loan.transfer.to) }
-    else => expect "{cell.char}" == "{loans.size}"
+    [timed] => expect cell == Cell { char: '▲', color: color_of(timed.transfer.to) }
+    else => expect "{cell.char}" == "{transfers.size}"
   }
 }
 
@@ -199,14 +201,16 @@ fn expect_true_chart(size: (Int, Int), performance: Performance, selected: Size?
   reading = Reading.new(size, performance, selected)
   for column in stage_columns..size.0 - 2 {
     tick = reading.start + (column - stage_columns) * ticks_per_cell
-    loans = performance.loans.filter(loan => tick <= loan.tick < tick + ticks_per_cell)
+    transfers = performance.transfers.filter(timed => tick <= timed.tick < tick + ticks_per_cell)
     reading.expect_lines(column, performance, tick)
-    reading.expect_bars(column, loans)
-    reading.expect_mark(column, loans)
+    reading.expect_bars(column, transfers)
+    reading.expect_mark(column, transfers)
 
     // A label may be left out for want of room, which is tested below.
-    nearby = performance.loans.count(loan => (loan.tick - tick).abs() < 9 * ticks_per_cell)
-    if loans is [loan] and has_bar(loan) and nearby == 1 { reading.expect_label(column, loan) }
+    nearby = performance.transfers.count(timed => (timed.tick - tick).abs() < 9 * ticks_per_cell)
+    if transfers is [timed] and has_bar(timed) and nearby == 1 {
+      reading.expect_label(column, timed)
+    }
   }
 }
 
@@ -226,8 +230,8 @@ test "the chart tells the truth around each transfer that's selected" {
   set_time_limit(120s)
   size = each_size()
   performance = after_random_keys(1)
-  expect Performer.all.all(who => performance.loans.any(loan => loan.transfer.to == who))
-  for at in 0..performance.loans.size { expect_true_chart(size, performance, at) }
+  expect Performer.all.all(who => performance.transfers.any(timed => timed.transfer.to == who))
+  for at in 0..performance.transfers.size { expect_true_chart(size, performance, at) }
 }
 
 test "the chart tells the truth whatever has been pressed" (
@@ -239,33 +243,33 @@ test "the chart tells the truth whatever has been pressed" (
   expect_true_chart((80 + extra_columns % 100, 24 + extra_rows % 40), after_random_keys(seed), none)
 }
 
-// The rest draw loans that are too rare for play to come across.
-fn loan_in(column: Int, bounce: Int, amount: Int) -> Loan {
-  Loan { transfer: Transfer { to: :fay, amount }, tick: column * ticks_per_cell, bounce }
+// The rest draw transfers that are too rare for play to come across.
+fn transfer_in(column: Int, bounce: Int, amount: Int) -> TimedTransfer {
+  TimedTransfer { transfer: Transfer { to: :fay, amount }, tick: column * ticks_per_cell, bounce }
 }
 
 // One column of the chart, from the top down.
-fn drawn_column(loans: [Loan], column: Int) -> Text {
+fn drawn_column(transfers: [TimedTransfer], column: Int) -> Text {
   var canvas = Canvas.new(80, 24, look.night), frame = Frame.new((80, 24))
-  draw_loans(edit canvas, Layout.new(24), Span { first: 0, end: 41 }, loans)
+  draw_transfers(edit canvas, Layout.new(24), Span { first: 0, end: 41 }, transfers)
   canvas.copy_to(edit frame)
   text_of(cells_of(frame).map(row => row[stage_columns + column]))
 }
 
 test "the smallest transfer has a mark, and several in a column show their count" {
   (count, mark) = each((1, "▲"), (2, "2"), (9, "9"), (10, "#"))
-  expect drawn_column(List.filled(count, loan_in(5, one_floor, 1)), 5).trim() == mark
+  expect drawn_column(List.filled(count, transfer_in(5, one_floor, 1)), 5).trim() == mark
 }
 
 test "a transfer of a tenth of a floor has a bar, even if all of it is above the chart" {
   bounce = each(1, 9, 12) * one_floor
-  expect drawn_column([loan_in(5, bounce, one_floor / 10)], 5).count("█") == 1
-  expect drawn_column([loan_in(5, bounce, one_floor / 10 - 1)], 5).count("█") == 0
+  expect drawn_column([transfer_in(5, bounce, one_floor / 10)], 5).count("█") == 1
+  expect drawn_column([transfer_in(5, bounce, one_floor / 10 - 1)], 5).count("█") == 0
 }
 
 test "the next transfer's label doesn't hide a bar" {
-  loans = [5, 7].map(column => loan_in(column, one_floor, one_floor / 5))
-  expect drawn_column(loans, 5).count("█") == 1 and drawn_column(loans, 7).count("█") == 1
+  transfers = [5, 7].map(column => transfer_in(column, one_floor, one_floor / 5))
+  expect drawn_column(transfers, 5).count("█") == 1 and drawn_column(transfers, 7).count("█") == 1
 }
 
 test "a label at the left edge doesn't run into the next one" {
@@ -286,10 +290,10 @@ test "however crowded the bars are, a label is whole, and is left out only if it
   bars: List<(Column, Tenths)>,
 ) {
   // The amounts differ, but the bars all end in one row.
-  loans =
-    bars.sorted().map(((column, tenths)) => loan_in(column, 3 * one_floor, tenths * one_floor / 10))
+  transfers = bars.sorted()
+    .map(((column, tenths)) => transfer_in(column, 3 * one_floor, tenths * one_floor / 10))
   var canvas = Canvas.new(80, 24, look.night), frame = Frame.new((80, 24))
-  draw_loans(edit canvas, Layout.new(24), Span { first: 0, end: 41 }, loans)
+  draw_transfers(edit canvas, Layout.new(24), Span { first: 0, end: 41 }, transfers)
   canvas.copy_to(edit frame)
   row = cells_of(frame)[Layout.new(24).row_at(3 * one_floor)][stage_columns..]
 

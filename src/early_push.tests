@@ -17,7 +17,7 @@ fn Game.after_pushes_by_fay(offsets_ms: [Int]) -> Game {
   game.press("l")
   bottom =
     game.app.performance.ticks + Forecast.new(game.app.performance.trampoline).contacts[:fay].bottom
-  while game.app.performance.loans.is_empty() {
+  while game.app.performance.transfers.is_empty() {
     if offsets_ms.has((game.app.performance.ticks - bottom) * 1000 / ticks_per_second) {
       game.press("f")
     }

@@ -54,8 +54,8 @@ test "the steal that's forecast is the one that happens while Jun is called" {
   performance.toggle_rest(:jun)
   forecast = Forecast.new(performance.trampoline)
 
-  while performance.loans.is_empty() { performance.tick() }
-  expect performance.loans[0].transfer == forecast.transfer
+  while performance.transfers.is_empty() { performance.tick() }
+  expect performance.transfers[0].transfer == forecast.transfer
 }
 
 type Input = push(Performer) | step(Performer) | wait(u8)
@@ -64,14 +64,14 @@ type Input = push(Performer) | step(Performer) | wait(u8)
 fn expect_true_forecast(take performance: Performance) {
   forecast = Forecast.new(performance.trampoline)
   expect forecast.contacts.size == 2
-  earlier_loans = performance.loans.size
+  earlier_transfers = performance.transfers.size
   var history: List<Trampoline> = [performance.trampoline]
   while forecast.contacts.any((_, contact) => contact.takeoff >= history.size) {
     performance.tick()
     history.push(performance.trampoline)
   }
 
-  expect forecast.transfer == performance.loans.get(earlier_loans)?.transfer
+  expect forecast.transfer == performance.transfers.get(earlier_transfers)?.transfer
   for who, contact in forecast.contacts {
     states = history.map(trampoline => trampoline.acrobat(who))
     expect states.find_where(now => now.pose is :on_bed(_)) == contact.landing

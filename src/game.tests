@@ -56,7 +56,7 @@ pub fn Game.after_two_steals(size: (Int, Int)) -> Game {
   game.wait(200ms)
   game.press("l")
   game.wait(4500ms)
-  expect game.app.performance.loans.map(loan => loan.transfer.to) == [:jun, :fay]
+  expect game.app.performance.transfers.map(timed => timed.transfer.to) == [:jun, :fay]
   game
 }
 
@@ -134,8 +134,8 @@ pub fn Game.push_at_bottom(edit self, who: Performer) {
 
 // Presses nothing until the first transfer, whose size is right to within 0.05 floors.
 pub fn Game.expect_steal(edit self, taker: Performer, hundredths: Int) {
-  while @app.performance.loans.is_empty() { @wait(frame_time) }
-  transfer = @app.performance.loans[0].transfer
+  while @app.performance.transfers.is_empty() { @wait(frame_time) }
+  transfer = @app.performance.transfers[0].transfer
   expect transfer.to == taker and (transfer.amount * 100 / one_floor - hundredths).abs() <= 5
 }
 

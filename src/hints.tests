@@ -36,7 +36,7 @@ test "a steal that the pushes keep is announced all the way" {
   game.press("l")
   game.wait(220ms)
   game.press("s")
-  while game.app.performance.loans.is_empty() {
+  while game.app.performance.transfers.is_empty() {
     expect game.screen().contains(steal_for_fay)
     for who in Performer.all {
       if game.shows_bottom(who) { game.push_at_bottom(who) }

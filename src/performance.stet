@@ -15,7 +15,7 @@ pub fn Heights.of_performer(self, who: Performer) -> Int {
 }
 
 // A transfer, with when it was settled and the bounce that it left its taker with.
-pub data Loan { transfer: Transfer, tick: Int, bounce: Int }
+pub data TimedTransfer { transfer: Transfer, tick: Int, bounce: Int }
 
 // A routine ends with its last call. A show's calls never run out, and it ends when its time does.
 pub type Calls = listed(List<Call>) | show(Show)
@@ -48,7 +48,7 @@ pub type Performance {
   pub readonly ticks: Int = 0,
   // Sample n was taken at tick n * `ticks_per_sample`.
   pub readonly samples: List<Heights> = [],
-  pub readonly loans: List<Loan> = [],
+  pub readonly transfers: List<TimedTransfer> = [],
 }
   claim @score == @windows.size and if @calls is :listed(calls) { @score <= calls.size }
   // Each window is worth exactly its amount, and a show never runs past the time that it has
@@ -63,14 +63,14 @@ pub type Performance {
   // An instant at which a window scores spoils nothing, and any other with a rest does.
   claim if @is_spoiled { not has_just_scored(@windows, @ticks) } else { @unscored_rest is none }
   // The history accounts for all that each of them has borrowed.
-  claim lent_to(:fay, @loans) == @trampoline.fay.borrowed
-  claim lent_to(:jun, @loans) == @trampoline.jun.borrowed
-  // No sample is missed, and the loans are in order of time, which is how the chart finds them.
+  claim total_to(:fay, @transfers) == @trampoline.fay.borrowed
+  claim total_to(:jun, @transfers) == @trampoline.jun.borrowed
+  // No sample is missed, and the transfers are in order of time, which is how the chart finds them.
   claim @ticks >= 0 and @samples.size == @ticks.ceil_div(ticks_per_sample)
-  claim is_in_order(@loans) and every loan in @loans { 0 <= loan.tick <= @ticks }
+  claim is_in_order(@transfers) and every timed in @transfers { 0 <= timed.tick <= @ticks }
   // The history is only ever added to.
   claim every method {
-    (old @samples).is_prefix_of(@samples) and (old @loans).is_prefix_of(@loans)
+    (old @samples).is_prefix_of(@samples) and (old @transfers).is_prefix_of(@transfers)
   }
   claim every method except [toggle_rest, judge, ground_last_window] {
     (old @windows).is_prefix_of(@windows)
@@ -110,13 +110,13 @@ spec fn ticks_earned(windows: [Window]) -> Int {
   (60 + windows.sum(window => window.bonus)) * ticks_per_second
 }
 
-spec fn lent_to(who: Performer, loans: [Loan]) -> Int {
-  loans.sum(loan => if loan.transfer.to == who { loan.transfer.amount } else { 0 })
+spec fn total_to(who: Performer, transfers: [TimedTransfer]) -> Int {
+  transfers.sum(timed => if timed.transfer.to == who { timed.transfer.amount } else { 0 })
 }
 
-pub spec fn is_in_order(loans: [Loan]) -> Bool {
-  every later in 0..loans.size {
-    every earlier in 0..later { loans[earlier].tick <= loans[later].tick }
+pub spec fn is_in_order(transfers: [TimedTransfer]) -> Bool {
+  every later in 0..transfers.size {
+    every earlier in 0..later { transfers[earlier].tick <= transfers[later].tick }
   }
 }
 
@@ -301,18 +301,22 @@ pub fn Performance.tick(edit self) {
 }
 
 fn Performance.move(edit self, who: Performer) {
-  // Each transfer gets one loan, which says who gained, when, and from what bounce to what.
-  claim @loans.size <= (old @loans).size + 1
-  claim every loan in @loans[(old @loans).size..] {
-    loan.tick == @ticks
-      and loan.transfer.amount > 0
-      and loan.bounce == @trampoline.acrobat(loan.transfer.to).bounce
-      and bounce_due(@trampoline.acrobat(loan.transfer.to)) - loan.transfer.amount
-        == bounce_due((old @trampoline).acrobat(loan.transfer.to))
+  // Each transfer is in the history once, with who gained, when, and from what bounce to what.
+  claim @transfers.size <= (old @transfers).size + 1
+  claim every timed in @transfers[(old @transfers).size..] {
+    timed.tick == @ticks
+      and timed.transfer.amount > 0
+      and timed.bounce == @trampoline.acrobat(timed.transfer.to).bounce
+      and bounce_due(@trampoline.acrobat(timed.transfer.to)) - timed.transfer.amount
+        == bounce_due((old @trampoline).acrobat(timed.transfer.to))
   }
 
   if @trampoline.move(who) is some(transfer) {
-    @loans.push(Loan { transfer, tick: @ticks, bounce: @trampoline.acrobat(transfer.to).bounce })
+    @transfers.push(TimedTransfer {
+      transfer,
+      tick: @ticks,
+      bounce: @trampoline.acrobat(transfer.to).bounce,
+    })
   }
 }
 

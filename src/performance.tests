@@ -186,8 +186,8 @@ test "a transfer goes into the history" {
     performance.tick()
   }
 
-  [loan] = performance.loans else panic("expected one loan")
-  expect loan.transfer.to == :jun and loan.bounce == performance.trampoline.jun.bounce
+  [timed] = performance.transfers else panic("expected one transfer")
+  expect timed.transfer.to == :jun and timed.bounce == performance.trampoline.jun.bounce
   expect performance.samples.size == performance.ticks.ceil_div(ticks_per_sample)
 }
 

@@ -2,7 +2,7 @@
 import ./app { App }
 import ./canvas { Canvas }
 import ./look { Layout, color_of, stage_columns }
-import ./performance { Loan }
+import ./performance { TimedTransfer }
 import ./units { one_floor }
 
 pub fn draw(edit canvas: Canvas, layout: Layout, app: App) {
@@ -20,14 +20,14 @@ pub fn draw(edit canvas: Canvas, layout: Layout, app: App) {
 
   row = layout.ground_row + 1
   if app.selected_transfer() is some(at) {
-    loan = performance.loans[at]
+    timed = performance.transfers[at]
     canvas.write(
       1,
       row,
-      "Transfer {at + 1} of {performance.loans.size}, {describe(loan)}",
-      color_of(loan.transfer.to),
+      "Transfer {at + 1} of {performance.transfers.size}, {describe(timed)}",
+      color_of(timed.transfer.to),
     )
-  } else if performance.loans.is_empty() {
+  } else if performance.transfers.is_empty() {
     canvas.write(1, row, "No transfers.", look.bright)
   } else {
     fay = look.floors(performance.trampoline.fay.borrowed)
@@ -35,7 +35,7 @@ pub fn draw(edit canvas: Canvas, layout: Layout, app: App) {
     canvas.write(
       1,
       row,
-      "In {performance.loans.size.with_noun("transfer", "transfers")}, Fay borrowed {fay} floors and Jun {jun}.",
+      "In {performance.transfers.size.with_noun("transfer", "transfers")}, Fay borrowed {fay} floors and Jun {jun}.",
       look.bright,
     )
   }
@@ -53,14 +53,14 @@ fn headline(app: App) -> Text {
   }
 }
 
-fn describe(loan: Loan) -> Text {
-  hundredths = loan.transfer.amount * 100 / one_floor
+fn describe(timed: TimedTransfer) -> Text {
+  hundredths = timed.transfer.amount * 100 / one_floor
   amount: Text = if hundredths == 0 {
     "under 0.01"
   } else {
     "{hundredths / 100}.{(hundredths % 100).zero_pad(2)}"
   }
 
-  taker = loan.transfer.to
-  "at {look.clock(loan.tick)}: {taker.title} took {amount} floors from {taker.partner().title}."
+  taker = timed.transfer.to
+  "at {look.clock(timed.tick)}: {taker.title} took {amount} floors from {taker.partner().title}."
 }

@@ -16,7 +16,7 @@ test "the arrows go through every transfer during a pause" {
   game.wait(6s)
   game.press(" ")
 
-  count = game.app.performance.loans.size
+  count = game.app.performance.transfers.size
   expect count > 1
   for number in 1..=count {
     game.press(right)

@@ -195,15 +195,15 @@ fn draw_acrobat(edit canvas: Canvas, layout: Layout, performance: Performance, w
     canvas.write_centered(column, feet_row - up, line, color_of(who), bold: true)
   }
 
-  if performance.loans.last() is some(loan)
-      and performance.ticks - loan.tick < caption_ticks
-      and look.is_worth_a_caption(loan.transfer) {
-    sign = if loan.transfer.to == who { "+" } else { "-" }
+  if performance.transfers.last() is some(timed)
+      and performance.ticks - timed.tick < caption_ticks
+      and look.is_worth_a_caption(timed.transfer) {
+    sign = if timed.transfer.to == who { "+" } else { "-" }
     beside = if who is :fay { column - 6 } else { column + 3 }
     canvas.write(
       beside,
       feet_row - 1,
-      "{sign}{look.floors(loan.transfer.amount)}",
+      "{sign}{look.floors(timed.transfer.amount)}",
       look.gold,
       bold: true,
     )

@@ -67,7 +67,7 @@ pub type Trampoline { pub readonly fay: Acrobat, pub readonly jun: Acrobat }
   }
   // These two ask only whether an acrobat borrows now, so earlier steals don't loosen them.
   claim every method {
-    loan_wears_off(old @fay, @fay) and loan_wears_off(old @jun, @jun)
+    excess_wears_off(old @fay, @fay) and excess_wears_off(old @jun, @jun)
   }
   claim every method {
     stays_below_fifth(old @fay, @fay) and stays_below_fifth(old @jun, @jun)
@@ -157,12 +157,12 @@ spec fn ceiling(acrobat: Acrobat) -> Int {
 }
 
 // How far that is above 4.85 floors, which is all that pushes can keep up.
-spec fn on_loan(acrobat: Acrobat) -> Int { max(ceiling(acrobat) - one_floor * 485 / 100, 0) }
+spec fn excess(acrobat: Acrobat) -> Int { max(ceiling(acrobat) - one_floor * 485 / 100, 0) }
 
-// What's on loan grows only by what's borrowed, and each landing takes a third of it away.
-spec fn loan_wears_off(was: Acrobat, now: Acrobat) -> Bool {
-  worn_off = if lands(was, now) { on_loan(was) / 3 } else { 0 }
-  on_loan(now) <= on_loan(was) - worn_off + (now.borrowed - was.borrowed)
+// The excess grows only by what's borrowed, and each landing takes a third of it away.
+spec fn excess_wears_off(was: Acrobat, now: Acrobat) -> Bool {
+  worn_off = if lands(was, now) { excess(was) / 3 } else { 0 }
+  excess(now) <= excess(was) - worn_off + (now.borrowed - was.borrowed)
 }
 
 // Whoever has come down below the fifth floor stays below it until they borrow again.
