@@ -55,6 +55,7 @@ pub type Acrobat {
   pub readonly ticks_on_bed: Int = 0,
 }
   claim @motion >= 0 and @borrowed >= 0
+  // Off the bed, the bounce is all height and motion.
   claim if @pose is :on_bed(_) {
     @height <= 0
   } else {
@@ -67,8 +68,6 @@ pub type Acrobat {
   // Whatever is above the solo limit was borrowed, even after a push that's still to come.
   claim @bounce + (if @pose is :on_bed(:unused | :held(_)) { full_push } else { 0 })
     <= solo_limit + @borrowed
-  // Nobody gets to the fifth floor without borrowing.
-  claim @height < 5 * one_floor or @borrowed > 0
 
 // The energy of a push that has been pressed, and is waiting for the bottom.
 pub spec fn held_energy(acrobat: Acrobat) -> Int {

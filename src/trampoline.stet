@@ -22,7 +22,11 @@ pub fn Performer.partner(self) -> Performer {
 // Bounce that passed through the bed to one performer from the other.
 pub data Transfer { to: Performer, amount: Int }
 
+// The claims come in four groups, on height, pushes, wall steps and rests. Their spec functions
+// follow in the same order.
 pub type Trampoline { pub readonly fay: Acrobat, pub readonly jun: Acrobat }
+  // Height
+  //
   // The two shares account for all the energy that there is.
   claim @fay.bounce + @jun.bounce == physical_energy(@fay, @jun)
   // There's no free height. A push that's held counts from when its key was pressed.
@@ -30,47 +34,65 @@ pub type Trampoline { pub readonly fay: Acrobat, pub readonly jun: Acrobat }
     physical_energy(@fay, @jun) + held_energy(@fay) + held_energy(@jun)
       <= physical_energy(old @fay, old @jun) + held_energy(old @fay) + held_energy(old @jun)
   }
-  // Borrowing needs both of them on the bed, and no key does it.
+  // No key borrows anything.
   claim every method except [move] {
     @fay.borrowed == old @fay.borrowed and @jun.borrowed == old @jun.borrowed
   }
+  // Borrowing needs both of them on the bed.
   claim every method {
     (old @fay.pose) is :on_bed(_) and (old @jun.pose) is :on_bed(_)
       or @fay.borrowed == old @fay.borrowed and @jun.borrowed == old @jun.borrowed
   }
-  // A push that has been used comes back only with the next landing.
-  claim every method {
-    keeps_push_spent(old @fay, @fay) and keeps_push_spent(old @jun, @jun)
-  }
-  claim every method {
-    holds_push_until_bottom(old @fay, @fay) and holds_push_until_bottom(old @jun, @jun)
-  }
+  // A landing costs a third of the bounce above half a floor, and comes with a push.
   claim every method {
     pays_for_landing(old @fay, @fay) and pays_for_landing(old @jun, @jun)
   }
-  claim every method {
-    has_three_steps(old @fay, @fay) and has_three_steps(old @jun, @jun)
-  }
-  claim every method {
-    remembers_drop(old @fay, @fay) and remembers_drop(old @jun, @jun)
-  }
-  claim every method {
-    rests_fairly(old @fay, @fay) and rests_fairly(old @jun, @jun)
-  }
-  // Only its own key uses up a push or a wall step, or changes a reach or a rest.
-  claim every method except [push] { keeps_push(old @fay, @fay) and keeps_push(old @jun, @jun) }
-  claim every method except [step_on_wall] {
-    keeps_steps(old @fay, @fay) and keeps_steps(old @jun, @jun)
-  }
-  claim every method except [toggle_rest] {
-    keeps_reach(old @fay, @fay) and keeps_reach(old @jun, @jun)
-  }
-  // These two ask only whether an acrobat borrows now, so earlier steals don't loosen them.
+  // Bounce that pushes can't keep up comes only by borrowing, and each landing takes a third of it.
   claim every method {
     excess_wears_off(old @fay, @fay) and excess_wears_off(old @jun, @jun)
   }
+  // Whoever is below the fifth floor stays below it until they borrow, whatever they took before.
   claim every method {
     stays_below_fifth(old @fay, @fay) and stays_below_fifth(old @jun, @jun)
+  }
+  // Pushes
+  //
+  // A push that has been spent comes back only with the next landing.
+  claim every method {
+    never_regains_push(old @fay, @fay) and never_regains_push(old @jun, @jun)
+  }
+  // A push that's held stays as it is while the acrobat sinks, and is spent as soon as they rise.
+  claim every method {
+    holds_push_until_bottom(old @fay, @fay) and holds_push_until_bottom(old @jun, @jun)
+  }
+  // Only the push key uses up a push.
+  claim every method except [push] {
+    leaves_push_unused(old @fay, @fay) and leaves_push_unused(old @jun, @jun)
+  }
+  // Wall steps
+  //
+  // A flight starts with three wall steps and no reach, and nothing gives a step back.
+  claim every method {
+    has_three_steps(old @fay, @fay) and has_three_steps(old @jun, @jun)
+  }
+  // Only the step key uses up a wall step.
+  claim every method except [step_on_wall] {
+    leaves_steps_unused(old @fay, @fay) and leaves_steps_unused(old @jun, @jun)
+  }
+  // Rests
+  //
+  // The window that an acrobat dropped out of is known for that whole fall, and for no other.
+  claim every method {
+    remembers_drop(old @fay, @fay) and remembers_drop(old @jun, @jun)
+  }
+  // No rest is above the flight's peak. One without a reach comes only on the way down, and from no
+  // more than a quarter of a floor below the sill.
+  claim every method {
+    rests_fairly(old @fay, @fay) and rests_fairly(old @jun, @jun)
+  }
+  // Only the rest key leaves a window, starts a reach, calls one off, or rests without one.
+  claim every method except [toggle_rest] {
+    leaves_rest_alone(old @fay, @fay) and leaves_rest_alone(old @jun, @jun)
   }
 
 // The energy of height, of motion and of the stretched bed.
@@ -82,17 +104,47 @@ spec fn physical_energy(one: Acrobat, other: Acrobat) -> Int {
     + bed.stored_energy(one.depth(), other.depth())
 }
 
-spec fn keeps_push_spent(was: Acrobat, now: Acrobat) -> Bool {
+spec fn pays_for_landing(was: Acrobat, now: Acrobat) -> Bool {
+  cost = max(was.bounce - one_floor / 2, 0) / 3
+  not lands(was, now) or now.bounce == was.bounce - cost and now.pose is :on_bed(:unused)
+}
+
+spec fn lands(was: Acrobat, now: Acrobat) -> Bool {
+  was.pose is not :on_bed(_) and now.pose is :on_bed(_)
+}
+
+spec fn excess_wears_off(was: Acrobat, now: Acrobat) -> Bool {
+  worn_off = if lands(was, now) { excess(was) / 3 } else { 0 }
+  excess(now) <= excess(was) - worn_off + (now.borrowed - was.borrowed)
+}
+
+// How far the ceiling is above 4.85 floors, which is all that pushes can keep up.
+spec fn excess(acrobat: Acrobat) -> Int { max(ceiling(acrobat) - one_floor * 485 / 100, 0) }
+
+// The highest that an acrobat can get without borrowing or landing again.
+spec fn ceiling(acrobat: Acrobat) -> Int {
+  bounce_due(acrobat) + if acrobat.pose is :on_bed(:unused) { full_push } else { 0 }
+}
+
+spec fn stays_below_fifth(was: Acrobat, now: Acrobat) -> Bool {
+  ceiling(was) >= 5 * one_floor
+    or now.borrowed > was.borrowed
+    or ceiling(now) < 5 * one_floor and now.height < 5 * one_floor
+}
+
+spec fn never_regains_push(was: Acrobat, now: Acrobat) -> Bool {
   if was.pose is :on_bed(:spent) { now.pose is not :on_bed(:unused | :held(_)) } else { true }
 }
 
-// A push that's held stays as it is while the acrobat sinks, and is spent as soon as they rise.
 spec fn holds_push_until_bottom(was: Acrobat, now: Acrobat) -> Bool {
   if was.pose is not :on_bed(:held(_)) { return true }
   if now.is_rising { now.pose is :on_bed(:spent) | :in_air(_) } else { now.pose == was.pose }
 }
 
-// A flight starts with three wall steps and no reach, and nothing gives a step back.
+spec fn leaves_push_unused(was: Acrobat, now: Acrobat) -> Bool {
+  if was.pose is :on_bed(:unused) { now.pose is not :on_bed(:held(_) | :spent) } else { true }
+}
+
 spec fn has_three_steps(was: Acrobat, now: Acrobat) -> Bool {
   match (was.pose, now.pose) {
     (:in_air(before), :in_air(after)) => after.steps_left <= before.steps_left
@@ -101,7 +153,13 @@ spec fn has_three_steps(was: Acrobat, now: Acrobat) -> Bool {
   }
 }
 
-// The window that an acrobat dropped out of is known for that whole fall, and for no other.
+spec fn leaves_steps_unused(was: Acrobat, now: Acrobat) -> Bool {
+  match (was.pose, now.pose) {
+    (:in_air(before), :in_air(after)) => after.steps_left == before.steps_left
+    else => true
+  }
+}
+
 spec fn remembers_drop(was: Acrobat, now: Acrobat) -> Bool {
   :in_air(flight) = now.pose else return true
   match was.pose {
@@ -111,8 +169,6 @@ spec fn remembers_drop(was: Acrobat, now: Acrobat) -> Bool {
   }
 }
 
-// No rest is above the flight's peak. One without a reach comes only on the way down, and from no
-// more than a quarter of a floor below the sill.
 spec fn rests_fairly(was: Acrobat, now: Acrobat) -> Bool {
   (:in_air(flight), :resting(_)) = (was.pose, now.pose) else return true
   now.height <= was.bounce
@@ -120,56 +176,13 @@ spec fn rests_fairly(was: Acrobat, now: Acrobat) -> Bool {
       or not was.is_rising and 0 <= 4 * (now.height - was.height) <= one_floor)
 }
 
-spec fn keeps_push(was: Acrobat, now: Acrobat) -> Bool {
-  if was.pose is :on_bed(:unused) { now.pose is not :on_bed(:held(_) | :spent) } else { true }
-}
-
-spec fn keeps_steps(was: Acrobat, now: Acrobat) -> Bool {
-  match (was.pose, now.pose) {
-    (:in_air(before), :in_air(after)) => after.steps_left == before.steps_left
-    else => true
-  }
-}
-
-// Nobody leaves a window, or comes to rest in one without reaching for it.
-spec fn keeps_reach(was: Acrobat, now: Acrobat) -> Bool {
+spec fn leaves_rest_alone(was: Acrobat, now: Acrobat) -> Bool {
   match (was.pose, now.pose) {
     (:resting(_), _) => now.pose == was.pose
     (:in_air(before), :in_air(after)) => after.is_reaching == before.is_reaching
     (:in_air(before), :resting(_)) => before.is_reaching
     else => now.pose is not :resting(_)
   }
-}
-
-spec fn lands(was: Acrobat, now: Acrobat) -> Bool {
-  was.pose is not :on_bed(_) and now.pose is :on_bed(_)
-}
-
-// A landing costs a third of the bounce above half a floor, and comes with a push.
-spec fn pays_for_landing(was: Acrobat, now: Acrobat) -> Bool {
-  cost = max(was.bounce - one_floor / 2, 0) / 3
-  not lands(was, now) or now.bounce == was.bounce - cost and now.pose is :on_bed(:unused)
-}
-
-// The highest that an acrobat can get without borrowing or landing again.
-spec fn ceiling(acrobat: Acrobat) -> Int {
-  bounce_due(acrobat) + if acrobat.pose is :on_bed(:unused) { full_push } else { 0 }
-}
-
-// How far that is above 4.85 floors, which is all that pushes can keep up.
-spec fn excess(acrobat: Acrobat) -> Int { max(ceiling(acrobat) - one_floor * 485 / 100, 0) }
-
-// The excess grows only by what's borrowed, and each landing takes a third of it away.
-spec fn excess_wears_off(was: Acrobat, now: Acrobat) -> Bool {
-  worn_off = if lands(was, now) { excess(was) / 3 } else { 0 }
-  excess(now) <= excess(was) - worn_off + (now.borrowed - was.borrowed)
-}
-
-// Whoever has come down below the fifth floor stays below it until they borrow again.
-spec fn stays_below_fifth(was: Acrobat, now: Acrobat) -> Bool {
-  ceiling(was) >= 5 * one_floor
-    or now.borrowed > was.borrowed
-    or ceiling(now) < 5 * one_floor and now.height < 5 * one_floor
 }
 
 pub fn Trampoline.new() -> Trampoline {
