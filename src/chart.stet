@@ -122,8 +122,8 @@ fn draw_bar(
   timed: TimedTransfer,
 ) {
   column = span.column_at(timed.tick)
-  top = bar_row(layout, timed.bounce)
-  bottom = bar_row(layout, timed.bounce - timed.transfer.amount)
+  top = bar_row(layout, timed.transfer.bounce)
+  bottom = bar_row(layout, timed.transfer.bounce - timed.transfer.amount)
   for row in top..=bottom {
     canvas.write(column, row, "█", color_of(timed.transfer.to))
     taken.add(Spot { column, row })
@@ -139,7 +139,7 @@ fn draw_label(
   timed: TimedTransfer,
 ) {
   column = span.column_at(timed.tick)
-  row = bar_row(layout, timed.bounce)
+  row = bar_row(layout, timed.transfer.bounce)
   label = "+{look.floors(timed.transfer.amount)}"
   left = if column - label.size >= stage_columns { column - label.size } else { column + 1 }
   spots = List.filled_by(label.size, at => Spot { column: left + at, row })

@@ -168,8 +168,8 @@ fn Reading.expect_bars(self, column: Int, transfers: [TimedTransfer]) {
   top_of_chart = (@bed_row() - 1) * one_floor / @rows_per_floor
   for row in 1..@cells.size {
     covering = transfers.last_where(timed => {
-      low = min(timed.bounce - timed.transfer.amount, top_of_chart)
-      has_bar(timed) and @is_between(row, low, timed.bounce, one_floor / 2)
+      low = min(timed.transfer.bounce - timed.transfer.amount, top_of_chart)
+      has_bar(timed) and @is_between(row, low, timed.transfer.bounce, one_floor / 2)
     })
 
     cell = @cells[row][column]
@@ -245,7 +245,7 @@ test "the chart tells the truth whatever has been pressed" (
 
 // The rest draw transfers that are too rare for play to come across.
 fn transfer_in(column: Int, bounce: Int, amount: Int) -> TimedTransfer {
-  TimedTransfer { transfer: Transfer { to: :fay, amount }, tick: column * ticks_per_cell, bounce }
+  TimedTransfer { transfer: Transfer { to: :fay, amount, bounce }, tick: column * ticks_per_cell }
 }
 
 // One column of the chart, from the top down.

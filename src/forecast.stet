@@ -30,11 +30,8 @@ pub fn Forecast.new(now: Trampoline) -> Forecast {
     if awaited.is_empty() { break }
 
     was = future
-    for who in Performer.all {
-      transfer = future.move(who)
-      forecast.transfer = forecast.transfer else transfer
-    }
-
+    transfer = future.tick()
+    forecast.transfer = forecast.transfer else transfer
     for who in awaited {
       if was.acrobat(who).pose is not :on_bed(_) { continue }
       landing = landings.get_or_insert(who, tick)

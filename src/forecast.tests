@@ -108,7 +108,11 @@ fn expect_push_counts_at_bottom(take early: Trampoline, who: Performer, ticks_to
   strength = early.push(who)
   for _ in 0..ticks_to_bottom {
     expect early.push(who) is none
-    expect early.run(1) == timely.run(1)
+
+    // A held push is in the taker's bounce a moment sooner, so that's compared only at the end.
+    (early_transfer, timely_transfer) = (early.tick(), timely.tick())
+    expect early_transfer?.to == timely_transfer?.to
+    expect early_transfer?.amount == timely_transfer?.amount
   }
 
   expect strength is not none and timely.push(who) == strength and early == timely

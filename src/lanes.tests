@@ -31,17 +31,13 @@ pub fn Lanes.is_in_line(self, who: Performer) -> Bool {
   @landing(who) is some(cell) and @rows[Int(who.partner())][cell] == '▓'
 }
 
-fn Trampoline.tick(edit self) {
-  for who in Performer.all { _ = @move(who) }
-}
-
 // Jun drops from a window, and Fay from the first one this much later.
 fn after_both_drop(juns_floor: Floor, wait_ms: Int) -> Trampoline {
   var trampoline = trampoline_with(:jun, in_window(juns_floor), in_window(1))
   trampoline.toggle_rest(:jun)
   for _ in 0..wait_ms * ticks_per_second / 1000 {
     expect not Lanes.new(trampoline).is_in_line(:jun)
-    trampoline.tick()
+    _ = trampoline.tick()
   }
 
   trampoline.toggle_rest(:fay)
@@ -60,7 +56,7 @@ test "a landing that's too soon is never in line with the ▓, and still gives b
 
   while trampoline.jun.pose is :in_air(_) {
     expect not Lanes.new(trampoline).is_in_line(:jun)
-    trampoline.tick()
+    _ = trampoline.tick()
   }
 }
 
@@ -72,7 +68,7 @@ test "a landing 0.3 seconds after the partner's is in line with the ▓ all the 
 
   while trampoline.jun.pose is :in_air(_) {
     expect Lanes.new(trampoline).is_in_line(:jun)
-    trampoline.tick()
+    _ = trampoline.tick()
   }
 }
 
@@ -115,7 +111,7 @@ fn is_sure_gain(trampoline: Trampoline, taker: Performer) -> Bool {
 fn is_ever_in_line(take trampoline: Trampoline, taker: Performer, ticks: Int) -> Bool {
   for ticks_left in reverse 1..=Forecast.new(trampoline).contacts[taker].landing {
     if ticks_left <= ticks and Lanes.new(trampoline).is_in_line(taker) { return true }
-    trampoline.tick()
+    _ = trampoline.tick()
   }
 
   false
@@ -212,7 +208,7 @@ test "a drop gains whenever its ▽ is in line with the ▓, from every pair of 
       expect is_sure_gain(dropped, taker)
     }
 
-    trampoline.tick()
+    _ = trampoline.tick()
   }
 }
 
@@ -225,7 +221,7 @@ test "a landing 0.3 seconds after the partner's is always in line with the ▓" 
   var trampoline = falling(taker, peaks.0, peaks.1, ticks_per_second * 3 / 10)
   while trampoline.acrobat(taker).pose is :in_air(_) {
     expect Lanes.new(trampoline).is_in_line(taker)
-    trampoline.tick()
+    _ = trampoline.tick()
   }
 }
 
@@ -234,7 +230,7 @@ fn expect_marks_in_order(take trampoline: Trampoline, who: Performer) {
   contact = Forecast.new(trampoline).contacts[who]
   for tick in 0..contact.bottom {
     lane = Lanes.new(trampoline).rows[Int(who)]
-    trampoline.tick()
+    _ = trampoline.tick()
 
     bottom = (contact.bottom - tick).ceil_div(ticks_per_lane_cell)
     expect lane[bottom] == '●' and lane[bottom + 1] == '░'

@@ -1,9 +1,9 @@
 // One attempt at a routine or a show: the trampoline, the score, and the history that the chart
 // draws.
-import ./acrobat { Strength, bounce_due, makes_headway }
+import ./acrobat { Strength, bounce_due }
 import ./encore { Bonus, Show }
 import ./routine { Call }
-import ./trampoline { Performer, Trampoline, Transfer }
+import ./trampoline { Performer, Trampoline, Transfer, keeps_moving, tells_of_tick }
 import ./units { ticks_per_second }
 
 pub const ticks_per_sample = ticks_per_second / 8
@@ -14,8 +14,8 @@ pub fn Heights.of_performer(self, who: Performer) -> Int {
   if who is :fay { @fay } else { @jun }
 }
 
-// A transfer, with when it was settled and the bounce that it left its taker with.
-pub data TimedTransfer { transfer: Transfer, tick: Int, bounce: Int }
+// A transfer in the history, with when it was settled.
+pub data TimedTransfer { transfer: Transfer, tick: Int }
 
 // A routine ends with its last call. A show's calls never run out, and it ends when its time does.
 pub type Calls = listed(List<Call>) | show(Show)
@@ -289,34 +289,22 @@ pub fn Performance.tick(edit self) {
   @ticks += 1
   @unscored_rest = none
 
-  // Who moves first affects a steal, so this is always the forecast's order.
   was = @trampoline
-  for who in Performer.all { @move(who) }
-  prove keeps_moving(was, @trampoline)
-  prove @windows == old @windows and @score == old @score and @is_spoiled == old @is_spoiled
-  prove @unscored_rest is none and @calls == old @calls and @ticks == old @ticks + 1
+  @move_acrobats()
   for who in Performer.all {
     if @arrival(who, was) is some(rest) { @judge(rest) }
   }
 }
 
-fn Performance.move(edit self, who: Performer) {
+fn Performance.move_acrobats(edit self) {
   // Each transfer is in the history once, with who gained, when, and from what bounce to what.
   claim @transfers.size <= (old @transfers).size + 1
   claim every timed in @transfers[(old @transfers).size..] {
-    timed.tick == @ticks
-      and timed.transfer.amount > 0
-      and timed.bounce == @trampoline.acrobat(timed.transfer.to).bounce
-      and bounce_due(@trampoline.acrobat(timed.transfer.to)) - timed.transfer.amount
-        == bounce_due((old @trampoline).acrobat(timed.transfer.to))
+    timed.tick == @ticks and tells_of_tick(timed.transfer, old @trampoline, @trampoline)
   }
 
-  if @trampoline.move(who) is some(transfer) {
-    @transfers.push(TimedTransfer {
-      transfer,
-      tick: @ticks,
-      bounce: @trampoline.acrobat(transfer.to).bounce,
-    })
+  if @trampoline.tick() is some(transfer) {
+    @transfers.push(TimedTransfer { transfer, tick: @ticks })
   }
 }
 
@@ -362,17 +350,6 @@ fn Performance.arrival(self, who: Performer, was: Trampoline) -> Call? {
     Call { who, floor }
   } else {
     none
-  }
-}
-
-// Everyone in the air makes headway, and so does somebody on the bed, even if they're sharing it.
-spec fn keeps_moving(was: Trampoline, now: Trampoline) -> Bool {
-  fay_moves = makes_headway(was.fay, now.fay)
-  jun_moves = makes_headway(was.jun, now.jun)
-  if was.fay.pose is :on_bed(_) and was.jun.pose is :on_bed(_) {
-    fay_moves or jun_moves
-  } else {
-    (fay_moves or was.fay.pose is :resting(_)) and (jun_moves or was.jun.pose is :resting(_))
   }
 }
 

@@ -187,7 +187,7 @@ test "a transfer goes into the history" {
   }
 
   [timed] = performance.transfers else panic("expected one transfer")
-  expect timed.transfer.to == :jun and timed.bounce == performance.trampoline.jun.bounce
+  expect timed.transfer.to == :jun and timed.transfer.bounce == performance.trampoline.jun.bounce
   expect performance.samples.size == performance.ticks.ceil_div(ticks_per_sample)
 }
 

@@ -47,8 +47,9 @@ fn Rehearsal.ends_in_steal(take self, taker: Performer) -> Bool {
     @ticks_left -= 1
     for who in Performer.all {
       @waits[Int(who)] = if is_push_due(@trampoline, who) { @waits[Int(who)] + 1 } else { 0 }
-      if @trampoline.move(who) is some(transfer) { return transfer.to == taker }
     }
+
+    if @trampoline.tick() is some(transfer) { return transfer.to == taker }
   }
 
   false

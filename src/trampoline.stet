@@ -19,8 +19,8 @@ pub fn Performer.partner(self) -> Performer {
   if self is :fay { :jun } else { :fay }
 }
 
-// Bounce that passed through the bed to one performer from the other.
-pub data Transfer { to: Performer, amount: Int }
+// Bounce that passed through the bed to one performer from the other, and what it left them with.
+pub data Transfer { to: Performer, amount: Int, bounce: Int }
 
 // The claims come in four groups, on height, pushes, wall steps and rests. Their spec functions
 // follow in the same order.
@@ -35,7 +35,7 @@ pub type Trampoline { pub readonly fay: Acrobat, pub readonly jun: Acrobat }
       <= physical_energy(old @fay, old @jun) + held_energy(old @fay) + held_energy(old @jun)
   }
   // No key borrows anything.
-  claim every method except [move] {
+  claim every method except [tick, move] {
     @fay.borrowed == old @fay.borrowed and @jun.borrowed == old @jun.borrowed
   }
   // Borrowing needs both of them on the bed.
@@ -231,7 +231,7 @@ fn Trampoline.strength_at_near_bottom(self, who: Performer) -> Strength? {
   if @acrobat(who).pose is not :on_bed(:unused) or @acrobat(who).is_rising { return none }
   var future = self
   for _ in 0..early_margin {
-    for mover in Performer.all { _ = future.move(mover) }
+    _ = future.tick()
     if future.acrobat(who).is_rising { return future.acrobat(who).push_strength() }
   }
 
@@ -277,7 +277,45 @@ pub fn Trampoline.toggle_rest(edit self, who: Performer) {
   if who is :fay { @fay.toggle_rest() } else { @jun.toggle_rest() }
 }
 
-// Moves one performer on by a tick. A transfer is settled when the first of the two leaves the bed.
+// Moves both on by a tick. Who moves first affects a steal, so the game and all that looks ahead
+// go through this, and Fay is always first.
+pub fn Trampoline.tick(edit self) -> Transfer? {
+  claim keeps_moving(old self, self)
+  claim if result is some(transfer) { tells_of_tick(transfer, old self, self) }
+
+  // No transfer goes unreported. A tick can't have two, since the first ends in a takeoff.
+  claim @fay.borrowed == old @fay.borrowed + amount_to(:fay, result)
+  claim @jun.borrowed == old @jun.borrowed + amount_to(:jun, result)
+
+  at_fays_takeoff = @move(:fay)
+  at_juns_takeoff = @move(:jun)
+  at_fays_takeoff else at_juns_takeoff
+}
+
+// Everyone in the air makes headway, and so does somebody on the bed, even if they're sharing it.
+pub spec fn keeps_moving(was: Trampoline, now: Trampoline) -> Bool {
+  fay_moves = makes_headway(was.fay, now.fay)
+  jun_moves = makes_headway(was.jun, now.jun)
+  if was.fay.pose is :on_bed(_) and was.jun.pose is :on_bed(_) {
+    fay_moves or jun_moves
+  } else {
+    (fay_moves or was.fay.pose is :resting(_)) and (jun_moves or was.jun.pose is :resting(_))
+  }
+}
+
+// A transfer says who gained in a tick, and from what bounce to what.
+pub spec fn tells_of_tick(transfer: Transfer, was: Trampoline, now: Trampoline) -> Bool {
+  (before, after) = (was.acrobat(transfer.to), now.acrobat(transfer.to))
+
+  // If Fay's takeoff settled it, Jun has moved since, and that may have spent a push that he held.
+  has_moved_since = transfer.to is :jun and now.fay.pose is :in_air(_)
+  transfer.amount > 0
+    and bounce_due(after) == bounce_due(before) + transfer.amount
+    and transfer.bounce
+      == if has_moved_since { before.bounce + transfer.amount } else { after.bounce }
+}
+
+// One performer's half of a tick. A transfer is settled when the first of the two leaves the bed.
 pub fn Trampoline.move(edit self, who: Performer) -> Transfer? {
   // Nobody gains any bounce except by a push that they held, or the transfer that's reported.
   claim if result is none {
@@ -293,7 +331,9 @@ pub fn Trampoline.move(edit self, who: Performer) -> Transfer? {
   claim if result is some(transfer) {
     (old @fay.pose) is :on_bed(_)
       and (old @jun.pose) is :on_bed(_)
+      and @acrobat(who).pose is :in_air(_)
       and transfer.amount > 0
+      and transfer.bounce == @acrobat(transfer.to).bounce
       and bounce_due(@acrobat(transfer.to))
         == bounce_due((old self).acrobat(transfer.to)) + transfer.amount
       and bounce_due(@fay) + bounce_due(@jun) == bounce_due(old @fay) + bounce_due(old @jun)
@@ -308,7 +348,8 @@ pub fn Trampoline.move(edit self, who: Performer) -> Transfer? {
 
   gain = if who is :fay { move_one(edit @fay, edit @jun) } else { move_one(edit @jun, edit @fay) }
   if gain == 0 { return none }
-  Transfer { to: if gain > 0 { who } else { who.partner() }, amount: gain.abs() }
+  to = if gain > 0 { who } else { who.partner() }
+  Transfer { to, amount: gain.abs(), bounce: @acrobat(to).bounce }
 }
 
 spec fn keeps_bounce(was: Acrobat, now: Acrobat) -> Bool {
