@@ -105,7 +105,7 @@ pub fn App.start(edit self) {
     none => @performance.calls == :show(@show)
   }
 
-  claim @performance.score == 0 and @performance.ticks == 0 and not @outcome().is_half_speed
+  claim @performance.score() == 0 and @performance.ticks == 0 and not @outcome().is_half_speed
   claim not @is_new_record
 
   @screen = :playing
@@ -124,12 +124,12 @@ fn App.act(self) -> Act {
 }
 
 pub fn App.outcome(self) -> Outcome {
-  claim result.ticks == @performance.ticks and result.windows == @performance.score
+  claim result.ticks == @performance.ticks and result.windows == @performance.score()
   claim result.flying == @performance.windows.count(window => window.is_flying)
 
   Outcome {
     ticks: @performance.ticks,
-    windows: @performance.score,
+    windows: @performance.score(),
     flying: @performance.flying_count(),
     is_half_speed: @has_run_at_half_speed,
   }
@@ -192,14 +192,14 @@ pub fn App.advance_frame(edit self) {
 }
 
 fn App.finish(edit self) {
-  @is_new_record = @performance.score > 0 and @records.credit(@act(), @outcome())
+  @is_new_record = @performance.score() > 0 and @records.credit(@act(), @outcome())
   @screen = :reviewing(none)
 }
 
 // A finish with a window sets the record unless there's one as good. Nothing else sets one.
 spec fn credits_only_a_finish(was: App, now: App) -> Bool {
   is_finish = finishes(was.performance, now.performance)
-  is_record = now.performance.score > 0 and not has_as_good(was.records, now.act(), now.outcome())
+  is_record = now.performance.score() > 0 and not has_as_good(was.records, now.act(), now.outcome())
   now.is_new_record == (if is_finish { is_record } else { was.is_new_record }) and every act: Act {
     now.records.best.get(act)
       == if is_finish and is_record and act == now.act() {

@@ -14,7 +14,7 @@ const closing_ticks = 10 * ticks_per_second
 pub fn draw(edit canvas: Canvas, app: App) {
   canvas.fill(0, 0, canvas.columns, 1, look.panel)
   match app.routine {
-    some(routine) => draw_routine(edit canvas, routine, app.performance.score)
+    some(routine) => draw_routine(edit canvas, routine, app.performance.score())
     none => draw_show(edit canvas, app)
   }
 
@@ -29,7 +29,7 @@ fn draw_routine(edit canvas: Canvas, routine: Routine, score: Size) {
 }
 
 fn draw_show(edit canvas: Canvas, app: App) {
-  score = app.performance.score
+  score = app.performance.score()
   canvas.write(1, 0, "Show {app.show}", look.bright, bold: true)
   canvas.write(10, 0, look.windows(score), look.gold)
   for ahead in 0..3 {

@@ -37,8 +37,7 @@ pub data Window { call: Call, tick: Int, is_flying: Bool, bonus: Bonus }
 
 pub type Performance {
   pub readonly calls: Calls,
-  // How many of the calls, from the first, have been answered.
-  pub readonly score: Size = 0,
+  // The calls that have been answered, from the first.
   pub readonly windows: List<Window> = [],
   // Whether somebody has come to rest without scoring since the last window, or since the start.
   pub readonly is_spoiled: Bool = false,
@@ -50,7 +49,7 @@ pub type Performance {
   pub readonly samples: List<Heights> = [],
   pub readonly transfers: List<TimedTransfer> = [],
 }
-  claim @score == @windows.size and if @calls is :listed(calls) { @score <= calls.size }
+  claim if @calls is :listed(calls) { @windows.size <= calls.size }
   // Each window is worth exactly its amount, and a show never runs past the time that it has
   // earned.
   claim every at, window in @windows { window.bonus == seconds_due(at + 1, window.is_flying) }
@@ -92,7 +91,9 @@ pub type Performance {
   }
   // A push or a wall step never scores or spoils a window, and nothing changes the calls.
   claim every method except [tick, toggle_rest, judge, add_window] {
-    @score == old @score and @is_spoiled == old @is_spoiled and @unscored_rest == old @unscored_rest
+    @score() == old @score()
+      and @is_spoiled == old @is_spoiled
+      and @unscored_rest == old @unscored_rest
   }
   claim every method { @calls == old @calls }
 
@@ -121,30 +122,34 @@ pub spec fn is_in_order(transfers: [TimedTransfer]) -> Bool {
 }
 
 pub fn Performance.new(take calls: List<Call>) -> Performance {
-  claim result.score == 0
+  claim result.score() == 0
 
   Performance { calls: :listed(calls), trampoline: Trampoline.new() }
 }
 
 pub fn Performance.of_show(show: Show) -> Performance {
-  claim result.score == 0 and not result.is_spoiled and result.ticks_left() == 60 * ticks_per_second
+  claim result.score() == 0
+    and not result.is_spoiled
+    and result.ticks_left() == 60 * ticks_per_second
 
   Performance { calls: :show(show), trampoline: Trampoline.new() }
 }
 
+pub fn Performance.score(self) -> Size { @windows.size }
+
 // The window that's called now, or none once it's all over.
 pub fn Performance.call(self) -> Call? {
-  if @is_finished() { none } else { @calls.get(@score) }
+  if @is_finished() { none } else { @calls.get(@score()) }
 }
 
 pub fn Performance.is_finished(self) -> Bool {
   // A routine can't be failed, and a show neither ends early nor runs on.
   claim result == match @calls {
-    :listed(calls) => @score == calls.size
+    :listed(calls) => @score() == calls.size
     :show(_) => @ticks == ticks_earned(@windows)
   }
 
-  if @calls is :listed(calls) { @score == calls.size } else { @ticks_left() == 0 }
+  if @calls is :listed(calls) { @score() == calls.size } else { @ticks_left() == 0 }
 }
 
 // A show's countdown. A routine has none.
@@ -183,20 +188,20 @@ pub fn Performance.toggle_rest(edit self, who: Performer) {
   }
 
   // The catch scores exactly if it's called. A rest of that same instant then does if it's next.
-  claim if @calls.get(old @score) is some(next) and arrives(next, old @trampoline, @trampoline) {
-    is_followed = (old @unscored_rest) is some(rest) and @calls.get(old @score + 1) == rest
-    @score == old @score + if is_followed { 2 } else { 1 }
+  claim if @calls.get(old @score()) is some(next) and arrives(next, old @trampoline, @trampoline) {
+    is_followed = (old @unscored_rest) is some(rest) and @calls.get(old @score() + 1) == rest
+    @score() == old @score() + if is_followed { 2 } else { 1 }
   } else {
-    @score == old @score
+    @score() == old @score()
   }
 
-  claim every at in old @score..@score {
+  claim every at in old @score()..@score() {
     @calls.get(at) == @windows[at].call and @windows[at].tick == @ticks
   }
 
   // It's flying exactly if the partner isn't resting, hasn't just scored, and no rest has spoiled
   // it.
-  claim every window in @windows[old @score..] {
+  claim every window in @windows[old @score()..] {
     window.is_flying
       == (not old @is_spoiled
         and not @trampoline.acrobat(who.partner()).is_resting()
@@ -206,9 +211,9 @@ pub fn Performance.toggle_rest(edit self, who: Performer) {
   // It spoils the window unless one scores at that instant, and then that one can't be flying.
   claim if comes_to_rest(who, old @trampoline, @trampoline) {
     if has_just_scored(old @windows, @ticks) {
-      not @is_spoiled and not @windows[old @score - 1].is_flying
+      not @is_spoiled and not @windows[old @score() - 1].is_flying
     } else {
-      @is_spoiled == (@score == old @score) and (old @windows).is_prefix_of(@windows)
+      @is_spoiled == (@score() == old @score()) and (old @windows).is_prefix_of(@windows)
     }
   }
 
@@ -228,31 +233,31 @@ pub fn Performance.toggle_rest(edit self, who: Performer) {
 
 pub fn Performance.tick(edit self) {
   // Whatever is scored was next to be called, and has its named performer newly sitting in it.
-  claim @score >= old @score
-  claim every at in old @score..@score {
+  claim @score() >= old @score()
+  claim every at in old @score()..@score() {
     @calls.get(at) == @windows[at].call
       and arrives(@windows[at].call, old @trampoline, @trampoline)
       and @windows[at].tick == @ticks
   }
 
   // An arrival in the called window always scores, even at a show's last instant, and only once.
-  claim if @calls.get(@score) is some(next) and arrives(next, old @trampoline, @trampoline) {
-    any at in old @score..@score { @windows[at].call.who == next.who }
+  claim if @calls.get(@score()) is some(next) and arrives(next, old @trampoline, @trampoline) {
+    any at in old @score()..@score() { @windows[at].call.who == next.who }
   }
 
-  claim every at in old @score..@score {
-    every earlier in old @score..at { @windows[earlier].call.who != @windows[at].call.who }
+  claim every at in old @score()..@score() {
+    every earlier in old @score()..at { @windows[earlier].call.who != @windows[at].call.who }
   }
 
   // A window is flying exactly if the partner isn't resting, and no rest has spoiled it.
-  claim every window in @windows[old @score..] {
+  claim every window in @windows[old @score()..] {
     window.is_flying
       == (not old @is_spoiled and not @trampoline.acrobat(window.call.who.partner()).is_resting())
   }
 
   // A rest spoils the window unless one scores at that instant, and only a score clears that.
   claim @is_spoiled
-    == (@score == old @score
+    == (@score() == old @score()
       and (old @is_spoiled
         or not (old @trampoline.fay).is_resting() and @trampoline.fay.is_resting()
         or not (old @trampoline.jun).is_resting() and @trampoline.jun.is_resting()))
@@ -260,8 +265,8 @@ pub fn Performance.tick(edit self) {
   // A rest that hasn't scored is remembered for the rest of its instant, and no longer.
   claim if @ticks > old @ticks {
     match @unscored_rest {
-      some(rest) => arrives(rest, old @trampoline, @trampoline) and @score == old @score
-      none => @score > old @score
+      some(rest) => arrives(rest, old @trampoline, @trampoline) and @score() == old @score()
+      none => @score() > old @score()
         or not (comes_to_rest(:fay, old @trampoline, @trampoline)
           or comes_to_rest(:jun, old @trampoline, @trampoline))
     }
@@ -315,11 +320,11 @@ fn Performance.judge(edit self, rest: Call) {
   if has_partner_scored { @ground_last_window() }
 
   // This can't ask `call`, which is already none at a show's last instant.
-  if @calls.get(@score) == rest {
+  if @calls.get(@score()) == rest {
     earlier = @unscored_rest.take()
     is_partner_resting = @trampoline.acrobat(rest.who.partner()).is_resting()
     @add_window(rest, is_flying: not (@is_spoiled or is_partner_resting or has_partner_scored))
-    if earlier is some(partners) and @calls.get(@score) == partners {
+    if earlier is some(partners) and @calls.get(@score()) == partners {
       @add_window(partners, is_flying: false)
     }
   } else if not has_partner_scored {
@@ -329,10 +334,9 @@ fn Performance.judge(edit self, rest: Call) {
 }
 
 fn Performance.add_window(edit self, call: Call, is_flying: Bool) {
-  proved require @calls.get(@score) == call and @unscored_rest is none
+  proved require @calls.get(@score()) == call and @unscored_rest is none
 
-  @windows.push(Window { call, tick: @ticks, is_flying, bonus: encore.bonus(@score, is_flying) })
-  @score += 1
+  @windows.push(Window { call, tick: @ticks, is_flying, bonus: encore.bonus(@score(), is_flying) })
   @is_spoiled = false
 }
 

@@ -38,9 +38,9 @@ test "the wrong performer or the wrong window scores nothing" {
   performance.climb(:jun, 3)
   performance.climb(:fay, 2)
   performance.climb(:fay, 4)
-  expect performance.score == 0
+  expect performance.score() == 0
   performance.climb(:fay, 3)
-  expect performance.score == 1
+  expect performance.score() == 1
 }
 
 test "a window that's reached too early has to be reached again" {
@@ -48,7 +48,7 @@ test "a window that's reached too early has to be reached again" {
   performance.climb(:jun, 3)
   performance.climb(:fay, 2)
   for _ in 0..100 { performance.tick() }
-  expect performance.score == 1
+  expect performance.score() == 1
   performance.climb(:jun, 3)
   expect performance.is_finished()
 }
@@ -384,7 +384,7 @@ test "a window at the very last instant keeps the show going, and one a tick lat
   performance.toggle_rest(:fay)
   performance.run_to(60 * ticks_per_second - 1 + lateness)
   performance.rest([call(:fay, 2)])
-  expect (performance.score, performance.ticks_left(), performance.is_finished())
+  expect (performance.score(), performance.ticks_left(), performance.is_finished())
     == if lateness == 0 { (1, some(3 * ticks_per_second), false) } else { (0, some(0), true) }
 }
 
@@ -408,7 +408,7 @@ test "the 12th window adds 8 or 3, the 13th 7 or 2, the 37th 5 or 0 and the 97th
   performance.answer(is_flying)
   expect performance.end_tick() - end
     == (if is_flying { if_flying } else { otherwise }) * ticks_per_second
-  expect performance.score == nth
+  expect performance.score() == nth
     and performance.flying_count() == if is_flying { nth } else { nth - 1 }
 }
 
@@ -419,7 +419,7 @@ test "a window that adds nothing still counts at the last instant, and the show 
   for _ in 0..96 { performance.answer(true) }
   performance.run_to(performance.end_tick() - 1)
   performance.answer(true)
-  expect performance.score == 97 and performance.is_finished()
+  expect performance.score() == 97 and performance.is_finished()
   expect performance.ticks == (60 + 12 * 36) * ticks_per_second
 }
 
@@ -429,7 +429,7 @@ test "a late catch scores until a show's end, and not after it" {
   performance.toggle_rest(:fay)
   performance.run_to(60 * ticks_per_second - if is_over { 0 } else { 1 })
   performance.catch_late(call(:fay, 2))
-  expect (performance.score, performance.ticks_left())
+  expect (performance.score(), performance.ticks_left())
     == if is_over { (0, some(0)) } else { (1, some(3 * ticks_per_second + 1)) }
 }
 
@@ -441,5 +441,5 @@ test "a show ends at its last instant if the partner's late catch leaves that wi
   performance.answer(true)
   expect performance.ticks_left() == 5 * ticks_per_second
   performance.catch_late(call(partner, 1))
-  expect performance.score == 37 and performance.is_finished()
+  expect performance.score() == 37 and performance.is_finished()
 }

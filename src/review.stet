@@ -47,7 +47,7 @@ fn headline(app: App) -> Text {
     (some(routine), true) =>
       "Bravo! {look.result(routine, app.outcome())}   Par is {look.clock(routine.par_ticks())}"
     (some(routine), false) =>
-      "Paused, with {performance.score} of {routine.calls().size} windows scored"
+      "Paused, with {performance.score()} of {routine.calls().size} windows scored"
     (none, true) => "Time! {look.tally(app.outcome())}"
     (none, false) => "Paused, with {look.tally(app.outcome())}"
   }

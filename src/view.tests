@@ -57,7 +57,7 @@ test "a late press rests in the window at once and scores, and the next drop is 
   game.press("s")
   expect game.screen().contains("✓Fay 2  [Jun 3]") and game.screen().contains("Fay at window 2")
   game.press("s")
-  expect game.screen().contains("Fay peak 2.0") and game.app.performance.score == 1
+  expect game.screen().contains("Fay peak 2.0") and game.app.performance.score() == 1
 }
 
 test "in a show, a late catch is flying if it scores, and spoils the window if it doesn't" {
@@ -71,7 +71,7 @@ test "in a show, a late catch is flying if it scores, and spoils the window if i
     expect game.screen().contains("+8 s flying") and game.header().ends_with(" 1:02.0")
   } else {
     game.press("l")
-    expect game.screen().contains("Jun at window 2") and game.app.performance.score == 0
+    expect game.screen().contains("Jun at window 2") and game.app.performance.score() == 0
     expect game.header().contains("spoiled by a rest") and game.header().ends_with(" 0:54.0")
   }
 }
