@@ -21,10 +21,10 @@ pub type Screen = menu | playing | reviewing(Size?)
 
 pub type App {
   pub readonly screen: Screen = :menu,
-  // The menu's chosen row, or none for the Encore's.
-  pub readonly routine: Routine?,
-  // The Encore's show, which stays chosen while another row is.
-  pub readonly show: Show = 1,
+  // The menu's chosen row. It has one for each routine, and then the Encore's.
+  menu_row: Size = 0,
+  // The show in the Encore's row, which stays there while another row is chosen.
+  pub readonly encore_show: Show = 1,
   pub readonly performance: Performance,
   pub readonly is_half_speed: Bool = false,
   pub readonly records: Records,
@@ -50,12 +50,7 @@ pub type App {
 pub fn App.new(take records_file: Path?) -> App {
   claim result.records.best.is_empty() and not result.outcome().is_half_speed
 
-  App {
-    routine: :warm_up,
-    performance: Performance.new(Routine.warm_up.calls()),
-    records: Records.new(),
-    records_file,
-  }
+  App { performance: Performance.new(:routine(:warm_up)), records: Records.new(), records_file }
 }
 
 pub fn App.load_records(edit self) {
@@ -77,50 +72,43 @@ pub fn App.save_records(edit self) {
   saved = record_file.save(file, @records) catch _ { return }
 
   // Another copy of the game may have done as well since this one last looked.
-  @is_new_record = @is_new_record and saved.is_beaten_by(@act(), @outcome())
+  @is_new_record = @is_new_record and saved.is_beaten_by(@performance.act, @outcome())
   @records.merge(saved)
   @is_saving_records = true
 }
 
 pub fn App.open_menu(edit self) { @screen = :menu }
 
-// Moves down the menu, or up it, and around at its ends. The Encore comes after the routines.
+// What the menu would start. What's being played is the performance's `act`.
+pub fn App.chosen_act(self) -> Act {
+  if Routine.all.get(@menu_row) is some(routine) { :routine(routine) } else { :show(@encore_show) }
+}
+
+// Moves down the menu, or up it, and around at its ends.
 pub fn App.choose_row(edit self, offset: Int) {
-  row = if @routine is some(routine) { Int(routine) } else { Routine.all.size }
-  @routine = Routine.all.get((row + offset).floor_mod(Routine.all.size + 1))
+  @menu_row = (@menu_row + offset).floor_mod(Routine.all.size + 1)
 }
 
 pub fn App.choose_show(edit self, offset: Int) {
-  if @routine is none { @show = show_after(@show, offset) }
+  if @chosen_act() is :show(show) { @encore_show = show_after(show, offset) }
 }
 
 // Chooses what comes after a finish: the next row, or in the Encore the next show.
 pub fn App.choose_next(edit self) {
-  if @routine is none { @choose_show(1) } else { @choose_row(1) }
+  if @chosen_act() is :show(_) { @choose_show(1) } else { @choose_row(1) }
 }
 
 pub fn App.start(edit self) {
-  claim match @routine {
-    some(routine) => @performance.calls is :listed(calls) and calls == routine.calls()
-    none => @performance.calls == :show(@show)
-  }
-
+  claim @performance.act == @chosen_act()
+  claim if @chosen_act() is :routine(routine) { @performance.listed_calls == routine.calls() }
   claim @performance.score() == 0 and @performance.ticks == 0 and not @outcome().is_half_speed
   claim not @is_new_record
 
   @screen = :playing
-  @performance = match @routine {
-    some(routine) => Performance.new(routine.calls())
-    none => Performance.of_show(@show)
-  }
-
+  @performance = Performance.new(@chosen_act())
   @last_pushes.clear()
   @has_run_at_half_speed = false
   @is_new_record = false
-}
-
-fn App.act(self) -> Act {
-  if @routine is some(routine) { :routine(routine) } else { :show(@show) }
 }
 
 pub fn App.outcome(self) -> Outcome {
@@ -192,17 +180,18 @@ pub fn App.advance_frame(edit self) {
 }
 
 fn App.finish(edit self) {
-  @is_new_record = @performance.score() > 0 and @records.credit(@act(), @outcome())
+  @is_new_record = @performance.score() > 0 and @records.credit(@performance.act, @outcome())
   @screen = :reviewing(none)
 }
 
 // A finish with a window sets the record unless there's one as good. Nothing else sets one.
 spec fn credits_only_a_finish(was: App, now: App) -> Bool {
   is_finish = finishes(was.performance, now.performance)
-  is_record = now.performance.score() > 0 and not has_as_good(was.records, now.act(), now.outcome())
+  is_record =
+    now.performance.score() > 0 and not has_as_good(was.records, now.performance.act, now.outcome())
   now.is_new_record == (if is_finish { is_record } else { was.is_new_record }) and every act: Act {
     now.records.best.get(act)
-      == if is_finish and is_record and act == now.act() {
+      == if is_finish and is_record and act == now.performance.act {
         some(now.outcome())
       } else {
         was.records.best.get(act)

@@ -28,7 +28,7 @@ pub fn go_for(edit app: App, call: Call) {
 pub fn play_frame(edit app: App) {
   call = app.performance.call() else return
   if app.performance.trampoline.acrobat(call.who).is_reaching()
-      and app.performance.calls.get(app.performance.score() + 1) is some(next) {
+      and app.performance.call_at(app.performance.score() + 1) is some(next) {
     go_for(edit app, next)
   }
 

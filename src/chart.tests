@@ -1,13 +1,12 @@
 import random
 import extra/tui { Frame }
 import ./cells { Cell, cells_of, text_of }
-import ./routine { Routine }
 import ./trampoline { Transfer }
 import ./units { ticks_per_second }
 
 // Jun drops `lag` ticks after Fay, and both push near the bottom of every landing.
 fn after_bouncing(seconds: Int, lag: Int) -> Performance {
-  var performance = Performance.new(Routine.top_of_the_bill.calls())
+  var performance = Performance.new(:routine(:top_of_the_bill))
   performance.toggle_rest(:fay)
   for tick in 0..seconds * ticks_per_second {
     if tick == lag { performance.toggle_rest(:jun) }
@@ -23,7 +22,7 @@ fn after_bouncing(seconds: Int, lag: Int) -> Performance {
 
 // Half a minute of pushes and wall steps at random moments, which makes transfers of every size.
 fn after_random_keys(seed: u64) -> Performance {
-  var performance = Performance.new(Routine.top_of_the_bill.calls()), rng = random.new(seed)
+  var performance = Performance.new(:routine(:top_of_the_bill)), rng = random.new(seed)
   for who in Performer.all { performance.toggle_rest(who) }
   for _ in 0..30 * ticks_per_second {
     for who in Performer.all {
@@ -273,7 +272,7 @@ test "the next transfer's label doesn't hide a bar" {
 }
 
 test "a label at the left edge doesn't run into the next one" {
-  var performance = Performance.new(Routine.warm_up.calls())
+  var performance = Performance.new(:routine(:warm_up))
   for tick in 0..=2150 {
     if tick == 0 { performance.toggle_rest(:fay) }
     if tick == 15 { performance.toggle_rest(:jun) }

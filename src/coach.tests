@@ -2,7 +2,7 @@ import random
 import ./acrobat { about_to_fall, falling_at, in_window, rising_at }
 import ./encore { Show, call_at }
 import ./lanes { Lanes, falling, gain }
-import ./performance { Performance }
+import ./performance { Performance, with_calls }
 import ./routine { Routine }
 import ./trampoline { Transfer, each_sill, is_at_bottom, trampoline_with }
 import ./units { ticks_per_frame, ticks_per_second }
@@ -70,7 +70,7 @@ fn Player.follow(edit self, call: Call) {
 }
 
 fn play(routine: Routine, sloppiness: Int, seed: u64) -> Int? {
-  finish(Performance.new(routine.calls()), sloppiness, seed)
+  finish(Performance.new(:routine(routine)), sloppiness, seed)
 }
 
 // Returns the ticks that the routine took, or none if it isn't over in five more minutes.
@@ -134,12 +134,12 @@ type Input = push(Performer) | step(Performer) | rest(Performer) | wait(u8)
 test "the advice answers a show's calls, as it does a routine's" (show: Show) {
   set_time_limit(120s)
   calls = List.filled_by(8, at => call_at(show, at))
-  expect finish(Performance.new(calls), 0, 1) is not none
+  expect finish(with_calls(calls), 0, 1) is not none
 }
 
 // Both drop, and then these keys are pressed.
 fn after_inputs(routine: Routine, inputs: [Input]) -> Performance {
-  var performance = Performance.new(routine.calls())
+  var performance = Performance.new(:routine(routine))
   for who in Performer.all { performance.toggle_rest(who) }
   for input in inputs {
     match input {

@@ -1,4 +1,4 @@
-import ./performance { Performance }
+import ./performance { Performance, with_calls }
 import ./routine { Call }
 import ./units { one_floor }
 
@@ -48,7 +48,7 @@ test "the steal that's forecast for a drop is the one that happens" {
 }
 
 test "the steal that's forecast is the one that happens while Jun is called" {
-  var performance = Performance.new([Call { who: :jun, floor: 7 }])
+  var performance = with_calls([Call { who: :jun, floor: 7 }])
   performance.toggle_rest(:fay)
   for _ in 0..10 { performance.tick() }
   performance.toggle_rest(:jun)
@@ -82,7 +82,7 @@ fn expect_true_forecast(take performance: Performance) {
 }
 
 fn after_inputs(called: Performer, inputs: [Input]) -> Performance {
-  var performance = Performance.new([Call { who: called, floor: 7 }])
+  var performance = with_calls([Call { who: called, floor: 7 }])
   for who in Performer.all { performance.toggle_rest(who) }
   for input in inputs {
     match input {

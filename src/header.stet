@@ -1,8 +1,9 @@
 // Draws the top row of a performance: what's being played, its calls and its clock.
 import ./app { App }
 import ./canvas { Canvas }
-import ./encore
+import ./encore { Show }
 import ./look { color_of }
+import ./performance { Performance }
 import ./routine { Call, Routine }
 import ./units { ticks_per_second }
 
@@ -13,31 +14,31 @@ const closing_ticks = 10 * ticks_per_second
 
 pub fn draw(edit canvas: Canvas, app: App) {
   canvas.fill(0, 0, canvas.columns, 1, look.panel)
-  match app.routine {
-    some(routine) => draw_routine(edit canvas, routine, app.performance.score())
-    none => draw_show(edit canvas, app)
+  match app.performance.act {
+    :routine(routine) => draw_routine(edit canvas, routine, app.performance)
+    :show(show) => draw_show(edit canvas, show, app.performance)
   }
 
   draw_clock(edit canvas, app)
 }
 
-fn draw_routine(edit canvas: Canvas, routine: Routine, score: Size) {
+fn draw_routine(edit canvas: Canvas, routine: Routine, performance: Performance) {
   canvas.write(1, 0, routine.title, look.bright, bold: true)
-  for at, call in routine.calls() {
-    draw_call(edit canvas, 18 + at * columns_per_call, call, at - score)
+  for at, call in performance.listed_calls {
+    draw_call(edit canvas, 18 + at * columns_per_call, call, at - performance.score())
   }
 }
 
-fn draw_show(edit canvas: Canvas, app: App) {
-  score = app.performance.score()
-  canvas.write(1, 0, "Show {app.show}", look.bright, bold: true)
+fn draw_show(edit canvas: Canvas, show: Show, performance: Performance) {
+  score = performance.score()
+  canvas.write(1, 0, "Show {show}", look.bright, bold: true)
   canvas.write(10, 0, look.windows(score), look.gold)
   for ahead in 0..3 {
-    call = encore.call_at(app.show, score + ahead)
+    call = performance.call_at(score + ahead) else panic("a show's calls never run out")
     draw_call(edit canvas, 23 + ahead * columns_per_call, call, ahead)
   }
 
-  if app.performance.is_spoiled {
+  if performance.is_spoiled {
     canvas.write(49, 0, "✗ spoiled by a rest", look.alarm, bold: true)
   } else {
     canvas.write(49, 0, "✓ clean so far", look.muted)

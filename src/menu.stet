@@ -49,7 +49,7 @@ pub fn draw(edit canvas: Canvas, app: App) {
     }
   }
 
-  lines = if app.routine is none { encore_story } else { story }
+  lines = if app.chosen_act() is :show(_) { encore_story } else { story }
   for row, line in lines { canvas.write(left, top + 5 + row, line, look.bright) }
 
   canvas.write(left, top + 10, "Fay", color_of(:fay), bold: true)
@@ -71,16 +71,24 @@ pub fn draw(edit canvas: Canvas, app: App) {
 }
 
 fn draw_routine(edit canvas: Canvas, left: Int, row: Int, app: App, routine: Routine) {
-  draw_row(edit canvas, left, row, routine.title, routine.calls(), routine == app.routine)
+  is_chosen = app.chosen_act() == :routine(routine)
+  draw_row(edit canvas, left, row, routine.title, routine.calls(), is_chosen)
   if app.records.best.get(:routine(routine)) is some(best) {
     canvas.write(left + 61, row, look.result(routine, best), look.gold)
   }
 }
 
 fn draw_encore(edit canvas: Canvas, left: Int, row: Int, app: App) {
-  calls = List.filled_by(3, at => encore.call_at(app.show, at))
-  draw_row(edit canvas, left, row, "Encore  show {app.show}", calls, app.routine is none)
-  if app.records.best.get(:show(app.show)) is some(best) {
+  calls = List.filled_by(3, at => encore.call_at(app.encore_show, at))
+  draw_row(
+    edit canvas,
+    left,
+    row,
+    "Encore  show {app.encore_show}",
+    calls,
+    app.chosen_act() is :show(_),
+  )
+  if app.records.best.get(:show(app.encore_show)) is some(best) {
     tally = look.tally(best)
     canvas.write(left + 73 - tally.char_count(), row, tally, look.gold)
   }

@@ -1,7 +1,8 @@
 // One attempt at a routine or a show: the trampoline, the score, and the history that the chart
 // draws.
 import ./acrobat { Strength, bounce_due }
-import ./encore { Bonus, Show }
+import ./encore { Bonus }
+import ./records { Act }
 import ./routine { Call }
 import ./trampoline { Performer, Trampoline, Transfer, keeps_moving, tells_of_tick }
 import ./units { ticks_per_second }
@@ -17,26 +18,15 @@ pub fn Heights.of_performer(self, who: Performer) -> Int {
 // A transfer in the history, with when it was settled.
 pub data TimedTransfer { transfer: Transfer, tick: Int }
 
-// A routine ends with its last call. A show's calls never run out, and it ends when its time does.
-pub type Calls = listed(List<Call>) | show(Show)
-
-pub fn Calls.get(self, at: Size) -> Call? {
-  claim match self {
-    :listed(calls) => result == calls.get(at)
-    :show(show) => result == encore.call_at(show, at)
-  }
-
-  match self {
-    :listed(calls) => calls.get(at)
-    :show(show) => encore.call_at(show, at)
-  }
-}
-
 // A call that was answered, and when. The bonus is what it adds to a show's countdown.
 pub data Window { call: Call, tick: Int, is_flying: Bool, bonus: Bonus }
 
 pub type Performance {
-  pub readonly calls: Calls,
+  // A routine ends with its last call. A show's calls never run out, and it ends when its time
+  // does.
+  pub readonly act: Act,
+  // A routine's calls. A show lists none, since each is dealt when it's asked for.
+  pub readonly listed_calls: List<Call>,
   // The calls that have been answered, from the first.
   pub readonly windows: List<Window> = [],
   // Whether somebody has come to rest without scoring since the last window, or since the start.
@@ -49,13 +39,13 @@ pub type Performance {
   pub readonly samples: List<Heights> = [],
   pub readonly transfers: List<TimedTransfer> = [],
 }
-  claim if @calls is :listed(calls) { @windows.size <= calls.size }
+  claim if @act is :routine(_) { @windows.size <= @listed_calls.size }
   // Each window is worth exactly its amount, and a show never runs past the time that it has
   // earned.
   claim every at, window in @windows { window.bonus == seconds_due(at + 1, window.is_flying) }
-  claim if @calls is :show(_) { @ticks <= ticks_earned(@windows) }
+  claim if @act is :show(_) { @ticks <= ticks_earned(@windows) }
   // A window comes in time without the help of its own bonus.
-  claim if @calls is :show(_) and @windows.last() is some(window) {
+  claim if @act is :show(_) and @windows.last() is some(window) {
     window.tick <= ticks_earned(@windows) - window.bonus * ticks_per_second
   }
   claim every window in @windows { window.tick <= @ticks }
@@ -95,7 +85,7 @@ pub type Performance {
       and @is_spoiled == old @is_spoiled
       and @unscored_rest == old @unscored_rest
   }
-  claim every method { @calls == old @calls }
+  claim every method { @act == old @act and @listed_calls == old @listed_calls }
 
 spec fn has_just_scored(windows: [Window], now: Int) -> Bool {
   windows.last() is some(window) and window.tick == now
@@ -121,46 +111,56 @@ pub spec fn is_in_order(transfers: [TimedTransfer]) -> Bool {
   }
 }
 
-pub fn Performance.new(take calls: List<Call>) -> Performance {
-  claim result.score() == 0
+pub fn Performance.new(act: Act) -> Performance {
+  claim result.act == act and result.score() == 0 and not result.is_spoiled
+  claim match act {
+    :routine(routine) => result.listed_calls == routine.calls()
+    :show(_) => result.ticks_left() == 60 * ticks_per_second
+  }
 
-  Performance { calls: :listed(calls), trampoline: Trampoline.new() }
-}
-
-pub fn Performance.of_show(show: Show) -> Performance {
-  claim result.score() == 0
-    and not result.is_spoiled
-    and result.ticks_left() == 60 * ticks_per_second
-
-  Performance { calls: :show(show), trampoline: Trampoline.new() }
+  listed_calls: List<Call> = if act is :routine(routine) { routine.calls() } else { [] }
+  Performance { act, listed_calls, trampoline: Trampoline.new() }
 }
 
 pub fn Performance.score(self) -> Size { @windows.size }
 
+// The call at this position, counting from 0, or none past the end of a routine.
+pub fn Performance.call_at(self, at: Size) -> Call? {
+  claim match @act {
+    :routine(_) => result == @listed_calls.get(at)
+    :show(show) => result == encore.call_at(show, at)
+  }
+
+  match @act {
+    :routine(_) => @listed_calls.get(at)
+    :show(show) => encore.call_at(show, at)
+  }
+}
+
 // The window that's called now, or none once it's all over.
 pub fn Performance.call(self) -> Call? {
-  if @is_finished() { none } else { @calls.get(@score()) }
+  if @is_finished() { none } else { @call_at(@score()) }
 }
 
 pub fn Performance.is_finished(self) -> Bool {
   // A routine can't be failed, and a show neither ends early nor runs on.
-  claim result == match @calls {
-    :listed(calls) => @score() == calls.size
+  claim result == match @act {
+    :routine(_) => @score() == @listed_calls.size
     :show(_) => @ticks == ticks_earned(@windows)
   }
 
-  if @calls is :listed(calls) { @score() == calls.size } else { @ticks_left() == 0 }
+  if @act is :routine(_) { @score() == @listed_calls.size } else { @ticks_left() == 0 }
 }
 
 // A show's countdown. A routine has none.
 pub fn Performance.ticks_left(self) -> Int? {
   // Time comes only from the windows that have scored, once from each.
-  claim match @calls {
-    :listed(_) => result is none
+  claim match @act {
+    :routine(_) => result is none
     :show(_) => result is some(left) and left == ticks_earned(@windows) - @ticks and left >= 0
   }
 
-  if @calls is :listed(_) { return none }
+  if @act is :routine(_) { return none }
   (encore.opening_seconds + @windows.sum(window => Int(window.bonus))) * ticks_per_second - @ticks
 }
 
@@ -188,15 +188,15 @@ pub fn Performance.toggle_rest(edit self, who: Performer) {
   }
 
   // The catch scores exactly if it's called. A rest of that same instant then does if it's next.
-  claim if @calls.get(old @score()) is some(next) and arrives(next, old @trampoline, @trampoline) {
-    is_followed = (old @unscored_rest) is some(rest) and @calls.get(old @score() + 1) == rest
+  claim if @call_at(old @score()) is some(next) and arrives(next, old @trampoline, @trampoline) {
+    is_followed = (old @unscored_rest) is some(rest) and @call_at(old @score() + 1) == rest
     @score() == old @score() + if is_followed { 2 } else { 1 }
   } else {
     @score() == old @score()
   }
 
   claim every at in old @score()..@score() {
-    @calls.get(at) == @windows[at].call and @windows[at].tick == @ticks
+    @call_at(at) == @windows[at].call and @windows[at].tick == @ticks
   }
 
   // It's flying exactly if the partner isn't resting, hasn't just scored, and no rest has spoiled
@@ -235,13 +235,13 @@ pub fn Performance.tick(edit self) {
   // Whatever is scored was next to be called, and has its named performer newly sitting in it.
   claim @score() >= old @score()
   claim every at in old @score()..@score() {
-    @calls.get(at) == @windows[at].call
+    @call_at(at) == @windows[at].call
       and arrives(@windows[at].call, old @trampoline, @trampoline)
       and @windows[at].tick == @ticks
   }
 
   // An arrival in the called window always scores, even at a show's last instant, and only once.
-  claim if @calls.get(@score()) is some(next) and arrives(next, old @trampoline, @trampoline) {
+  claim if @call_at(@score()) is some(next) and arrives(next, old @trampoline, @trampoline) {
     any at in old @score()..@score() { @windows[at].call.who == next.who }
   }
 
@@ -320,11 +320,11 @@ fn Performance.judge(edit self, rest: Call) {
   if has_partner_scored { @ground_last_window() }
 
   // This can't ask `call`, which is already none at a show's last instant.
-  if @calls.get(@score()) == rest {
+  if @call_at(@score()) == rest {
     earlier = @unscored_rest.take()
     is_partner_resting = @trampoline.acrobat(rest.who.partner()).is_resting()
     @add_window(rest, is_flying: not (@is_spoiled or is_partner_resting or has_partner_scored))
-    if earlier is some(partners) and @calls.get(@score()) == partners {
+    if earlier is some(partners) and @call_at(@score()) == partners {
       @add_window(partners, is_flying: false)
     }
   } else if not has_partner_scored {
@@ -334,7 +334,7 @@ fn Performance.judge(edit self, rest: Call) {
 }
 
 fn Performance.add_window(edit self, call: Call, is_flying: Bool) {
-  proved require @calls.get(@score()) == call and @unscored_rest is none
+  proved require @call_at(@score()) == call and @unscored_rest is none
 
   @windows.push(Window { call, tick: @ticks, is_flying, bonus: encore.bonus(@score(), is_flying) })
   @is_spoiled = false

@@ -5,6 +5,11 @@ import ./units { Floor, one_floor }
 
 pub fn call(who: Performer, floor: Floor) -> Call { Call { who, floor } }
 
+// A routine that has these calls in place of its own.
+pub fn with_calls(take calls: List<Call>) -> Performance {
+  Performance { ..Performance.new(:routine(:warm_up)), listed_calls: calls }
+}
+
 // Drops from any window, bounces until the flight clears `floor`, and comes to rest there.
 fn Performance.climb(edit self, who: Performer, floor: Floor) {
   if @trampoline.acrobat(who).is_resting() { @toggle_rest(who) }
@@ -23,7 +28,7 @@ fn Performance.climb(edit self, who: Performer, floor: Floor) {
 }
 
 test "the clock waits for the first drop, and stops at the last window" {
-  var performance = Performance.new([call(:fay, 2)])
+  var performance = with_calls([call(:fay, 2)])
   performance.tick()
   expect performance.ticks == 0
 
@@ -34,7 +39,7 @@ test "the clock waits for the first drop, and stops at the last window" {
 }
 
 test "the wrong performer or the wrong window scores nothing" {
-  var performance = Performance.new([call(:fay, 3)])
+  var performance = with_calls([call(:fay, 3)])
   performance.climb(:jun, 3)
   performance.climb(:fay, 2)
   performance.climb(:fay, 4)
@@ -44,7 +49,7 @@ test "the wrong performer or the wrong window scores nothing" {
 }
 
 test "a window that's reached too early has to be reached again" {
-  var performance = Performance.new([call(:fay, 2), call(:jun, 3)])
+  var performance = with_calls([call(:fay, 2), call(:jun, 3)])
   performance.climb(:jun, 3)
   performance.climb(:fay, 2)
   for _ in 0..100 { performance.tick() }
@@ -55,7 +60,7 @@ test "a window that's reached too early has to be reached again" {
 
 test "two windows that are reached in one tick both score" {
   first = each(Performer.all)
-  var performance = Performance.new([call(first, 2), call(first.partner(), 2)])
+  var performance = with_calls([call(first, 2), call(first.partner(), 2)])
   for who in Performer.all { performance.climb(who, 3) }
   for who in Performer.all {
     performance.toggle_rest(who)
@@ -97,7 +102,7 @@ fn Performance.drop_both(edit self) {
 fn Performance.flying(self) -> List<Bool> { @windows.map(window => window.is_flying) }
 
 fn both_bouncing() -> Performance {
-  var performance = Performance.new([call(:fay, 2), call(:jun, 3), call(:jun, 4)])
+  var performance = with_calls([call(:fay, 2), call(:jun, 3), call(:jun, 4)])
   performance.drop_both()
   performance
 }
@@ -141,7 +146,7 @@ fn Performance.catch_late(edit self, rest: Call) {
 test "a late catch at the instant of the partner's rest counts as two reaches do, in either order" {
   rests = [call(:fay, each(1, 2)), call(:jun, each(1, 3))]
   first = each(0, 1)
-  var reached = Performance.of_show(show_17)
+  var reached = Performance.new(:show(show_17))
   reached.drop_both()
   if each(false, true) {
     reached.rest([call(:jun, 1)])
@@ -165,7 +170,7 @@ test "a late catch at the instant of the partner's rest counts as two reaches do
 }
 
 test "a late catch a tick after the partner's rest is judged by itself" {
-  var performance = Performance.of_show(show_17)
+  var performance = Performance.new(:show(show_17))
   performance.drop_both()
   (first, second, flying) = each(
     (call(:fay, 2), call(:jun, 3), copy [true, false][..]),
@@ -178,7 +183,7 @@ test "a late catch a tick after the partner's rest is judged by itself" {
 }
 
 test "a transfer goes into the history" {
-  var performance = Performance.new([call(:fay, 7)])
+  var performance = with_calls([call(:fay, 7)])
   for who in Performer.all { performance.climb(who, 4) }
   for tick in 0..3 * ticks_per_second {
     if tick == 0 { performance.toggle_rest(:fay) }
@@ -194,7 +199,7 @@ test "a transfer goes into the history" {
 type Input = push(Performer) | step(Performer) | rest(Performer) | wait(u8)
 
 fn expect_both_can_climb(inputs: [Input]) {
-  var performance = Performance.new([call(:fay, 7), call(:jun, 7), call(:fay, 7)])
+  var performance = with_calls([call(:fay, 7), call(:jun, 7), call(:fay, 7)])
   for who in Performer.all { performance.toggle_rest(who) }
   for input in inputs {
     match input {
@@ -313,7 +318,7 @@ test "an acrobat who is robbed of almost everything still comes back up" {
 }
 
 test "a steal goes to the later one from any two windows up to the fourth" {
-  var performance = Performance.new([call(:fay, 7)])
+  var performance = with_calls([call(:fay, 7)])
   (fay_floor, jun_floor) = (each(2..=4), each(2..=4))
   performance.climb(:fay, fay_floor)
   performance.climb(:jun, jun_floor)
@@ -334,7 +339,7 @@ test "a steal goes to the later one from any two windows up to the fourth" {
 test "in an hour of bouncing, nobody sticks in the bed or flies off" {
   set_time_limit(120s)
   is_pushing = each(false, true)
-  var performance = Performance.new([call(:fay, 7)]), ticks_on_bed = [0, 0]
+  var performance = with_calls([call(:fay, 7)]), ticks_on_bed = [0, 0]
   for who in Performer.all { performance.toggle_rest(who) }
   for _ in 0..3600 * ticks_per_second {
     performance.tick()
@@ -364,7 +369,7 @@ fn Performance.answer(edit self, is_flying: Bool) {
 }
 
 test "a show's minute starts at the first drop, and then nothing moves" {
-  var performance = Performance.of_show(1)
+  var performance = Performance.new(:show(1))
   performance.run_to(5 * ticks_per_second)
   expect performance.ticks_left() == 60 * ticks_per_second
   performance.toggle_rest(:fay)
@@ -380,7 +385,7 @@ test "a show's minute starts at the first drop, and then nothing moves" {
 
 test "a window at the very last instant keeps the show going, and one a tick later is too late" {
   lateness = each(0, 1)
-  var performance = Performance.of_show(show_17)
+  var performance = Performance.new(:show(show_17))
   performance.toggle_rest(:fay)
   performance.run_to(60 * ticks_per_second - 1 + lateness)
   performance.rest([call(:fay, 2)])
@@ -389,7 +394,7 @@ test "a window at the very last instant keeps the show going, and one a tick lat
 }
 
 test "two windows at one instant add six seconds, and the next can be flying" {
-  var performance = Performance.of_show(show_17)
+  var performance = Performance.new(:show(show_17))
   performance.drop_both()
   performance.rest([call(:fay, 2), call(:jun, 3)])
   expect performance.ticks_left() == 66 * ticks_per_second - 1
@@ -402,7 +407,7 @@ test "two windows at one instant add six seconds, and the next can be flying" {
 test "the 12th window adds 8 or 3, the 13th 7 or 2, the 37th 5 or 0 and the 97th nothing" {
   (nth, if_flying, otherwise) = each((12, 8, 3), (13, 7, 2), (37, 5, 0), (97, 0, 0))
   is_flying = each(true, false)
-  var performance = Performance.of_show(show_17)
+  var performance = Performance.new(:show(show_17))
   for _ in 1..nth { performance.answer(true) }
   end = performance.end_tick()
   performance.answer(is_flying)
@@ -415,7 +420,7 @@ test "the 12th window adds 8 or 3, the 13th 7 or 2, the 37th 5 or 0 and the 97th
 fn Performance.end_tick(self) -> Int { @ticks + (@ticks_left() else panic("it isn't a show")) }
 
 test "a window that adds nothing still counts at the last instant, and the show ends there" {
-  var performance = Performance.of_show(show_17)
+  var performance = Performance.new(:show(show_17))
   for _ in 0..96 { performance.answer(true) }
   performance.run_to(performance.end_tick() - 1)
   performance.answer(true)
@@ -425,7 +430,7 @@ test "a window that adds nothing still counts at the last instant, and the show 
 
 test "a late catch scores until a show's end, and not after it" {
   is_over = each(false, true)
-  var performance = Performance.of_show(show_17)
+  var performance = Performance.new(:show(show_17))
   performance.toggle_rest(:fay)
   performance.run_to(60 * ticks_per_second - if is_over { 0 } else { 1 })
   performance.catch_late(call(:fay, 2))
@@ -434,7 +439,7 @@ test "a late catch scores until a show's end, and not after it" {
 }
 
 test "a show ends at its last instant if the partner's late catch leaves that window adding nothing" {
-  var performance = Performance.of_show(show_17)
+  var performance = Performance.new(:show(show_17))
   for _ in 0..36 { performance.answer(true) }
   performance.run_to(performance.end_tick() - 1)
   partner = (performance.call() else panic("the show is over")).who.partner()

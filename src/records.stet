@@ -4,7 +4,7 @@ import ./encore { Show }
 import ./routine { Routine }
 import ./units { clock_tenths, ticks_per_second }
 
-// Something that has a record of its own.
+// Something that can be played, and has a record of its own.
 pub type Act = routine(Routine) | show(Show)
 
 // How a run has gone so far, and whether its clock has ever advanced at half speed.

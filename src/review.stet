@@ -43,13 +43,13 @@ pub fn draw(edit canvas: Canvas, layout: Layout, app: App) {
 
 fn headline(app: App) -> Text {
   performance = app.performance
-  match (app.routine, performance.is_finished()) {
-    (some(routine), true) =>
+  match (performance.act, performance.is_finished()) {
+    (:routine(routine), true) =>
       "Bravo! {look.result(routine, app.outcome())}   Par is {look.clock(routine.par_ticks())}"
-    (some(routine), false) =>
-      "Paused, with {performance.score()} of {routine.calls().size} windows scored"
-    (none, true) => "Time! {look.tally(app.outcome())}"
-    (none, false) => "Paused, with {look.tally(app.outcome())}"
+    (:routine(_), false) =>
+      "Paused, with {performance.score()} of {performance.listed_calls.size} windows scored"
+    (:show(_), true) => "Time! {look.tally(app.outcome())}"
+    (:show(_), false) => "Paused, with {look.tally(app.outcome())}"
   }
 }
 

@@ -41,7 +41,7 @@ pub fn draw(edit canvas: Canvas, layout: Layout, app: App) {
     draw_status(edit canvas, layout, app, who)
   }
 
-  if app.performance.calls is :show(_) { draw_bonuses(edit canvas, layout, app.performance) }
+  if app.performance.act is :show(_) { draw_bonuses(edit canvas, layout, app.performance) }
 }
 
 fn draw_wall(edit canvas: Canvas, layout: Layout) {

@@ -109,7 +109,7 @@ fn draw_keys(edit canvas: Canvas, app: App) {
   canvas.fill(0, row, canvas.columns, 1, look.panel)
   speed = if app.is_half_speed { "H full speed" } else { "H half speed" }
   help: Text = match app.screen {
-    :menu if app.routine is none => "↑↓ routine   ←→ show   Enter start   {speed}"
+    :menu if app.chosen_act() is :show(_) => "↑↓ routine   ←→ show   Enter start   {speed}"
     :menu => "↑↓ routine   Enter start   {speed}"
     :playing => "Space pause"
     :reviewing(_) if app.performance.is_finished() =>
@@ -128,9 +128,9 @@ fn draw_keys(edit canvas: Canvas, app: App) {
 }
 
 fn next_up(app: App) -> Text {
-  match app.routine {
-    none => "next show"
-    some(:top_of_the_bill) => "show {app.show}"
-    some(_) => "next routine"
+  match app.performance.act {
+    :show(_) => "next show"
+    :routine(:top_of_the_bill) => "show {app.encore_show}"
+    :routine(_) => "next routine"
   }
 }
