@@ -21,6 +21,11 @@ pub data TimedTransfer { transfer: Transfer, tick: Int }
 // A call that was answered, and when. The bonus is what it adds to a show's countdown.
 pub data Window { call: Call, tick: Int, is_flying: Bool, bonus: Bonus }
 
+// The window at this position, counting from 0.
+fn Window.new(at: Size, call: Call, tick: Int, is_flying: Bool) -> Window {
+  Window { call, tick, is_flying, bonus: encore.bonus(at, is_flying) }
+}
+
 pub type Performance {
   // A routine ends with its last call. A show's calls never run out, and it ends when its time
   // does.
@@ -31,7 +36,7 @@ pub type Performance {
   pub readonly windows: List<Window> = [],
   // Whether somebody has come to rest without scoring since the last window, or since the start.
   pub readonly is_spoiled: Bool = false,
-  // A rest at this very tick that hasn't scored. It still can, if the partner's does first.
+  // A rest at this very tick that hasn't scored, which `judge` keeps in case the partner's follows.
   unscored_rest: Call? = none,
   pub readonly trampoline: Trampoline,
   pub readonly ticks: Int = 0,
@@ -61,9 +66,7 @@ pub type Performance {
   claim every method {
     (old @samples).is_prefix_of(@samples) and (old @transfers).is_prefix_of(@transfers)
   }
-  claim every method except [toggle_rest, judge, ground_last_window] {
-    (old @windows).is_prefix_of(@windows)
-  }
+  claim every method except [toggle_rest, judge] { (old @windows).is_prefix_of(@windows) }
   // A window stays as it scored, except that it can stop being flying before the clock has moved.
   claim every method {
     (old @windows).size <= @windows.size and every at, was in old @windows {
@@ -313,21 +316,30 @@ fn Performance.move_acrobats(edit self) {
   }
 }
 
-// Scores a rest that has just happened, or has it spoil the window. If both come to rest in one
-// tick, the one who's called counts as the earlier, whichever is judged first.
+// Scores a rest that has just happened, or has it spoil the window.
+//
+// Two rests at one instant come here one after the other, from a tick or from a late catch, and
+// their order must make no difference. The one that's called counts as first, and the other scores
+// too if it's called next. Neither window is flying, and the instant spoils the window only if
+// neither scores. So the second rest may have to undo what was made of the first.
 fn Performance.judge(edit self, rest: Call) {
-  has_partner_scored = @windows.last() is some(window) and window.tick == @ticks
-  if has_partner_scored { @ground_last_window() }
-
   // This can't ask `call`, which is already none at a show's last instant.
-  if @call_at(@score()) == rest {
-    earlier = @unscored_rest.take()
+  is_called = @call_at(@score()) == rest
+  if @windows.last() is some(partners) and partners.tick == @ticks {
+    // The partner has scored at this instant. That window isn't flying after all.
+    at = @score() - 1
+    @windows[at] = Window.new(at, partners.call, @ticks, is_flying: false)
+    if is_called { @add_window(rest, is_flying: false) }
+  } else if is_called {
+    // If the partner's rest came at this instant, it spoiled nothing after all, and may be next.
+    partners_rest = @unscored_rest.take()
     is_partner_resting = @trampoline.acrobat(rest.who.partner()).is_resting()
-    @add_window(rest, is_flying: not (@is_spoiled or is_partner_resting or has_partner_scored))
-    if earlier is some(partners) and @call_at(@score()) == partners {
-      @add_window(partners, is_flying: false)
+    @add_window(rest, is_flying: not (@is_spoiled or is_partner_resting))
+    if partners_rest is some(next) and @call_at(@score()) == next {
+      @add_window(next, is_flying: false)
     }
-  } else if not has_partner_scored {
+  } else {
+    // This spoils the window, unless the partner scores before the clock has moved.
     @is_spoiled = true
     @unscored_rest = rest
   }
@@ -336,16 +348,8 @@ fn Performance.judge(edit self, rest: Call) {
 fn Performance.add_window(edit self, call: Call, is_flying: Bool) {
   proved require @call_at(@score()) == call and @unscored_rest is none
 
-  @windows.push(Window { call, tick: @ticks, is_flying, bonus: encore.bonus(@score(), is_flying) })
+  @windows.push(Window.new(@score(), call, @ticks, is_flying))
   @is_spoiled = false
-}
-
-// A window isn't flying after all if the partner catches one late, before the clock has moved.
-fn Performance.ground_last_window(edit self) {
-  proved require has_just_scored(@windows, @ticks)
-
-  window = @windows.pop() else panic("no window has scored")
-  @windows.push(Window { ..window, is_flying: false, bonus: encore.bonus(@windows.size, false) })
 }
 
 // The call that this performer would answer, if they have just come to rest.
