@@ -3,13 +3,19 @@
 import ./acrobat { solo_limit }
 import ./forecast { Forecast }
 import ./keys { keys_of }
-import ./lanes
 import ./rehearsal
 import ./routine { Call }
 import ./trampoline { Performer, Trampoline }
-import ./units { Floor, one_floor }
+import ./units { Floor, one_floor, ticks_per_lane_cell, ticks_per_second }
 
 const solo_floor = solo_limit / one_floor
+
+// A partner in a window has no ▓ to aim at, so their drop is timed by counting cells. A landing
+// this long after theirs is always on the ▓.
+const drop_lead_ticks = ticks_per_second * 3 / 10
+const drop_lead_cells = drop_lead_ticks / ticks_per_lane_cell
+
+expect drop_lead_cells * ticks_per_lane_cell == drop_lead_ticks
 
 type Advice =
   | drop(Performer)
@@ -44,8 +50,7 @@ pub fn hint(trampoline: Trampoline, call: Call) -> Text {
     :park(who) => reach_hint(trampoline, who, "any window")
     :time_drop(who) if who == call.who =>
       "Keep pushing. Drop {star} with {keys_of(who).rest} when ▽ lines up with {helper}'s ▓."
-    // A partner has no ▓ until they drop. Five cells are 0.3 seconds, which is always on it.
-    :time_drop(who) => "Keep pushing. Drop {helper} with {keys_of(who).rest} when ▽ is 5 cells left of ▼, so {star} hits {helper}'s ▓."
+    :time_drop(who) => "Keep pushing. Drop {helper} with {keys_of(who).rest} when ▽ is {drop_lead_cells} cells left of ▼, so {star} hits {helper}'s ▓."
     :step => "Press {keys_of(call.who).step} to step on the wall, until {star}'s ▼ lines up with {helper}'s ▓."
     :steal => "Here comes the steal: push {keys_of(call.who.partner()).push}, then {keys_of(call.who).push}."
   }
@@ -76,7 +81,7 @@ fn advise(trampoline: Trampoline, call: Call) -> Advice {
 
   if not star.is_resting() and not helper.is_resting() {
     forecast = Forecast.new(trampoline)
-    if not lanes.stays_in_line(forecast, call.who) and can_step_into_steal(trampoline, call.who) {
+    if not forecast.stays_in_line(call.who) and can_step_into_steal(trampoline, call.who) {
       return :step
     }
 
@@ -116,9 +121,7 @@ fn can_step_into_steal(trampoline: Trampoline, taker: Performer) -> Bool {
   var stepped = trampoline
   while stepped.step_on_wall(taker) {
     forecast = Forecast.new(stepped)
-    if lanes.stays_in_line(forecast, taker) and is_good_steal(stepped, forecast, taker) {
-      return true
-    }
+    if forecast.stays_in_line(taker) and is_good_steal(stepped, forecast, taker) { return true }
   }
 
   false

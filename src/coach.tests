@@ -5,7 +5,7 @@ import ./lanes { Lanes, falling, gain }
 import ./performance { Performance, with_calls }
 import ./routine { Routine }
 import ./trampoline { Transfer, each_sill, is_at_bottom, trampoline_with }
-import ./units { ticks_per_frame, ticks_per_second }
+import ./units { ticks_per_frame }
 
 // Plays by the coach's advice and the lanes, and by nothing else.
 type Player {
@@ -176,12 +176,7 @@ fn is_time_to_drop(trampoline: Trampoline, call: Call) -> Bool {
   }
 
   (_, some(place)) = words.cut_text("▽ is ") else return false
-  cells = if place.starts_with("just left of") {
-    1
-  } else {
-    place.cut_text(" cells left of").0.to_int() else panic("a player can't follow {words}")
-  }
-
+  cells = place.cut_text(" cells left of").0.to_int() else panic("a player can't follow {words}")
   lanes.landing(call.who.partner()) is some(dropped) and lanes.landing(call.who) == dropped + cells
 }
 
@@ -203,7 +198,8 @@ test "dropping the partner when the hint says to puts the called one on the ▓"
     _ = trampoline.move(:jun)
   }
 
-  expect hint(trampoline, call).contains("▓")
+  expect hint(trampoline, call)
+    == "Keep pushing. Drop Fay with S when ▽ is 5 cells left of ▼, so Jun hits Fay's ▓."
   trampoline.toggle_rest(:fay)
   expect Lanes.new(trampoline).is_in_line(:jun)
 }

@@ -1,7 +1,7 @@
 // Looks ahead to each acrobat's next time on the bed, by running a copy of the trampoline with no
 // keys pressed.
 import ./trampoline { Performer, Trampoline, Transfer }
-import ./units { ticks_per_second }
+import ./units { ticks_per_lane_cell, ticks_per_second }
 
 // Enough for the longest flight, with all of its wall steps, and the landing after it.
 const horizon = 6 * ticks_per_second
@@ -53,4 +53,12 @@ pub fn Forecast.if_dropped(now: Trampoline, who: Performer) -> Forecast? {
   var dropped = now
   dropped.toggle_rest(who)
   Forecast.new(dropped)
+}
+
+// Whether the taker lands in the partner's opening, with a lane's cell to spare. Their ▼ is then in
+// line with the ▓ however the cells fall, and doesn't slip onto the ● as the two slide.
+pub fn Forecast.stays_in_line(self, taker: Performer) -> Bool {
+  own = @contacts.get(taker) else return false
+  partners = @contacts.get(taker.partner()) else return false
+  partners.opening <= own.landing <= partners.bottom - ticks_per_lane_cell
 }

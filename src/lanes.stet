@@ -4,9 +4,8 @@ import ./canvas { Canvas }
 import ./forecast { Contact, Forecast }
 import ./look { Layout, color_of, stage_columns }
 import ./trampoline { Performer, Trampoline }
-import ./units { ticks_per_second }
+import ./units { ticks_per_lane_cell }
 
-const ticks_per_lane_cell = ticks_per_second * 3 / 50
 const now_column = stage_columns + 4
 
 pub fn draw(edit canvas: Canvas, layout: Layout, trampoline: Trampoline) {
@@ -51,17 +50,12 @@ pub fn draw(edit canvas: Canvas, layout: Layout, trampoline: Trampoline) {
 
 fn column_at(ticks: Int) -> Int { now_column + ticks.ceil_div(ticks_per_lane_cell) }
 
-// Whether the taker's ▼ is in line with the partner's ▓ however the columns fall, and so doesn't
-// slip onto the ● as the two slide.
-pub fn stays_in_line(forecast: Forecast, taker: Performer) -> Bool {
-  claim if result {
+// A landing that the coach takes to be in line with the ▓ is drawn so.
+pub proof fn draws_in_line(forecast: Forecast, taker: Performer) {
+  claim if forecast.stays_in_line(taker) {
     landing = forecast.contacts[taker].landing
     is_open(column_at(landing), forecast.contacts[taker.partner()], landing)
   }
-
-  own = forecast.contacts.get(taker) else return false
-  partners = forecast.contacts.get(taker.partner()) else return false
-  partners.opening <= own.landing <= partners.bottom - ticks_per_lane_cell
 }
 
 // Whether a column of this contact is drawn as ▓. The opening can fall partway through a column,

@@ -6,7 +6,7 @@ import ./app { frame_time }
 import ./cells { cells_of }
 import ./game { Game }
 import ./trampoline { WallHeight, each_sill, is_at_bottom, trampoline_with }
-import ./units { Floor, one_floor }
+import ./units { Floor, one_floor, ticks_per_second }
 
 with Fs, Disk, FileInfo, FileControl = FakeDisk.new()
 

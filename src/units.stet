@@ -13,6 +13,9 @@ pub const ticks_per_second = 200
 // At full speed, the screen is drawn and the keys are read once in this many ticks.
 pub const ticks_per_frame = ticks_per_second / 50
 
+// The time that one cell of a lane stands for. The hints are timed by it too.
+pub const ticks_per_lane_cell = ticks_per_second * 3 / 50
+
 // What the clock reads, in tenths of a second. This rounds up, so a time that reads as par has made
 // par, and a countdown that reads 0:00.0 is over.
 pub fn clock_tenths(ticks: Int) -> Int { ticks.ceil_div(ticks_per_second / 10) }
