@@ -2,6 +2,7 @@
 import ./app { App }
 import ./canvas { Canvas }
 import ./encore
+import ./keys { keys_of }
 import ./look { color_of, min_columns, min_rows }
 import ./routine { Call, Routine }
 
@@ -29,12 +30,6 @@ const encore_story = [
   "windows, both amounts shrink by a second.",
 ]
 
-const moves = [
-  ("F", "J", "push   once per landing, and strongest at the bottom of the bed"),
-  ("D", "K", "step   on the wall, to land 0.2 s later. Three per flight"),
-  ("S", "L", "rest   in the next window on the way down. Press again to drop"),
-]
-
 pub fn draw(edit canvas: Canvas, app: App) {
   left = (canvas.columns - min_columns) / 2 + 4
   top = (canvas.rows - min_rows) / 2
@@ -52,14 +47,7 @@ pub fn draw(edit canvas: Canvas, app: App) {
   lines = if app.chosen_act() is :show(_) { encore_story } else { story }
   for row, line in lines { canvas.write(left, top + 5 + row, line, look.bright) }
 
-  canvas.write(left, top + 10, "Fay", color_of(:fay), bold: true)
-  canvas.write(left + 4, top + 10, "Jun", color_of(:jun), bold: true)
-  for row, (fay_key, jun_key, meaning) in moves {
-    canvas.write(left + 1, top + 11 + row, fay_key, color_of(:fay), bold: true)
-    canvas.write(left + 5, top + 11 + row, jun_key, color_of(:jun), bold: true)
-    canvas.write(left + 9, top + 11 + row, meaning, look.muted)
-  }
-
+  draw_moves(edit canvas, left, top + 10)
   for routine in Routine.all {
     draw_routine(edit canvas, left, top + 15 + Int(routine), app, routine)
   }
@@ -67,6 +55,23 @@ pub fn draw(edit canvas: Canvas, app: App) {
   draw_encore(edit canvas, left, top + 15 + Routine.all.size, app)
   if not app.is_saving_records {
     canvas.write(left + 2, top + 22, look.unsaved_warning, look.alarm)
+  }
+}
+
+fn draw_moves(edit canvas: Canvas, left: Int, top: Int) {
+  (fay, jun) = (keys_of(:fay), keys_of(:jun))
+  moves = [
+    (fay.push, jun.push, "push   once per landing, and strongest at the bottom of the bed"),
+    (fay.step, jun.step, "step   on the wall, to land 0.2 s later. Three per flight"),
+    (fay.rest, jun.rest, "rest   in the next window on the way down. Press again to drop"),
+  ]
+
+  canvas.write(left, top, "Fay", color_of(:fay), bold: true)
+  canvas.write(left + 4, top, "Jun", color_of(:jun), bold: true)
+  for row, (fay_key, jun_key, meaning) in moves {
+    canvas.write(left + 1, top + 1 + row, "{fay_key}", color_of(:fay), bold: true)
+    canvas.write(left + 5, top + 1 + row, "{jun_key}", color_of(:jun), bold: true)
+    canvas.write(left + 9, top + 1 + row, meaning, look.muted)
   }
 }
 

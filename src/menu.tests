@@ -8,6 +8,13 @@ test "the menu's story says that landing too soon can backfire" {
   expect Game.at_menu().screen().contains("landing too soon can give bounce away.")
 }
 
+test "the menu gives each performer's key for each move" {
+  screen = Game.at_menu().screen()
+  for line in ["Fay Jun", " F   J   push ", " D   K   step ", " S   L   rest "] {
+    expect screen.contains(line)
+  }
+}
+
 test "the menu starts the chosen routine, and Esc twice comes back" {
   var game = Game.at_menu()
   game.press(down + down + up)

@@ -12,6 +12,11 @@ const brick: Color = :numbered(52)
 const mortar: Color = :numbered(88)
 const stone: Color = :numbered(145)  // With 16 colors, a pinker gray is as red as the brick.
 const lamplight: Color = :numbered(58)
+const skin: Color = :numbered(223)
+const padding: Color = :numbered(203)  // This tops the trampoline's legs.
+
+// The highest row below the header.
+const top_row = 1
 
 const wall_left = 2
 const wall_width = 33
@@ -37,7 +42,8 @@ pub fn draw(edit canvas: Canvas, layout: Layout, app: App) {
   for floor in 1..=top_floor { draw_floor(edit canvas, layout, app, floor) }
   draw_bed(edit canvas, layout, app.performance.trampoline)
   for who in Performer.all {
-    draw_acrobat(edit canvas, layout, app.performance, who)
+    draw_acrobat(edit canvas, layout, app.performance.trampoline.acrobat(who), who)
+    draw_transfer_caption(edit canvas, layout, app.performance, who)
     draw_status(edit canvas, layout, app, who)
   }
 
@@ -74,7 +80,7 @@ fn draw_floor(edit canvas: Canvas, layout: Layout, app: App, floor: Floor) {
         column,
         sill_row - 1,
         if app.is_crowd_cheering() { `\o/` } else { "o" },
-        :numbered(223),
+        skin,
       )
     }
   }
@@ -143,7 +149,7 @@ fn draw_bed(edit canvas: Canvas, layout: Layout, trampoline: Trampoline) {
   }
 
   for column in [bed_left - 1, bed_right + 1] {
-    canvas.write(column, layout.rim_row + 1, "▀", :numbered(203))
+    canvas.write(column, layout.rim_row + 1, "▀", padding)
     for row in layout.rim_row + 2..layout.ground_row { canvas.write(column, row, "║", look.muted) }
   }
 
@@ -175,14 +181,13 @@ fn feet_row_of(layout: Layout, acrobat: Acrobat) -> Int {
   max(nearest, layout.row_at(out_of_reach * one_floor) + 1)
 }
 
-fn draw_acrobat(edit canvas: Canvas, layout: Layout, performance: Performance, who: Performer) {
-  acrobat = performance.trampoline.acrobat(who)
+fn draw_acrobat(edit canvas: Canvas, layout: Layout, acrobat: Acrobat, who: Performer) {
   column = column_of(who)
   feet_row = feet_row_of(layout, acrobat)
-  if feet_row < 1 {
+  if feet_row < top_row {
     return canvas.write_centered(
       column,
-      1,
+      top_row,
       "▲{look.floors(acrobat.height)}",
       color_of(who),
       bold: true,
@@ -194,20 +199,27 @@ fn draw_acrobat(edit canvas: Canvas, layout: Layout, performance: Performance, w
   for up, line in lines {
     canvas.write_centered(column, feet_row - up, line, color_of(who), bold: true)
   }
+}
 
-  if performance.transfers.last() is some(timed)
-      and performance.ticks - timed.tick < caption_ticks
-      and look.is_worth_a_caption(timed.transfer) {
-    sign = if timed.transfer.to == who { "+" } else { "-" }
-    beside = if who is :fay { column - 6 } else { column + 3 }
-    canvas.write(
-      beside,
-      feet_row - 1,
-      "{sign}{look.floors(timed.transfer.amount)}",
-      look.gold,
-      bold: true,
-    )
+// What an acrobat has just gained or lost goes beside their figure, unless that's off the screen.
+fn draw_transfer_caption(
+  edit canvas: Canvas,
+  layout: Layout,
+  performance: Performance,
+  who: Performer,
+) {
+  timed = performance.transfers.last() else return
+  transfer = timed.transfer
+  if performance.ticks - timed.tick >= caption_ticks or not look.is_worth_a_caption(transfer) {
+    return
   }
+
+  feet_row = feet_row_of(layout, performance.trampoline.acrobat(who))
+  if feet_row < top_row { return }
+
+  sign = if transfer.to == who { "+" } else { "-" }
+  left = if who is :fay { column_of(who) - 6 } else { column_of(who) + 3 }
+  canvas.write(left, feet_row - 1, "{sign}{look.floors(transfer.amount)}", look.gold, bold: true)
 }
 
 // Each is beside its own window, on its performer's side, so several can show at once.
