@@ -12,6 +12,8 @@ pub fn place(edit app: App, who: Performer, acrobat: Acrobat) {
   performances.place(edit app.performance, who, acrobat)
 }
 
+pub fn drop_both(edit app: App) { performances.drop_both(edit app.performance) }
+
 // Moves the clock on by less than a frame.
 pub fn tick(edit app: App) { app.performance.tick() }
 

@@ -2,9 +2,9 @@ import random
 import ./acrobat { about_to_fall, falling_at, in_window, rising_at }
 import ./encore { Show, call_at }
 import ./lanes { Lanes, falling, gain }
-import ./performance { Performance, with_calls }
+import ./performance { Input, Performance, after_inputs, with_calls }
 import ./routine { Routine }
-import ./trampoline { Transfer, each_sill, is_at_bottom, trampoline_with }
+import ./trampoline { each_sill, is_at_bottom, run, trampoline_with }
 import ./units { ticks_per_frame }
 
 // Plays by the coach's advice and the lanes, and by nothing else.
@@ -129,28 +129,10 @@ test "a steady player makes par in every routine" {
   expect play(routine, 0, 1) is some(ticks) and routine.stars(ticks) == 3
 }
 
-type Input = push(Performer) | step(Performer) | rest(Performer) | wait(u8)
-
 test "the advice answers a show's calls, as it does a routine's" (show: Show) {
   set_time_limit(120s)
   calls = List.filled_by(8, at => call_at(show, at))
   expect finish(with_calls(calls), 0, 1) is not none
-}
-
-// Both drop, and then these keys are pressed.
-fn after_inputs(routine: Routine, inputs: [Input]) -> Performance {
-  var performance = Performance.new(:routine(routine))
-  for who in Performer.all { performance.toggle_rest(who) }
-  for input in inputs {
-    match input {
-      :push(who) => _ = performance.push(who)
-      :step(who) => _ = performance.step_on_wall(who)
-      :rest(who) => performance.toggle_rest(who)
-      :wait(ticks) => for _ in 0..ticks { performance.tick() }
-    }
-  }
-
-  performance
 }
 
 test "whatever has been pressed, the advice still finishes the routine" (
@@ -158,11 +140,12 @@ test "whatever has been pressed, the advice still finishes the routine" (
   inputs: List<Input>,
 ) {
   set_time_limit(120s)
-  expect finish(after_inputs(routine, inputs), 0, 1) is not none
+  expect finish(after_inputs(routine.calls(), inputs), 0, 1) is not none
 }
 
 test "a partner who is left bouncing is parked first, so that they don't take each push" {
-  performance = after_inputs(:first_loan, [:wait(240), :push(:fay), :push(:jun), :wait(150)])
+  performance =
+    after_inputs(Routine.first_loan.calls(), [:wait(240), :push(:fay), :push(:jun), :wait(150)])
   expect performance.trampoline.jun.window_in_reach() == 2
   expect advise(performance.trampoline, Call { who: :fay, floor: 4 }) == :park(:jun)
 }
@@ -213,7 +196,7 @@ test "the hints' own words finish every routine, and each timed drop or step is 
   inputs: List<Input>,
 ) {
   set_time_limit(120s)
-  expect finish(after_inputs(each(Routine.all), inputs), 0, 1, is_literal: true) is not none
+  expect finish(after_inputs(each(Routine.all).calls(), inputs), 0, 1, is_literal: true) is not none
 }
 
 test "at every lag, the steps that are hinted end on the ▓, and a steal that's announced comes" {
@@ -231,18 +214,6 @@ test "at every lag, the steps that are hinted end on the ▓, and a steal that's
   }
 }
 
-fn Trampoline.play_frame(edit self) -> Transfer? {
-  var first: Transfer? = none
-  for _ in 0..ticks_per_frame {
-    for who in Performer.all {
-      transfer = @move(who)
-      first = first else transfer
-    }
-  }
-
-  first
-}
-
 // Who gains from the next transfer, with a push in each frame that brings a ● to the line. If one
 // is there already, only `catching_up` push for it.
 fn next_taker(take trampoline: Trampoline, catching_up: [Performer]) -> Performer? {
@@ -252,7 +223,7 @@ fn next_taker(take trampoline: Trampoline, catching_up: [Performer]) -> Performe
 
   for _ in 0..6 * ticks_per_second / ticks_per_frame {
     sinking = Performer.all.filter(who => not is_at_bottom(trampoline.acrobat(who)))
-    if trampoline.play_frame() is some(transfer) { return transfer.to }
+    if run(edit trampoline, ticks_per_frame).first() is some(transfer) { return transfer.to }
     for who in sinking {
       if is_at_bottom(trampoline.acrobat(who)) { _ = trampoline.push(who) }
     }
@@ -284,7 +255,7 @@ test "whatever has been pressed, pushing at each ● gains the steal that's anno
       if rng.below(200) == 0 { _ = trampoline.step_on_wall(who) }
     }
 
-    _ = trampoline.play_frame()
+    _ = run(edit trampoline, ticks_per_frame)
     expect_announced_steal_gains(trampoline, Call { who: called, floor: 7 })
   }
 }

@@ -3,8 +3,9 @@ import system { FakeDisk }
 import ./app { frame_time, tick }
 import ./forecast { Forecast }
 import ./game { Game }
-import ./trampoline { is_at_bottom }
-import ./units { ticks_per_second }
+import ./performance { InputWithoutRest, after_inputs_without_rest }
+import ./trampoline { Performer, Trampoline, is_at_bottom }
+import ./units { one_floor, ticks_per_second }
 
 with Fs, Disk, FileInfo, FileControl = FakeDisk.new()
 
@@ -27,6 +28,29 @@ fn Game.after_pushes_by_fay(offsets_ms: [Int]) -> Game {
   }
 
   game
+}
+
+// Presses the push key now, and compares that with waiting for a ● that's this far off.
+fn expect_push_counts_at_bottom(take early: Trampoline, who: Performer, ticks_to_bottom: Int) {
+  var timely = copy early
+  strength = early.push(who)
+  for _ in 0..ticks_to_bottom {
+    expect early.push(who) is none
+
+    // A held push is in the taker's bounce a moment sooner, so that's compared only at the end.
+    (early_transfer, timely_transfer) = (early.tick(), timely.tick())
+    expect early_transfer?.to == timely_transfer?.to
+    expect early_transfer?.amount == timely_transfer?.amount
+  }
+
+  expect strength is not none and timely.push(who) == strength and early == timely
+}
+
+fn expect_push_acts_at_once(take trampoline: Trampoline, who: Performer) {
+  was = trampoline.acrobat(who)
+  strength = was.push_strength() else panic("they can't push")
+  expect trampoline.push(who) == strength
+  expect trampoline.acrobat(who).motion == was.motion + one_floor * 145 * strength / 10_000
 }
 
 test "a push up to a tenth of a second early is a push at the ●, and that landing's only one" {
@@ -66,5 +90,27 @@ test "an early push outlasts a pause, but not a restart" {
     game.press("rs")
     game.wait(2s)
     expect game.screen().contains("Fay peak 0.8 •••")
+  }
+}
+
+test "whatever was pressed, a push counts at the ● exactly if it's 0.1 seconds early or less" (
+  who: Performer,
+  inputs: List<InputWithoutRest>,
+  is_alone: Bool,
+) {
+  set_time_limit(120s)
+  var trampoline = after_inputs_without_rest(who, inputs).trampoline
+  if is_alone { trampoline.toggle_rest(who.partner()) }
+  for _ in 0..3 * ticks_per_second {
+    if trampoline.acrobat(who).push_strength() is not none {
+      ticks_to_bottom = Forecast.new(trampoline).contacts[who].bottom
+      if 1 <= ticks_to_bottom <= ticks_per_second / 10 {
+        expect_push_counts_at_bottom(trampoline, who, ticks_to_bottom)
+      } else {
+        expect_push_acts_at_once(trampoline, who)
+      }
+    }
+
+    _ = trampoline.tick()
   }
 }

@@ -2,7 +2,7 @@
 // that uses this has to provide a fake disk, for the records.
 import extra/term_ui as ui
 import extra/tui { Color, Frame }
-import ./app { App, frame_time, play_frame, play_to_the_end, stage_rests }
+import ./app { App, drop_both, frame_time, play_frame, play_to_the_end, stage_rests }
 import ./cells { cells_of, text_of }
 import ./encore { Show }
 import ./keys { keys_of }
@@ -173,12 +173,6 @@ pub fn Game.finish_in(edit self, time: Duration) {
 
 // Placing the acrobats at their windows, to get exact times
 
-pub fn Game.drop_both(edit self) {
-  for who in Performer.all {
-    if @app.performance.trampoline.acrobat(who).is_resting() { @app.toggle_rest(who) }
-  }
-}
-
 // Has these performers come to rest in the next frame.
 pub fn Game.rest(edit self, rests: [Call]) {
   stage_rests(edit @app, rests)
@@ -195,7 +189,7 @@ pub fn Game.rest_at(edit self, seconds: Int, rests: [Call]) {
 pub fn Game.score(edit self, windows: Int, flying: Int) {
   for at in 0..windows {
     called = @app.performance.call() else panic("it's over")
-    @drop_both()
+    drop_both(edit @app)
     if at >= flying { @rest([call(called.who.partner(), 1)]) }
     @rest([called])
   }

@@ -1,6 +1,6 @@
 // Reads the top row of the screen.
 import system { FakeDisk }
-import ./app { frame_time }
+import ./app { drop_both, frame_time }
 import ./encore { show_17 }
 import ./game { Game, right }
 import ./performance { call }
@@ -58,7 +58,7 @@ test "the longest header fits whole at 80 columns" {
   var game = Game.in_show(99)
   game.press(" h ")
   game.score(100, flying: 100)
-  game.drop_both()
+  drop_both(edit game.app)
   game.rest([call(:fay, 1)])
   expect game.header()
     == " Show 99  100 windows  [Fay 4]  Jun 5   Jun 7    ✗ spoiled by a rest   ½ 8:11.0"

@@ -10,6 +10,42 @@ pub fn with_calls(take calls: List<Call>) -> Performance {
   Performance { ..Performance.new(:routine(:warm_up)), listed_calls: calls }
 }
 
+pub fn drop_both(edit performance: Performance) {
+  for who in Performer.all {
+    if performance.trampoline.acrobat(who).is_resting() { performance.toggle_rest(who) }
+  }
+}
+
+pub type Input = push(Performer) | step(Performer) | rest(Performer) | wait(u8)
+
+// Both drop, and then these keys are pressed.
+pub fn after_inputs(take calls: List<Call>, inputs: [Input]) -> Performance {
+  var performance = with_calls(calls)
+  drop_both(edit performance)
+  for input in inputs {
+    match input {
+      :push(who) => _ = performance.push(who)
+      :step(who) => _ = performance.step_on_wall(who)
+      :rest(who) => performance.toggle_rest(who)
+      :wait(ticks) => for _ in 0..ticks { performance.tick() }
+    }
+  }
+
+  performance
+}
+
+// A `where` on Input would do, but it changes the mix of keys that a test draws.
+pub type InputWithoutRest = push(Performer) | step(Performer) | wait(u8)
+
+// Leaves both acrobats bouncing, with this performer called to the top floor.
+pub fn after_inputs_without_rest(called: Performer, inputs: [InputWithoutRest]) -> Performance {
+  after_inputs([call(called, 7)], inputs.map(input => match input {
+    :push(who) => Input.push(who)
+    :step(who) => Input.step(who)
+    :wait(ticks) => Input.wait(ticks)
+  }))
+}
+
 // Drops from any window, bounces until the flight clears `floor`, and comes to rest there.
 fn Performance.climb(edit self, who: Performer, floor: Floor) {
   if @trampoline.acrobat(who).is_resting() { @toggle_rest(who) }
@@ -93,17 +129,11 @@ fn Performance.rest(edit self, rests: [Call]) {
   @tick()
 }
 
-fn Performance.drop_both(edit self) {
-  for who in Performer.all {
-    if @trampoline.acrobat(who).is_resting() { @toggle_rest(who) }
-  }
-}
-
 fn Performance.flying(self) -> List<Bool> { @windows.map(window => window.is_flying) }
 
 fn both_bouncing() -> Performance {
   var performance = with_calls([call(:fay, 2), call(:jun, 3), call(:jun, 4)])
-  performance.drop_both()
+  drop_both(edit performance)
   performance
 }
 
@@ -120,11 +150,11 @@ test "a rest that doesn't score spoils that window, and not the next" {
   performance.rest(
     each<List<Call>>([call(:jun, 1)], [call(:fay, 3)], [call(:fay, 1), call(:jun, 1)])
   )
-  performance.drop_both()
+  drop_both(edit performance)
   expect performance.is_spoiled
   performance.rest([call(:fay, 2)])
   expect not performance.is_spoiled
-  performance.drop_both()
+  drop_both(edit performance)
   performance.rest([call(:jun, 3)])
   expect performance.flying() == [false, true]
 }
@@ -133,7 +163,7 @@ test "when both come to rest at one instant, no window is flying and the next is
   jun_floor = each(3, 1)
   var performance = both_bouncing()
   performance.rest([call(:fay, 2), call(:jun, jun_floor)])
-  performance.drop_both()
+  drop_both(edit performance)
   performance.rest([performance.call() else panic("a call is left")])
   expect performance.flying() == if jun_floor == 3 { [false, false, true] } else { [false, true] }
 }
@@ -147,10 +177,10 @@ test "a late catch at the instant of the partner's rest counts as two reaches do
   rests = [call(:fay, each(1, 2)), call(:jun, each(1, 3))]
   first = each(0, 1)
   var reached = Performance.new(:show(show_17))
-  reached.drop_both()
+  drop_both(edit reached)
   if each(false, true) {
     reached.rest([call(:jun, 1)])
-    reached.drop_both()
+    drop_both(edit reached)
   }
 
   var caught = copy reached
@@ -163,7 +193,7 @@ test "a late catch at the instant of the partner's rest counts as two reaches do
   }
 
   // It's still one instant if the first has already dropped out again.
-  if each(false, true) { caught.drop_both() }
+  if each(false, true) { drop_both(edit caught) }
   caught.catch_late(rests[1 - first])
   expect caught.windows == reached.windows and caught.is_spoiled == reached.is_spoiled
   expect caught.ticks_left() == reached.ticks_left()
@@ -171,7 +201,7 @@ test "a late catch at the instant of the partner's rest counts as two reaches do
 
 test "a late catch a tick after the partner's rest is judged by itself" {
   var performance = Performance.new(:show(show_17))
-  performance.drop_both()
+  drop_both(edit performance)
   (first, second, flying) = each(
     (call(:fay, 2), call(:jun, 3), copy [true, false][..]),
     (call(:jun, 3), call(:fay, 2), copy [false][..]),
@@ -196,19 +226,8 @@ test "a transfer goes into the history" {
   expect performance.samples.size == performance.ticks.ceil_div(ticks_per_sample)
 }
 
-type Input = push(Performer) | step(Performer) | rest(Performer) | wait(u8)
-
 fn expect_both_can_climb(inputs: [Input]) {
-  var performance = with_calls([call(:fay, 7), call(:jun, 7), call(:fay, 7)])
-  for who in Performer.all { performance.toggle_rest(who) }
-  for input in inputs {
-    match input {
-      :push(who) => _ = performance.push(who)
-      :step(who) => _ = performance.step_on_wall(who)
-      :rest(who) => performance.toggle_rest(who)
-      :wait(ticks) => for _ in 0..ticks { performance.tick() }
-    }
-  }
+  var performance = after_inputs([call(:fay, 7), call(:jun, 7), call(:fay, 7)], inputs)
 
   // Each in turn pushes at every landing, and takes any window from the fourth floor up. The other
   // takes any window at all, since they would otherwise take a share of the pushes.
@@ -340,7 +359,7 @@ test "in an hour of bouncing, nobody sticks in the bed or flies off" {
   set_time_limit(120s)
   is_pushing = each(false, true)
   var performance = with_calls([call(:fay, 7)]), ticks_on_bed = [0, 0]
-  for who in Performer.all { performance.toggle_rest(who) }
+  drop_both(edit performance)
   for _ in 0..3600 * ticks_per_second {
     performance.tick()
     for who in Performer.all {
@@ -363,7 +382,7 @@ fn Performance.run_to(edit self, tick: Int) {
 
 fn Performance.answer(edit self, is_flying: Bool) {
   called = @call() else panic("the show is over")
-  @drop_both()
+  drop_both(edit self)
   if not is_flying { @rest([call(called.who.partner(), 1)]) }
   @rest([called])
 }
@@ -395,10 +414,10 @@ test "a window at the very last instant keeps the show going, and one a tick lat
 
 test "two windows at one instant add six seconds, and the next can be flying" {
   var performance = Performance.new(:show(show_17))
-  performance.drop_both()
+  drop_both(edit performance)
   performance.rest([call(:fay, 2), call(:jun, 3)])
   expect performance.ticks_left() == 66 * ticks_per_second - 1
-  performance.drop_both()
+  drop_both(edit performance)
   performance.rest([call(:jun, 4)])
   expect performance.flying() == [false, false, true]
   expect performance.ticks_left() == 74 * ticks_per_second - 2

@@ -1,7 +1,7 @@
 // Sets records by playing, and reads them off the screen. record_file.tests damages the file.
 import system { FakeDisk }
 import ./acrobat { falling_at }
-import ./app { place }
+import ./app { drop_both, place }
 import ./game { Game, escape, result_text, right, up }
 import ./performance { call }
 
@@ -129,7 +129,7 @@ test "two copies that share a file keep each other's records, the better one win
 
   second.press("h\r")
   second.score(2, flying: 2)
-  second.drop_both()
+  drop_both(edit second.app)
   second.rest_at(30, [call(:jun, 5)])
   expect second.screen().contains("New record")
   second.press(escape)

@@ -13,6 +13,16 @@ fn both_dropped() -> Trampoline {
   trampoline
 }
 
+// Moves both on by this many ticks, and returns the transfers that were made.
+pub fn run(edit trampoline: Trampoline, ticks: Int) -> List<Transfer> {
+  var transfers = List<Transfer>()
+  for _ in 0..ticks {
+    if trampoline.tick() is some(transfer) { transfers.push(transfer) }
+  }
+
+  transfers
+}
+
 // Moves one performer, and leaves the other where they are, until `is_done`.
 fn Trampoline.move_until(edit self, who: Performer, is_done: fn(Acrobat) -> Bool) -> Int {
   var ticks = 0
@@ -203,7 +213,7 @@ test "a flight whose peak is just at a sill catches that window" {
     if tick == 18 { trampoline.toggle_rest(:jun) }
     if tick == 226 { _ = trampoline.push(:jun) }
     if tick == 244 { _ = trampoline.push(:fay) }
-    for who in Performer.all { _ = trampoline.move(who) }
+    _ = trampoline.tick()
   }
 
   expect trampoline.jun.pose is :in_air(_) and trampoline.jun.bounce == 3 * one_floor

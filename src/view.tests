@@ -2,7 +2,7 @@
 import system { FakeDisk }
 import extra/tui { Frame }
 import ./acrobat { falling_at }
-import ./app { place, stage_rests }
+import ./app { drop_both, place, stage_rests }
 import ./cells { cells_of, hidden_chars }
 import ./encore { show_17 }
 import ./game { Game, down, escape, left, right, up }
@@ -197,7 +197,7 @@ test "nothing is drawn in the color of its own background, from the menu to the 
       game.expect_nothing_hidden()
     }
 
-    game.drop_both()
+    drop_both(edit game.app)
   }
 
   game.run_out_the_clock()
