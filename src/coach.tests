@@ -1,7 +1,8 @@
 import random
 import ./acrobat { about_to_fall, falling_at, in_window, rising_at }
+import ./duet { Duet, falling }
 import ./encore { Show, call_at }
-import ./lanes { Lanes, falling, gain }
+import ./lanes { Lanes }
 import ./performance { Input, Performance, after_inputs, with_calls }
 import ./routine { Routine }
 import ./trampoline { each_sill, is_at_bottom, run, trampoline_with }
@@ -210,32 +211,24 @@ test "at every lag, the steps that are hinted end on the ▓, and a steal that's
       expect Lanes.new(stepped).is_in_line(call.who) and advise(stepped, call) is :steal
     }
 
-    if advise(stepped, call) is :steal { expect gain(stepped, call.who, Performer.all) > 0 }
-  }
-}
-
-// Who gains from the next transfer, with a push in each frame that brings a ● to the line. If one
-// is there already, only `catching_up` push for it.
-fn next_taker(take trampoline: Trampoline, catching_up: [Performer]) -> Performer? {
-  for who in catching_up {
-    if is_at_bottom(trampoline.acrobat(who)) { _ = trampoline.push(who) }
-  }
-
-  for _ in 0..6 * ticks_per_second / ticks_per_frame {
-    sinking = Performer.all.filter(who => not is_at_bottom(trampoline.acrobat(who)))
-    if run(edit trampoline, ticks_per_frame).first() is some(transfer) { return transfer.to }
-    for who in sinking {
-      if is_at_bottom(trampoline.acrobat(who)) { _ = trampoline.push(who) }
+    if advise(stepped, call) is :steal {
+      expect Duet.new(stepped, [:at_bottom, :at_bottom]).gain(call.who) > 0
     }
   }
-
-  none
 }
 
+// Pushes at each ● that's still to come. One that's on the line already is tried both ways.
 fn expect_announced_steal_gains(trampoline: Trampoline, call: Call) {
   if not hint(trampoline, call).starts_with("Here comes the steal") { return }
   choices: List<List<Performer>> = [[], [:fay], [:jun], [:fay, :jun]]
-  for catching_up in choices { expect next_taker(trampoline, catching_up) == call.who }
+  for catching_up in choices {
+    var start = trampoline
+    for who in catching_up {
+      if is_at_bottom(start.acrobat(who)) { _ = start.push(who) }
+    }
+
+    expect Duet.new(start, [:at_end_of_frame, :at_end_of_frame]).next_taker() == call.who
+  }
 }
 
 test "whatever has been pressed, pushing at each ● gains the steal that's announced" (
@@ -267,7 +260,7 @@ test "a steal of half a floor from a landing on the ▓ is announced, from every
   for lag in ticks_per_second / 5..=ticks_per_second * 3 / 10 by 5 {
     trampoline = falling(call.who, peak, partners_peak, lag)
     expect hint(trampoline, call).starts_with("Here comes the steal")
-      == (gain(trampoline, call.who, []) >= one_floor / 2)
+      == (Duet.new(trampoline, [:skipped, :skipped]).gain(call.who) >= one_floor / 2)
   }
 }
 

@@ -4,6 +4,7 @@ import extra/tui { Frame }
 import ./acrobat { about_to_fall, in_window }
 import ./app { frame_time }
 import ./cells { cells_of }
+import ./duet { Duet, PushPlan, falling }
 import ./game { Game }
 import ./trampoline { WallHeight, each_sill, is_at_bottom, trampoline_with }
 import ./units { Floor, one_floor, ticks_per_second }
@@ -72,39 +73,10 @@ test "a landing 0.3 seconds after the partner's is in line with the ▓ all the 
   }
 }
 
-// Both are falling, and the taker will land `lag` ticks after the partner.
-pub fn falling(taker: Performer, takers_peak: Int, partners_peak: Int, lag: Int) -> Trampoline {
-  var trampoline = trampoline_with(taker, about_to_fall(takers_peak), about_to_fall(partners_peak))
-  contacts = Forecast.new(trampoline).contacts
-  spare = contacts[taker].landing - contacts[taker.partner()].landing - lag
-  for _ in 0..spare.abs() {
-    _ = trampoline.move(if spare > 0 { taker } else { taker.partner() })
-  }
-
-  trampoline
-}
-
-// What the taker gains, in all, before they next take off. `pushers` push at the bottom.
-pub fn gain(take trampoline: Trampoline, taker: Performer, pushers: [Performer]) -> Int {
-  var total = 0, has_landed = false
-  while not has_landed or trampoline.acrobat(taker).pose is :on_bed(_) {
-    for who in Performer.all {
-      if pushers.has(who) and is_at_bottom(trampoline.acrobat(who)) { _ = trampoline.push(who) }
-      if trampoline.move(who) is some(transfer) {
-        total += if transfer.to == taker { transfer.amount } else { -transfer.amount }
-      }
-    }
-
-    has_landed = has_landed or trampoline.acrobat(taker).pose is :on_bed(_)
-  }
-
-  total
-}
-
 // Whether the taker's landing gains, whichever of the two push at the bottom.
 fn is_sure_gain(trampoline: Trampoline, taker: Performer) -> Bool {
-  choices: List<List<Performer>> = [[], [:fay], [:jun], [:fay, :jun]]
-  choices.all(pushers => gain(trampoline, taker, pushers) > 0)
+  plans: [PushPlan; 2] = [:skipped, :at_bottom]
+  plans.all(fays => plans.all(juns => Duet.new(trampoline, [fays, juns]).gain(taker) > 0))
 }
 
 // Whether the taker's ▼ is in line with the ▓ in any of the last `ticks` before they land.
@@ -148,27 +120,8 @@ test "a ▼ that's in line with the ▓ gains, from between the floors and after
 // How many ticks after the ● a push comes. An early one is negative.
 type Aim = Int where -ticks_per_second / 10 <= it <= ticks_per_second / 10
 
-// Who gains from the next transfer, if Fay and Jun push with these aims, or not at all.
-fn taker_with_aims(take trampoline: Trampoline, aims: [Aim?; 2]) -> Performer {
-  var forecast = Forecast.new(trampoline), forecast_tick = 0, tick = 0
-  loop {
-    for who in Performer.all {
-      aim = aims[Int(who)] else continue
-      contact = forecast.contacts.get(who) else continue
-      if tick < forecast_tick + contact.bottom + aim or trampoline.push(who) is none { continue }
-
-      // A push can move the partner's ●, unless that has already met the line.
-      if not trampoline.acrobat(who.partner()).is_rising {
-        (forecast, forecast_tick) = (Forecast.new(trampoline), tick)
-      }
-    }
-
-    for who in Performer.all {
-      if trampoline.move(who) is some(transfer) { return transfer.to }
-    }
-
-    tick += 1
-  }
+fn plan_for(aim: Aim?) -> PushPlan {
+  if aim is some(offset) { :aimed(offset) } else { :skipped }
 }
 
 test "a landing on the ▓ gains with pushes up to 0.1 seconds off, from every pair of floors" {
@@ -178,7 +131,9 @@ test "a landing on the ▓ gains with pushes up to 0.1 seconds off, from every p
   for lag in [40, 44, 56, 72] {
     trampoline = falling(taker, takers_peak, partners_peak, lag)
     for fays in aims {
-      for juns in aims { expect taker_with_aims(trampoline, [fays, juns]) == taker }
+      for juns in aims {
+        expect Duet.new(trampoline, [plan_for(fays), plan_for(juns)]).next_taker() == taker
+      }
     }
   }
 }
@@ -191,7 +146,8 @@ test "a landing 0.2 to 0.5 seconds later gains, with any pushes that are up to 0
   lag: OpenLag,
   aims: [Aim?; 2],
 ) {
-  expect taker_with_aims(falling(taker, peaks.0, peaks.1, lag), aims) == taker
+  trampoline = falling(taker, peaks.0, peaks.1, lag)
+  expect Duet.new(trampoline, [plan_for(aims[0]), plan_for(aims[1])]).next_taker() == taker
 }
 
 test "a drop gains whenever its ▽ is in line with the ▓, from every pair of floors" {

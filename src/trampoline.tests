@@ -1,4 +1,5 @@
 import ./acrobat { about_to_land }
+import ./duet { Duet, PushPlan }
 import ./units { one_floor, ticks_per_second, top_floor }
 
 // Neither acrobat may be on the bed.
@@ -49,18 +50,13 @@ fn Trampoline.pump(edit self, who: Performer, pushes: Int) {
 }
 
 // Both have built up a bounce of about four floors. `leader` then lands `lag_ms` ahead.
-fn after_shared_landing(leader: Performer, lag_ms: Int) -> (Trampoline, List<Transfer>) {
-  var trampoline = both_dropped(), transfers = List<Transfer>()
+fn after_shared_landing(leader: Performer, lag_ms: Int) -> Duet {
+  var trampoline = both_dropped()
   for who in Performer.all { trampoline.pump(who, 4) }
-  for tick in 0..ticks_per_second * 3 / 2 {
-    for who in Performer.all {
-      if who != leader and tick * 1000 < lag_ms * ticks_per_second { continue }
-      if is_at_bottom(trampoline.acrobat(who)) { _ = trampoline.push(who) }
-      if trampoline.move(who) is some(transfer) { transfers.push(transfer) }
-    }
-  }
-
-  (trampoline, transfers)
+  var duet =
+    Duet.new(trampoline, [:at_bottom, :at_bottom], leader, lag_ms * ticks_per_second / 1000)
+  for _ in 0..ticks_per_second * 3 / 2 { duet.tick() }
+  duet
 }
 
 test "a fall of one floor takes 0.7 seconds, and the bed returns it in 0.8" {
@@ -120,16 +116,16 @@ test "alone, the best pushes keep a bounce of seven floors above the fifth for o
 
 test "landing just after the partner steals their bounce" {
   leader = each(Performer.all)
-  (trampoline, transfers) = after_shared_landing(leader, each(100, 200, 300, 380))
-  [transfer] = transfers else panic("expected one transfer")
+  duet = after_shared_landing(leader, each(100, 200, 300, 380))
+  [transfer] = duet.transfers else panic("expected one transfer")
   expect transfer.to == leader.partner() and transfer.amount > one_floor
-  expect trampoline.acrobat(transfer.to).bounce > 5 * one_floor
-  expect trampoline.acrobat(leader).bounce < 4 * one_floor
+  expect duet.trampoline.acrobat(transfer.to).bounce > 5 * one_floor
+  expect duet.trampoline.acrobat(leader).bounce < 4 * one_floor
 }
 
 test "landing together moves next to nothing, and landing apart nothing at all" {
-  expect after_shared_landing(:fay, 0).1.sum(transfer => transfer.amount) < one_floor / 10
-  expect after_shared_landing(:fay, 900).1.is_empty()
+  expect after_shared_landing(:fay, 0).transfers.sum(transfer => transfer.amount) < one_floor / 10
+  expect after_shared_landing(:fay, 900).transfers.is_empty()
 }
 
 // Fay is just leaving the bed, with a bounce of a little over four floors.
@@ -259,44 +255,18 @@ test "a resting acrobat waits, and can't catch the window that they've just left
   expect trampoline.jun.pose is :on_bed(_)
 }
 
-// When an acrobat pushes, in each time on the bed.
-type PushPlan = skipped | at_bottom | after_ticks(u8)
-
 data Landing { peak: Int, push: PushPlan = :skipped }
 
 // Two acrobats who land `lag` ticks apart.
-type Duet {
-  trampoline: Trampoline,
-  leader: Performer,
-  first: Landing,
-  second: Landing,
-  lag: Int,
-  ticks: Int = 0,
-  ticks_on_bed: [Int; 2] = [0, 0],
-  transfers: List<Transfer> = [],
-}
-
-fn Duet.new(leader: Performer, first: Landing, second: Landing, lag: Int) -> Duet {
+fn landing_apart(leader: Performer, first: Landing, second: Landing, lag: Int) -> Duet {
   trampoline = trampoline_with(leader, about_to_land(first.peak), about_to_land(second.peak))
-  Duet { trampoline, leader, first, second, lag }
+  plans = if leader is :fay { [first.push, second.push] } else { [second.push, first.push] }
+  Duet.new(trampoline, plans, leader, lag)
 }
 
-fn Duet.tick(edit self) {
-  for who in Performer.all {
-    if who != @leader and @ticks < @lag { continue }
-    is_due = match if who == @leader { @first.push } else { @second.push } {
-      :skipped => false
-      :at_bottom => is_at_bottom(@trampoline.acrobat(who))
-      :after_ticks(ticks) => @ticks_on_bed[Int(who)] == ticks
-    }
-
-    if is_due { _ = @trampoline.push(who) }
-    if @trampoline.move(who) is some(transfer) { @transfers.push(transfer) }
-    is_on_bed = @trampoline.acrobat(who).pose is :on_bed(_)
-    @ticks_on_bed[Int(who)] = if is_on_bed { @ticks_on_bed[Int(who)] + 1 } else { 0 }
-  }
-
-  @ticks += 1
+// What the one who lands second has taken by the time that the leader leaves. A loss is negative.
+fn stolen(leader: Performer, first: Landing, second: Landing, lag_ms: Int) -> Int {
+  -landing_apart(leader, first, second, lag_ms * ticks_per_second / 1000).gain(leader)
 }
 
 // The claims say that somebody always moves, but not that the two can't hold each other up by
@@ -315,33 +285,32 @@ test "whoever shares the bed is off it in three seconds, even with next to no bo
   first = Landing { peak: each(peaks), push: each(PushPlan.skipped, :after_ticks(80)) }
   second = Landing { peak: each(peaks), push: each(PushPlan.skipped, :after_ticks(80)) }
   for lag in 0..=160 by 20 {
-    var duet = Duet.new(leader, first, second, lag)
+    var duet = landing_apart(leader, first, second, lag)
     duet.expect_nobody_sticks()
+  }
+}
+
+// The plans that the next test draws from.
+type DrawnPush = skipped | at_bottom | after_ticks(u8)
+
+fn plan_for(push: DrawnPush) -> PushPlan {
+  match push {
+    :skipped => :skipped
+    :at_bottom => :at_bottom
+    :after_ticks(ticks) => :after_ticks(ticks)
   }
 }
 
 test "whoever shares the bed is off it in three seconds, whenever the two land and push" (
   leader: Performer,
   peaks: (Peak, Peak),
-  pushes: (PushPlan, PushPlan),
+  pushes: (DrawnPush, DrawnPush),
   lag: u8,
 ) {
-  first = Landing { peak: peaks.0, push: pushes.0 }
-  second = Landing { peak: peaks.1, push: pushes.1 }
-  var duet = Duet.new(leader, first, second, lag)
+  first = Landing { peak: peaks.0, push: plan_for(pushes.0) }
+  second = Landing { peak: peaks.1, push: plan_for(pushes.1) }
+  var duet = landing_apart(leader, first, second, lag)
   duet.expect_nobody_sticks()
-}
-
-// What the one who lands second has gained when the first of them takes off. A loss is negative.
-fn stolen(leader: Performer, first: Landing, second: Landing, lag_ms: Int) -> Int {
-  var duet = Duet.new(leader, first, second, lag_ms * ticks_per_second / 1000)
-  duet.tick()
-  while duet.transfers.is_empty() and duet.trampoline.acrobat(leader).pose is :on_bed(_) {
-    duet.tick()
-  }
-
-  transfer = duet.transfers.first() else return 0
-  if transfer.to == leader { -transfer.amount } else { transfer.amount }
 }
 
 // The next three check the lags that NOTES.md gives for a steal, the first two at every tick.
