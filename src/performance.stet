@@ -299,9 +299,8 @@ pub fn Performance.tick(edit self) {
 
   was = @trampoline
   @move_acrobats()
-  for who in Performer.all {
-    if @arrival(who, was) is some(rest) { @judge(rest) }
-  }
+  if @arrival(:fay, was) is some(rest) { @judge(rest) }
+  if @arrival(:jun, was) is some(rest) { @judge(rest) }
 }
 
 fn Performance.move_acrobats(edit self) {
