@@ -10,6 +10,24 @@ with Fs, Disk, FileInfo, FileControl = FakeDisk.new()
 
 const steal_for_fay = "Here comes the steal: push J, then F."
 
+test "the example in README.md scores Warm-up's first window" {
+  var game = Game.at_menu()
+  expect game.screen().contains("▸ Warm-up")
+  game.press("\r")
+  expect game.header().contains("[Fay 2]")
+  expect game.screen().contains("Press S to drop Fay onto the bed.")
+
+  game.press("s")
+  expect game.screen().contains("Build up Fay's bounce: press F as ● meets the line.")
+  game.push_at_bottom(:fay)
+  expect game.header().ends_with(" 0:01.1") and game.screen().contains("Fay push 100%")
+
+  while not game.screen().contains("Press S now to rest Fay in window 2.") { game.wait(frame_time) }
+  game.press("s")
+  game.wait(1500ms)
+  expect game.screen().contains("Fay at window 2") and game.header().contains("✓Fay 2  [Jun 3]")
+}
+
 test "a steal isn't announced if the pushes would reverse it, but it's still coming up" {
   drop_ms = each(3200, 3300, 3400)
   var game = Game.in_seesaw()
